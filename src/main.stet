@@ -1,0 +1,30 @@
+// escalators --listen HOST:PORT
+//
+// Lets a mall's control room rehearse with simulated shoppers. README.md describes the protocol.
+import cli
+import net
+import shared_state
+import tasks
+import server/listener
+import ./mall { Mall }
+import ./talk { Rehearsal }
+
+data Options is cli.Cli {
+  listen: net.Address,  // where clients connect
+}
+
+// The exit code is 2 for a bad option, and 1 for any other failure.
+fn main() {
+  Options { listen: address } = cli.read<Options>("escalators")
+  with Rehearsal = shared_state.new(Mall()) {
+    has_listened = listener.serve(
+      address.host,
+      address.port,
+      talk.options,
+      port => Console.line("listening on {address.line_with_port(port)}"),
+      connection => talk.handle_connection(edit connection),
+      talk.send_goodbye,
+    )
+    if not has_listened { tasks.quit(1) }
+  }
+}

@@ -1,0 +1,13 @@
+expect parse("  floor  ground 0\texit") == :command(:add_floor("ground", 0, true))
+expect parse("floor ground") fails :usage("floor NAME LEVEL [exit]")
+expect parse("dance") fails :unknown_command
+
+test "a name can't be mistaken for another part of a reply" {
+  word = each("exit", "a=b", "a,b", "café", "abcdefghijklmnopqrstuvwxyz0123456")
+  expect parse("floor {word} 0") fails :bad_name
+}
+
+test "a number has to be in its range" {
+  line = each("floor a 201", "floor a -201", "floor a one", "floor a 99999999999999999999")
+  expect parse(line) fails :bad_number(_, _, _)
+}
