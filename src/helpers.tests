@@ -29,3 +29,18 @@ pub fn mall_of(script: Str) -> Mall {
   play(edit mall, script)
   mall
 }
+
+// Returns every value of one key in a request's reply, with spaces between them.
+pub fn values(take mall: Mall, request: Str, key: Str) -> Text {
+  reply = ask(edit mall, request)
+  reply.words().filter_map(word => word.strip_prefix("{key}=")).join(" ")
+}
+
+// Three escalators in a row go up from the street, each from the landing where the last one ends.
+pub const tower = "floor f0 0 exit; floor f1 1; floor f2 2; floor f3 3;"
+  + "landing l0 f0 12 4; landing l1 f1 12 4; landing l2 f2 12 4; landing l3 f3 12 4;"
+  + "escalator up1 l0 l1 20; escalator up2 l1 l2 20; escalator up3 l2 l3 20"
+
+// Two floors, with an escalator each way between the same two landings.
+pub const pair = "floor f0 0 exit; floor f1 1; landing l0 f0 12 4; landing l1 f1 12 4;"
+  + "escalator east l0 l1 20; escalator west l1 l0 20"

@@ -1,4 +1,4 @@
-import ./helpers { ask, mall_of, play }
+import ./helpers { ask, mall_of, pair, play, values }
 
 test "floors are listed as they were described, until a reset" {
   var mall = mall_of("floor ground 0 exit; floor parking -1")
@@ -14,4 +14,30 @@ test "a mall's size is limited" {
   var mall = Mall()
   for i in 0..32 { play(edit mall, "floor f{i} {i}") }
   expect ask(edit mall, "floor more 0") == "error too_many a mall may have 32 floors"
+
+  for i in 0..512 { play(edit mall, "landing l{i} f{i % 32} 10 2") }
+  expect ask(edit mall, "landing more f0 10 2") == "error too_many a mall may have 512 landings"
+
+  for i in 0..256 { play(edit mall, "escalator e{i} l0 l1 20") }
+  expect ask(edit mall, "escalator more l0 l1 9") == "error too_many a mall may have 256 escalators"
+}
+
+test "an escalator's direction comes from the levels of its landings" {
+  mall = mall_of(pair)
+  expect values(mall, "landings", "floor") == "f0 f1"
+  expect values(mall, "escalators", "to") == "l1 l0"
+  expect values(mall, "escalators", "direction") == "up down"
+}
+
+test "a description that makes no sense is refused, and changes nothing" {
+  (request, code) = each(
+    ("landing l0 f1 10 2", "duplicate"),
+    ("landing l2 roof 10 2", "not_found"),
+    ("escalator east l0 l1 20", "duplicate"),
+    ("escalator north l0 l9 20", "not_found"),
+    ("escalator north l0 l0 20", "same_level"),
+  )
+  var mall = mall_of(pair)
+  expect ask(edit mall, request).starts_with("error {code} ")
+  expect mall == mall_of(pair)
 }

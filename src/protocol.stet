@@ -1,16 +1,31 @@
 // Parses a line into a request, and checks each name and number as it comes in.
+import ./escalator { Steps, max_steps, min_steps }
 import ./floor { Level, max_level }
+import ./landing { Capacity, Doorway, max_capacity, max_doorway, min_capacity }
 import ./names { Name }
 import ./refusal { Refusal }
 
 pub type Request = command(Command) | query(Query)
 
-pub type Command = add_floor(Name, Level, has_exit: Bool) | reset
+pub type Command =
+  | add_floor(Name, Level, has_exit: Bool)
+  | add_landing(Name, floor: Name, Capacity, Doorway)
+  | add_escalator(Name, from: Name, to: Name, Steps)
+  | reset
 
-pub type Query = floors | help
+pub type Query = floors | landings | escalators | help
 
 // How each request is written, for `help` and for a caller who gets one wrong.
-pub const forms: List<Text> = ["floor NAME LEVEL [exit]", "reset", "floors", "help"]
+pub const forms: List<Text> = [
+  "floor NAME LEVEL [exit]",
+  "landing NAME FLOOR CAPACITY DOORWAY",
+  "escalator NAME FROM_LANDING TO_LANDING STEPS",
+  "reset",
+  "floors",
+  "landings",
+  "escalators",
+  "help",
+]
 
 pub fn is_comment(line: Str) -> Bool { line.is_blank() or line.trim_start().starts_with("#") }
 
@@ -18,8 +33,26 @@ pub fn parse(line: Str) -> Request {
   match line.words().list() {
     ["floor", floor, level] => :command(:add_floor(name(floor), level_of(level), false))
     ["floor", floor, level, "exit"] => :command(:add_floor(name(floor), level_of(level), true))
+    ["landing", landing, floor, capacity, doorway] => :command(
+      :add_landing(
+        name(landing),
+        name(floor),
+        number(capacity, "CAPACITY", min_capacity, max_capacity),
+        number(doorway, "DOORWAY", 1, max_doorway),
+      )
+    )
+    ["escalator", escalator, from, to, steps] => :command(
+      :add_escalator(
+        name(escalator),
+        name(from),
+        name(to),
+        number(steps, "STEPS", min_steps, max_steps),
+      )
+    )
     ["reset"] => :command(:reset)
     ["floors"] => :query(:floors)
+    ["landings"] => :query(:landings)
+    ["escalators"] => :query(:escalators)
     ["help"] => :query(:help)
     [verb, ..] => fail misuse_of(verb)
     [] => fail Refusal.unknown_command

@@ -8,6 +8,15 @@ test "a name can't be mistaken for another part of a reply" {
 }
 
 test "a number has to be in its range" {
-  line = each("floor a 201", "floor a -201", "floor a one", "floor a 99999999999999999999")
+  line = each(
+    "floor a 201",
+    "floor a -201",
+    "floor a one",
+    "landing a b 1 1",
+    "landing a b 101 1",
+    "landing a b 10 0",
+    "escalator a b c 3",
+    "floor a 99999999999999999999",
+  )
   expect parse(line) fails :bad_number(_, _, _)
 }

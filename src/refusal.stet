@@ -1,7 +1,7 @@
 // Every reason for turning a request down, and how a caller is told.
 import ./names { Name, max_name_size }
 
-pub type Kind = floor
+pub type Kind = floor | landing | escalator
 
 pub type Refusal =
   | unknown_command
@@ -9,7 +9,9 @@ pub type Refusal =
   | bad_name
   | bad_number(what: Text, low: Int, high: Int)
   | duplicate(Kind, Name)
+  | not_found(Kind, Name)
   | too_many(Kind, limit: Int)
+  | same_level
 
 // The word after "error" is for programs, and the rest is for people.
 pub fn Refusal.reply(self) -> Text {
@@ -19,6 +21,8 @@ pub fn Refusal.reply(self) -> Text {
     :bad_name => "error bad_name use 1 to {max_name_size} letters, digits, - or _, but not exit"
     :bad_number(what, low, high) => "error bad_number {what} must be from {low} to {high}"
     :duplicate(kind, name) => "error duplicate {kind.name} {name} already exists"
+    :not_found(kind, name) => "error not_found there is no {kind.name} {name}"
     :too_many(kind, limit) => "error too_many a mall may have {limit} {kind.name}s"
+    :same_level => "error same_level an escalator has to join two different levels"
   }
 }

@@ -1,0 +1,25 @@
+// The small space at an escalator's end. Escalators may share one, and each opens onto its floor
+// through a doorway.
+import ./mall { FloorId }
+import ./names { Name }
+
+pub const min_capacity = 2
+pub const max_capacity = 100
+pub const max_doorway = 20
+
+// The most shoppers that a landing holds safely.
+pub type Capacity = Int where min_capacity <= it <= max_capacity
+
+// How many shoppers can pass between a landing and its floor in a second, each way.
+pub type Doorway = Int where 1 <= it <= max_doorway
+
+pub type Landing {
+  pub readonly name: Name,
+  pub readonly floor: FloorId,
+  pub readonly capacity: Capacity,
+  pub readonly doorway: Doorway,
+}
+
+pub fn Landing.new(name: Name, floor: FloorId, capacity: Capacity, doorway: Doorway) -> Landing {
+  Landing { name, floor, capacity, doorway }
+}
