@@ -1,6 +1,7 @@
 // Carries out the requests that change the mall.
+import ./floor { Goal }
 import ./mall { Mall }
-import ./protocol { Command }
+import ./protocol { Command, NamedGoal }
 
 // Returns the reply.
 pub fn run(edit mall: Mall, command: Command) -> Text {
@@ -10,8 +11,17 @@ pub fn run(edit mall: Mall, command: Command) -> Text {
       mall.add_landing(name, mall.find_floor(floor), capacity, doorway)
     :add_escalator(name, from, to, steps) =>
       mall.add_escalator(name, mall.find_landing(from), mall.find_landing(to), steps)
+    :arrive(floor, party, goal) => mall.arrive(mall.find_floor(floor), party, find_goal(mall, goal))
+    :send(floor, party, goal) => mall.send(mall.find_floor(floor), party, find_goal(mall, goal))
     :reset => mall = Mall()
   }
 
   "ok"
+}
+
+fn find_goal(mall: Mall, goal: NamedGoal) -> Goal {
+  match goal {
+    :exit => :exit
+    :floor(name) => :floor(mall.find_floor(name))
+  }
 }

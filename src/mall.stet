@@ -1,6 +1,6 @@
 // The whole state of a rehearsal. Other modules can read it, but only change it by these methods.
 import ./escalator { Escalator, Steps }
-import ./floor { Floor, Level }
+import ./floor { Floor, Goal, Level }
 import ./landing { Capacity, Doorway, Landing }
 import ./names { Name }
 import ./refusal { Refusal }
@@ -8,6 +8,10 @@ import ./refusal { Refusal }
 pub const max_floors = 32
 pub const max_landings = 512
 pub const max_escalators = 256
+pub const max_party = 1_000_000
+
+// How many shoppers one command is about.
+pub type Party = Int where 1 <= it <= max_party
 
 pub type FloorId = index of Mall.floors
 pub type LandingId = index of Mall.landings
@@ -17,6 +21,8 @@ pub type Mall {
   pub readonly floors: List<Floor> = [],
   pub readonly landings: List<Landing> = [],
   pub readonly escalators: List<Escalator> = [],
+  pub readonly arrived: Int = 0,
+  pub readonly departed: Int = 0,
 }
 
 pub fn Mall.new() -> Mall { Mall {} }
@@ -73,4 +79,19 @@ pub fn Mall.add_escalator(edit self, name: Name, from: LandingId, to: LandingId,
   rise = @floors[@landings[to].floor].level - @floors[@landings[from].floor].level
   if rise == 0 { fail Refusal.same_level }
   @escalators.push(Escalator(name, from, to, if rise > 0 { :up } else { :down }, steps))
+}
+
+// ## Shoppers
+
+pub fn Mall.arrive(edit self, floor: FloorId, shoppers: Party, goal: Goal) {
+  @floors[floor].add(goal, shoppers)
+  @arrived += shoppers
+}
+
+// Gives a new goal to some of those who are shopping on a floor.
+pub fn Mall.send(edit self, floor: FloorId, shoppers: Party, goal: Goal) {
+  shopping = @floors[floor].heading_for(:floor(floor))
+  if shopping < shoppers { fail Refusal.too_few(@floors[floor].name, shopping) }
+  @floors[floor].remove(:floor(floor), shoppers)
+  @floors[floor].add(goal, shoppers)
 }

@@ -3,8 +3,11 @@ import ./helpers { ask, mall_of, pair, play, values }
 test "floors are listed as they were described, until a reset" {
   var mall = mall_of("floor ground 0 exit; floor parking -1")
   expect ask(edit mall, "floor ground 3") == "error duplicate floor ground already exists"
-  expect ask(edit mall, "floors").lines()
-    == ["ok lines=2", "floor=ground level=0 exit=yes", "floor=parking level=-1 exit=no"]
+  expect ask(edit mall, "floors").lines() == [
+    "ok lines=2",
+    "floor=ground level=0 exit=yes shoppers=0 shopping=0",
+    "floor=parking level=-1 exit=no shoppers=0 shopping=0",
+  ]
 
   play(edit mall, "reset")
   expect ask(edit mall, "floors") == "ok lines=0"
@@ -40,4 +43,17 @@ test "a description that makes no sense is refused, and changes nothing" {
   var mall = mall_of(pair)
   expect ask(edit mall, request).starts_with("error {code} ")
   expect mall == mall_of(pair)
+}
+
+test "arrivals are counted on their floor, and only those who are shopping can be sent on" {
+  var mall = mall_of("{pair}; arrive f1 5 f1; arrive f1 2 f1; arrive f1 10 exit; arrive f0 1 f1")
+  expect values(mall, "floors", "shopping") == "0 7"
+  expect ask(edit mall, "send f1 8 exit") == "error too_few floor f1 has 7 shopping"
+  expect ask(edit mall, "arrive f1 8 roof") == "error not_found there is no floor roof"
+
+  play(edit mall, "send f1 3 exit; send f1 4 f0")
+  expect values(mall, "floors", "shopping") == "0 0"
+  expect values(mall, "floors", "shoppers") == "1 17"
+  expect values(mall, "count", "arrived") == "18"
+  expect values(mall, "count", "on_floors") == "18"
 }

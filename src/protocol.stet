@@ -2,28 +2,36 @@
 import ./escalator { Steps, max_steps, min_steps }
 import ./floor { Level, max_level }
 import ./landing { Capacity, Doorway, max_capacity, max_doorway, min_capacity }
+import ./mall { Party, max_party }
 import ./names { Name }
 import ./refusal { Refusal }
 
 pub type Request = command(Command) | query(Query)
 
+pub type NamedGoal = exit | floor(Name)
+
 pub type Command =
   | add_floor(Name, Level, has_exit: Bool)
   | add_landing(Name, floor: Name, Capacity, Doorway)
   | add_escalator(Name, from: Name, to: Name, Steps)
+  | arrive(floor: Name, Party, NamedGoal)
+  | send(floor: Name, Party, NamedGoal)
   | reset
 
-pub type Query = floors | landings | escalators | help
+pub type Query = floors | landings | escalators | count | help
 
 // How each request is written, for `help` and for a caller who gets one wrong.
 pub const forms: List<Text> = [
   "floor NAME LEVEL [exit]",
   "landing NAME FLOOR CAPACITY DOORWAY",
   "escalator NAME FROM_LANDING TO_LANDING STEPS",
+  "arrive FLOOR COUNT GOAL_FLOOR|exit",
+  "send FLOOR COUNT GOAL_FLOOR|exit",
   "reset",
   "floors",
   "landings",
   "escalators",
+  "count",
   "help",
 ]
 
@@ -49,10 +57,13 @@ pub fn parse(line: Str) -> Request {
         number(steps, "STEPS", min_steps, max_steps),
       )
     )
+    ["arrive", floor, count, to] => :command(:arrive(name(floor), party(count), goal(to)))
+    ["send", floor, count, to] => :command(:send(name(floor), party(count), goal(to)))
     ["reset"] => :command(:reset)
     ["floors"] => :query(:floors)
     ["landings"] => :query(:landings)
     ["escalators"] => :query(:escalators)
+    ["count"] => :query(:count)
     ["help"] => :query(:help)
     [verb, ..] => fail misuse_of(verb)
     [] => fail Refusal.unknown_command
@@ -67,6 +78,12 @@ fn misuse_of(verb: Str) -> Refusal {
 fn name(word: Str) -> Name { Name.of(word) else fail Refusal.bad_name }
 
 fn level_of(word: Str) -> Level { number(word, "LEVEL", -max_level, max_level) }
+
+fn party(word: Str) -> Party { number(word, "COUNT", 1, max_party) }
+
+fn goal(word: Str) -> NamedGoal {
+  if word == "exit" { :exit } else { :floor(name(word)) }
+}
 
 fn number(word: Str, what: Str, low: Int, high: Int) -> Int {
   claim if succeeds { low <= result <= high }

@@ -16,6 +16,8 @@ test "a number has to be in its range" {
     "landing a b 101 1",
     "landing a b 10 0",
     "escalator a b c 3",
+    "arrive a 0 exit",
+    "send a 1000001 exit",
     "floor a 99999999999999999999",
   )
   expect parse(line) fails :bad_number(_, _, _)

@@ -2,14 +2,15 @@
 import ./escalator { Escalator }
 import ./floor { Floor }
 import ./landing { Landing }
-import ./mall { Mall }
+import ./mall { FloorId, Mall }
 import ./protocol { Query }
 
 pub fn answer(mall: Mall, query: Query) -> Text {
   match query {
-    :floors => listing(mall.floors.map(floor => floor_line(floor)))
+    :floors => listing(floor_lines(mall))
     :landings => listing(mall.landings.map(landing => landing_line(mall, landing)))
     :escalators => listing(mall.escalators.map(escalator => escalator_line(mall, escalator)))
+    :count => count(mall)
     :help => listing(protocol.forms)
   }
 }
@@ -24,8 +25,20 @@ fn yes_or_no(is_so: Bool) -> Str {
   if is_so { "yes" } else { "no" }
 }
 
-fn floor_line(floor: Floor) -> Text {
+fn count(mall: Mall) -> Text {
+  "ok arrived={mall.arrived} on_floors={mall.floors.sum(floor => floor.headcount())}"
+    + " departed={mall.departed}"
+}
+
+fn floor_lines(mall: Mall) -> List<Text> {
+  var lines = List<Text>()
+  for id: FloorId, floor in mall.floors { lines.push(floor_line(id, floor)) }
+  lines
+}
+
+fn floor_line(id: FloorId, floor: Floor) -> Text {
   "floor={floor.name} level={floor.level} exit={yes_or_no(floor.has_exit)}"
+    + " shoppers={floor.headcount()} shopping={floor.heading_for(:floor(id))}"
 }
 
 fn landing_line(mall: Mall, landing: Landing) -> Text {

@@ -12,6 +12,7 @@ pub type Refusal =
   | not_found(Kind, Name)
   | too_many(Kind, limit: Int)
   | same_level
+  | too_few(floor: Name, shopping: Int)
 
 // The word after "error" is for programs, and the rest is for people.
 pub fn Refusal.reply(self) -> Text {
@@ -24,5 +25,6 @@ pub fn Refusal.reply(self) -> Text {
     :not_found(kind, name) => "error not_found there is no {kind.name} {name}"
     :too_many(kind, limit) => "error too_many a mall may have {limit} {kind.name}s"
     :same_level => "error same_level an escalator has to join two different levels"
+    :too_few(floor, shopping) => "error too_few floor {floor} has {shopping} shopping"
   }
 }
