@@ -13,6 +13,7 @@ pub fn run(edit mall: Mall, command: Command) -> Text {
       mall.add_escalator(name, mall.find_landing(from), mall.find_landing(to), steps)
     :arrive(floor, party, goal) => mall.arrive(mall.find_floor(floor), party, find_goal(mall, goal))
     :send(floor, party, goal) => mall.send(mall.find_floor(floor), party, find_goal(mall, goal))
+    :control(escalator, control) => mall.control(mall.find_escalator(escalator), control)
     :reset => mall = Mall()
   }
 

@@ -1,5 +1,5 @@
 // The whole state of a rehearsal. Other modules can read it, but only change it by these methods.
-import ./escalator { Escalator, Steps }
+import ./escalator { Control, Escalator, Steps }
 import ./floor { Floor, Goal, Level }
 import ./landing { Capacity, Doorway, Landing }
 import ./names { Name }
@@ -79,6 +79,12 @@ pub fn Mall.add_escalator(edit self, name: Name, from: LandingId, to: LandingId,
   rise = @floors[@landings[to].floor].level - @floors[@landings[from].floor].level
   if rise == 0 { fail Refusal.same_level }
   @escalators.push(Escalator(name, from, to, if rise > 0 { :up } else { :down }, steps))
+}
+
+// ## Escalators
+
+pub fn Mall.control(edit self, id: EscalatorId, control: Control) {
+  @escalators[id].control(control)
 }
 
 // ## Shoppers

@@ -1,5 +1,5 @@
 // Parses a line into a request, and checks each name and number as it comes in.
-import ./escalator { Steps, max_steps, min_steps }
+import ./escalator { Control, Steps, max_speed, max_steps, min_steps }
 import ./floor { Level, max_level }
 import ./landing { Capacity, Doorway, max_capacity, max_doorway, min_capacity }
 import ./mall { Party, max_party }
@@ -16,6 +16,7 @@ pub type Command =
   | add_escalator(Name, from: Name, to: Name, Steps)
   | arrive(floor: Name, Party, NamedGoal)
   | send(floor: Name, Party, NamedGoal)
+  | control(escalator: Name, Control)
   | reset
 
 pub type Query = floors | landings | escalators | count | help
@@ -27,6 +28,11 @@ pub const forms: List<Text> = [
   "escalator NAME FROM_LANDING TO_LANDING STEPS",
   "arrive FLOOR COUNT GOAL_FLOOR|exit",
   "send FLOOR COUNT GOAL_FLOOR|exit",
+  "stop ESCALATOR",
+  "start ESCALATOR",
+  "close ESCALATOR",
+  "open ESCALATOR",
+  "speed ESCALATOR SPEED",
   "reset",
   "floors",
   "landings",
@@ -59,6 +65,11 @@ pub fn parse(line: Str) -> Request {
     )
     ["arrive", floor, count, to] => :command(:arrive(name(floor), party(count), goal(to)))
     ["send", floor, count, to] => :command(:send(name(floor), party(count), goal(to)))
+    ["stop", escalator] => control(escalator, :stop)
+    ["start", escalator] => control(escalator, :start)
+    ["close", escalator] => control(escalator, :close)
+    ["open", escalator] => control(escalator, :open)
+    ["speed", escalator, speed] => control(escalator, :speed(number(speed, "SPEED", 1, max_speed)))
     ["reset"] => :command(:reset)
     ["floors"] => :query(:floors)
     ["landings"] => :query(:landings)
@@ -73,6 +84,10 @@ pub fn parse(line: Str) -> Request {
 fn misuse_of(verb: Str) -> Refusal {
   form = forms.first_where(each => each.cut(' ').0 == verb) else return :unknown_command
   :usage(form)
+}
+
+fn control(escalator: Str, action: Control) -> Request {
+  :command(:control(name(escalator), action))
 }
 
 fn name(word: Str) -> Name { Name.of(word) else fail Refusal.bad_name }

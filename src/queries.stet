@@ -1,5 +1,5 @@
 // Answers the requests that change nothing.
-import ./escalator { Escalator }
+import ./escalator { Escalator, Motion }
 import ./floor { Floor }
 import ./landing { Landing }
 import ./mall { FloorId, Mall }
@@ -49,5 +49,11 @@ fn landing_line(mall: Mall, landing: Landing) -> Text {
 fn escalator_line(mall: Mall, escalator: Escalator) -> Text {
   "escalator={escalator.name} from={mall.landings[escalator.from].name}"
     + " to={mall.landings[escalator.to].name} direction={escalator.direction.name}"
-    + " steps={escalator.steps}"
+    + " steps={escalator.steps} speed={escalator.speed} state={state_word(escalator.motion)}"
+    + " closed={yes_or_no(escalator.is_closed)}"
+}
+
+table state_word(motion: Motion) -> Str {
+  :running           => "running"
+  :emergency_stopped => "emergency_stopped"
 }
