@@ -4,6 +4,7 @@ import ./floor { Floor }
 import ./landing { Landing }
 import ./mall { FloorId, Mall }
 import ./protocol { Query }
+import ./routes { Routes }
 
 pub fn answer(mall: Mall, query: Query) -> Text {
   match query {
@@ -31,14 +32,17 @@ fn count(mall: Mall) -> Text {
 }
 
 fn floor_lines(mall: Mall) -> List<Text> {
+  routes = Routes(mall)
   var lines = List<Text>()
-  for id: FloorId, floor in mall.floors { lines.push(floor_line(id, floor)) }
+  for id: FloorId, floor in mall.floors { lines.push(floor_line(id, floor, routes)) }
   lines
 }
 
-fn floor_line(id: FloorId, floor: Floor) -> Text {
+fn floor_line(id: FloorId, floor: Floor, routes: Routes) -> Text {
+  lost = floor.groups.filter(group => not routes.has_route(group.goal, id))
   "floor={floor.name} level={floor.level} exit={yes_or_no(floor.has_exit)}"
     + " shoppers={floor.headcount()} shopping={floor.heading_for(:floor(id))}"
+    + " no_route={lost.sum(group => group.shoppers)}"
 }
 
 fn landing_line(mall: Mall, landing: Landing) -> Text {

@@ -1,0 +1,79 @@
+// Which way shoppers go. They take as few rides as they can, and then as few doorways. They go
+// around an escalator that's out of service, or queue for it if there's no way around.
+import graph
+import ./escalator { Escalator }
+import ./floor { Goal }
+import ./mall { FloorId, LandingId, Mall }
+
+// Each cost is more than a whole route can gather of the one above it.
+const doorway_cost: u32 = 1
+const ride_cost: u32 = 100
+const out_of_service_cost: u32 = 10_000
+
+// Only staff change what this depends on, so it stays right while time passes.
+pub type Routes {
+  floor_count: Size,  // The graph's nodes are the floors, and then the landings.
+  to_floors: List<graph.ShortestPaths>,
+  to_exit: graph.ShortestPaths,
+}
+
+pub fn Routes.new(mall: Mall) -> Routes {
+  floor_count = mall.floors.size
+
+  // Each search starts at a goal, so the edges point backward.
+  var edges = List<(Int, Int)>(), costs = List<u32>()
+  for at, landing in mall.landings {
+    edges.extend([(Int(landing.floor), floor_count + at), (floor_count + at, Int(landing.floor))])
+    costs.extend([doorway_cost, doorway_cost])
+  }
+
+  for escalator in mall.escalators {
+    edges.push((floor_count + Int(escalator.to), floor_count + Int(escalator.from)))
+    costs.push(cost_of(escalator))
+  }
+
+  network = graph.Network.from_edges(floor_count + mall.landings.size, edges)
+    else panic("every id is from this mall")
+  exits = List.filled_by(floor_count, at => at).filter(at => mall.floors[at].has_exit)
+  Routes {
+    floor_count,
+    to_floors: List.filled_by(floor_count, at => network.shortest_paths([at], costs)),
+    to_exit: network.shortest_paths(exits, costs),
+  }
+}
+
+fn cost_of(escalator: Escalator) -> u32 {
+  if escalator.is_in_service() { ride_cost } else { out_of_service_cost }
+}
+
+fn Routes.node(self, landing: LandingId) -> Size { @floor_count + Int(landing) }
+
+fn Routes.distance(self, goal: Goal, node: Size) -> Int? {
+  match goal {
+    :exit => @to_exit.cost(node)
+    :floor(floor) => @to_floors[Int(floor)].cost(node)
+  }
+}
+
+fn Routes.is_on_the_way(self, goal: Goal, from: Size, to: Size, cost: Int) -> Bool {
+  @distance(goal, from) is some(here)
+    and @distance(goal, to) is some(there)
+    and there + cost <= here
+}
+
+pub fn Routes.has_route(self, goal: Goal, floor: FloorId) -> Bool {
+  @distance(goal, Int(floor)) is not none
+}
+
+pub fn Routes.leads_onto_landing(self, goal: Goal, floor: FloorId, landing: LandingId) -> Bool {
+  @is_on_the_way(goal, Int(floor), @node(landing), doorway_cost)
+}
+
+// A shopper who has no route waits on the floor, where there's room.
+pub fn Routes.leads_onto_floor(self, goal: Goal, landing: LandingId, floor: FloorId) -> Bool {
+  not @has_route(goal, floor) or @is_on_the_way(goal, @node(landing), Int(floor), doorway_cost)
+}
+
+pub fn Routes.leads_onto_escalator(self, goal: Goal, escalator: Escalator) -> Bool {
+  @is_on_the_way(goal, @node(escalator.from), @node(escalator.to), cost_of(escalator))
+}
