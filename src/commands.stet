@@ -2,6 +2,7 @@
 import ./floor { Goal }
 import ./mall { Mall }
 import ./protocol { Command, NamedGoal }
+import ./simulation
 
 // Returns the reply.
 pub fn run(edit mall: Mall, command: Command) -> Text {
@@ -14,6 +15,10 @@ pub fn run(edit mall: Mall, command: Command) -> Text {
     :arrive(floor, party, goal) => mall.arrive(mall.find_floor(floor), party, find_goal(mall, goal))
     :send(floor, party, goal) => mall.send(mall.find_floor(floor), party, find_goal(mall, goal))
     :control(escalator, control) => mall.control(mall.find_escalator(escalator), control)
+    :step(seconds) => {
+      simulation.advance(edit mall, seconds)
+      return "ok time={mall.time}"
+    }
     :reset => mall = Mall()
   }
 

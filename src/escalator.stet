@@ -1,6 +1,8 @@
 // One escalator. Other modules can't write its fields, so its safety rules are all here.
+import ./floor { Goal }
 import ./mall { LandingId }
 import ./names { Name }
+import ./refusal { Refusal }
 
 pub const min_steps = 4
 pub const max_steps = 200
@@ -14,6 +16,9 @@ pub type Motion = running | emergency_stopped
 // What staff can do to an escalator.
 pub type Control = stop | start | close | open | speed(Speed)
 
+// A step holds one rider.
+pub data Rider { goal: Goal, steps_left: Int }
+
 pub type Escalator {
   pub readonly name: Name,
   pub readonly from: LandingId,
@@ -22,7 +27,8 @@ pub type Escalator {
   pub readonly steps: Steps,
   pub readonly speed: Speed = 2,
   pub readonly motion: Motion = :running,
-  pub readonly is_closed: Bool = false,  // A barrier keeps new riders off, but it may still run.
+  pub readonly is_closed: Bool = false,   // A barrier keeps new riders off, but it may still run.
+  pub readonly riders: List<Rider> = [],  // The one nearest the end is first.
 }
 
 pub fn Escalator.new(
@@ -40,12 +46,60 @@ pub fn Escalator.is_in_service(self) -> Bool {
   not @is_closed and @motion is not :emergency_stopped
 }
 
+pub fn Escalator.is_running(self) -> Bool { @motion is :running }
+
+pub fn Escalator.is_boarding(self) -> Bool { @is_running() and not @is_closed }
+
+// ## Controls
+
 pub fn Escalator.control(edit self, control: Control) {
   match control {
     :stop => @motion = :emergency_stopped
-    :start => @motion = :running
+    :start => @start()
     :close => @is_closed = true
     :open => @is_closed = false
     :speed(speed) => @speed = speed
   }
+}
+
+fn Escalator.start(edit self) {
+  if @is_running() { return }
+  @check_empty()
+  @motion = :running
+}
+
+fn Escalator.check_empty(self) {
+  if not @riders.is_empty() { fail Refusal.occupied(@name, @riders.size) }
+}
+
+// ## Riders
+
+pub fn Escalator.has_free_step(self) -> Bool { @is_boarding() and @boarding_step() <= @steps }
+
+// Each second brings out `speed` new steps. This is the first of them behind the last rider.
+fn Escalator.boarding_step(self) -> Int {
+  first_new = @steps - @speed + 1
+  if @riders.last() is some(last) { max(first_new, last.steps_left + 1) } else { first_new }
+}
+
+pub fn Escalator.board(edit self, goal: Goal) {
+  require @has_free_step()
+
+  @riders.push(Rider { goal, steps_left: @boarding_step() })
+}
+
+// How many riders it will have set down after that long, if it carries on as it is.
+pub fn Escalator.due_within(self, seconds: u8) -> Size {
+  if not @is_running() { return 0 }
+  @riders.find_where(rider => rider.steps_left > @speed * seconds) else @riders.size
+}
+
+// Runs for a second, and returns the riders that it sets down.
+pub fn Escalator.carry(edit self) -> List<Goal> {
+  if not @is_running() { return [] }
+  due = @due_within(1)
+  goals = @riders[..due].map(rider => rider.goal)
+  @riders.remove_range(0, due)
+  for edit rider in @riders { rider.steps_left -= @speed }
+  goals
 }

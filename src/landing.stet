@@ -1,5 +1,6 @@
 // The small space at an escalator's end. Escalators may share one, and each opens onto its floor
 // through a doorway.
+import ./floor { Goal }
 import ./mall { FloorId }
 import ./names { Name }
 
@@ -18,8 +19,21 @@ pub type Landing {
   pub readonly floor: FloorId,
   pub readonly capacity: Capacity,
   pub readonly doorway: Doorway,
+  pub readonly crowd: List<Goal> = [],  // One for each shopper, in the order that they came.
 }
 
 pub fn Landing.new(name: Name, floor: FloorId, capacity: Capacity, doorway: Doorway) -> Landing {
   Landing { name, floor, capacity, doorway }
 }
+
+pub fn Landing.half_capacity(self) -> Int { @capacity / 2 }
+
+pub fn Landing.room(self) -> Int { @capacity - @crowd.size }
+
+pub fn Landing.admit(edit self, shoppers: [Goal]) {
+  require shoppers.size <= @room()
+
+  @crowd.extend(shoppers)
+}
+
+pub fn Landing.remove(edit self, at: Size) -> Goal { @crowd.remove(at) }

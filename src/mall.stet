@@ -23,11 +23,14 @@ pub type Mall {
   pub readonly escalators: List<Escalator> = [],
   pub readonly arrived: Int = 0,
   pub readonly departed: Int = 0,
+  pub readonly time: Int = 0,  // Simulated seconds since the rehearsal began.
 }
 
 pub fn Mall.new() -> Mall { Mall {} }
 
-// ## Finding things by name
+pub fn Mall.tick(edit self) { @time += 1 }
+
+// ## Finding things
 
 pub fn Mall.find_floor(self, name: Name) -> FloorId {
   for id: FloorId, floor in @floors {
@@ -51,6 +54,23 @@ pub fn Mall.find_escalator(self, name: Name) -> EscalatorId {
   }
 
   fail Refusal.not_found(:escalator, name)
+}
+
+pub fn Mall.landing_ids(self) -> List<LandingId> {
+  List.filled_by(@landings.size, at => LandingId.at(@landings, at))
+}
+
+pub fn Mall.escalators_from(self, landing: LandingId) -> List<EscalatorId> {
+  @escalators_where(escalator => escalator.from == landing)
+}
+
+pub fn Mall.escalators_where(self, matches: fn(Escalator) -> Bool) -> List<EscalatorId> {
+  var ids = List<EscalatorId>()
+  for id: EscalatorId, escalator in @escalators {
+    if matches(escalator) { ids.push(id) }
+  }
+
+  ids
 }
 
 // ## Describing the mall
@@ -100,4 +120,38 @@ pub fn Mall.send(edit self, floor: FloorId, shoppers: Party, goal: Goal) {
   if shopping < shoppers { fail Refusal.too_few(@floors[floor].name, shopping) }
   @floors[floor].remove(:floor(floor), shoppers)
   @floors[floor].add(goal, shoppers)
+}
+
+// Everyone who wants to leave, and is on a floor that has an exit, does.
+pub fn Mall.depart(edit self) {
+  for edit floor in @floors {
+    leaving = floor.heading_for(:exit)
+    if floor.has_exit and leaving > 0 {
+      floor.remove(:exit, leaving)
+      @departed += leaving
+    }
+  }
+}
+
+pub fn Mall.step_onto_landing(edit self, id: LandingId, goal: Goal) {
+  @floors[@landings[id].floor].remove(goal, 1)
+  @landings[id].admit([goal])
+}
+
+// Here and in `board`, `at` is the shopper's place in the landing's crowd.
+pub fn Mall.step_onto_floor(edit self, id: LandingId, at: Size) {
+  goal = @landings[id].remove(at)
+  @floors[@landings[id].floor].add(goal, 1)
+}
+
+pub fn Mall.board(edit self, id: EscalatorId, at: Size) {
+  goal = @landings[@escalators[id].from].remove(at)
+  @escalators[id].board(goal)
+}
+
+// Runs the escalators that end at a landing for a second.
+pub fn Mall.carry_riders_to(edit self, id: LandingId) {
+  for edit escalator in @escalators {
+    if escalator.to == id { @landings[id].admit(escalator.carry()) }
+  }
 }

@@ -5,6 +5,7 @@ import ./landing { Capacity, Doorway, max_capacity, max_doorway, min_capacity }
 import ./mall { Party, max_party }
 import ./names { Name }
 import ./refusal { Refusal }
+import ./simulation { Seconds, max_seconds }
 
 pub type Request = command(Command) | query(Query)
 
@@ -17,6 +18,7 @@ pub type Command =
   | arrive(floor: Name, Party, NamedGoal)
   | send(floor: Name, Party, NamedGoal)
   | control(escalator: Name, Control)
+  | step(Seconds)
   | reset
 
 pub type Query = floors | landings | escalators | count | help
@@ -33,6 +35,7 @@ pub const forms: List<Text> = [
   "close ESCALATOR",
   "open ESCALATOR",
   "speed ESCALATOR SPEED",
+  "step SECONDS",
   "reset",
   "floors",
   "landings",
@@ -70,6 +73,7 @@ pub fn parse(line: Str) -> Request {
     ["close", escalator] => control(escalator, :close)
     ["open", escalator] => control(escalator, :open)
     ["speed", escalator, speed] => control(escalator, :speed(number(speed, "SPEED", 1, max_speed)))
+    ["step", count] => :command(:step(seconds(count)))
     ["reset"] => :command(:reset)
     ["floors"] => :query(:floors)
     ["landings"] => :query(:landings)
@@ -95,6 +99,8 @@ fn name(word: Str) -> Name { Name.of(word) else fail Refusal.bad_name }
 fn level_of(word: Str) -> Level { number(word, "LEVEL", -max_level, max_level) }
 
 fn party(word: Str) -> Party { number(word, "COUNT", 1, max_party) }
+
+fn seconds(word: Str) -> Seconds { number(word, "SECONDS", 1, max_seconds) }
 
 fn goal(word: Str) -> NamedGoal {
   if word == "exit" { :exit } else { :floor(name(word)) }

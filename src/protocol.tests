@@ -17,6 +17,9 @@ test "a number has to be in its range" {
     "landing a b 10 0",
     "escalator a b c 3",
     "arrive a 0 exit",
+    "step 0",
+    "step 601",
+    "speed a 4",
     "send a 1000001 exit",
     "floor a 99999999999999999999",
   )

@@ -27,7 +27,10 @@ fn yes_or_no(is_so: Bool) -> Str {
 }
 
 fn count(mall: Mall) -> Text {
-  "ok arrived={mall.arrived} on_floors={mall.floors.sum(floor => floor.headcount())}"
+  "ok time={mall.time} arrived={mall.arrived}"
+    + " on_floors={mall.floors.sum(floor => floor.headcount())}"
+    + " on_landings={mall.landings.sum(landing => landing.crowd.size)}"
+    + " riding={mall.escalators.sum(escalator => escalator.riders.size)}"
     + " departed={mall.departed}"
 }
 
@@ -47,14 +50,14 @@ fn floor_line(id: FloorId, floor: Floor, routes: Routes) -> Text {
 
 fn landing_line(mall: Mall, landing: Landing) -> Text {
   "landing={landing.name} floor={mall.floors[landing.floor].name} capacity={landing.capacity}"
-    + " doorway={landing.doorway}"
+    + " doorway={landing.doorway} shoppers={landing.crowd.size}"
 }
 
 fn escalator_line(mall: Mall, escalator: Escalator) -> Text {
   "escalator={escalator.name} from={mall.landings[escalator.from].name}"
     + " to={mall.landings[escalator.to].name} direction={escalator.direction.name}"
     + " steps={escalator.steps} speed={escalator.speed} state={state_word(escalator.motion)}"
-    + " closed={yes_or_no(escalator.is_closed)}"
+    + " closed={yes_or_no(escalator.is_closed)} riders={escalator.riders.size}"
 }
 
 table state_word(motion: Motion) -> Str {

@@ -13,6 +13,7 @@ pub type Refusal =
   | too_many(Kind, limit: Int)
   | same_level
   | too_few(floor: Name, shopping: Int)
+  | occupied(escalator: Name, riders: Int)
 
 // The word after "error" is for programs, and the rest is for people.
 pub fn Refusal.reply(self) -> Text {
@@ -26,5 +27,6 @@ pub fn Refusal.reply(self) -> Text {
     :too_many(kind, limit) => "error too_many a mall may have {limit} {kind.name}s"
     :same_level => "error same_level an escalator has to join two different levels"
     :too_few(floor, shopping) => "error too_few floor {floor} has {shopping} shopping"
+    :occupied(escalator, riders) => "error occupied escalator {escalator} has {riders} on it"
   }
 }

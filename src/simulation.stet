@@ -1,0 +1,74 @@
+// Moves the mall forward, a second at a time. Nothing here is random.
+import ./floor { Goal }
+import ./mall { EscalatorId, LandingId, Mall }
+import ./routes { Routes }
+
+pub const max_seconds = 600
+
+// How far one request may go. Other callers wait while it does.
+pub type Seconds = Int where 1 <= it <= max_seconds
+
+pub fn advance(edit mall: Mall, seconds: Seconds) {
+  routes = Routes(mall)
+  for _ in 0..seconds { run_second(edit mall, routes) }
+}
+
+fn run_second(edit mall: Mall, routes: Routes) {
+  mall.tick()
+  mall.depart()
+
+  landings = mall.landing_ids()
+  for landing in landings {
+    board_escalators(edit mall, routes, landing)
+    leave_by_doorway(edit mall, routes, landing)
+  }
+
+  for landing in landings { mall.carry_riders_to(landing) }
+
+  for landing in landings { enter_by_doorway(edit mall, routes, landing) }
+}
+
+fn board_escalators(edit mall: Mall, routes: Routes, landing: LandingId) {
+  for id in mall.escalators_from(landing) {
+    while mall.escalators[id].has_free_step() {
+      at = mall.landings[landing].crowd.find_where(
+        goal => routes.leads_onto_escalator(goal, mall.escalators[id])
+      ) else break
+      mall.board(id, at)
+    }
+  }
+}
+
+fn leave_by_doorway(edit mall: Mall, routes: Routes, id: LandingId) {
+  floor = mall.landings[id].floor
+  for _ in 0..mall.landings[id].doorway {
+    at = mall.landings[id].crowd.find_where(goal => routes.leads_onto_floor(goal, id, floor))
+      else return
+    mall.step_onto_floor(id, at)
+  }
+}
+
+// Shoppers stay on the floor until an escalator of theirs is taking riders. They leave half of the
+// landing free for those who are carried onto it, and have no choice.
+fn enter_by_doorway(edit mall: Mall, routes: Routes, id: LandingId) {
+  outlets = mall.escalators_from(id).filter(outlet => mall.escalators[outlet].is_boarding())
+  for _ in 0..mall.landings[id].doorway {
+    if mall.landings[id].crowd.size >= mall.landings[id].half_capacity() { return }
+    goal = next_to_enter(mall, routes, id, outlets) else return
+    mall.step_onto_landing(id, goal)
+  }
+}
+
+fn next_to_enter(mall: Mall, routes: Routes, id: LandingId, outlets: [EscalatorId]) -> Goal? {
+  floor = mall.landings[id].floor
+  for group in mall.floors[floor].groups {
+    if routes.leads_onto_landing(group.goal, floor, id)
+        and outlets.any(
+          outlet => routes.leads_onto_escalator(group.goal, mall.escalators[outlet])
+        ) {
+      return group.goal
+    }
+  }
+
+  none
+}

@@ -1,0 +1,48 @@
+import ./helpers { ask, mall_of, pair, play, tower, values }
+
+test "a shopper crosses a landing, rides step by step, and leaves the mall" {
+  var mall = mall_of("{pair}; arrive f1 1 exit")
+  expect ask(edit mall, "step 1") == "ok time=1"
+  expect values(mall, "landings", "shoppers") == "0 1"
+
+  // Twenty steps take ten seconds, the last of which ends on the landing.
+  for _ in 0..9 {
+    play(edit mall, "step 1")
+    expect values(mall, "escalators", "riders") == "0 1"
+  }
+
+  play(edit mall, "step 1")
+  expect values(mall, "landings", "shoppers") == "1 0"
+  play(edit mall, "step 1")
+  expect values(mall, "floors", "shoppers") == "1 0"
+  play(edit mall, "step 1")
+  expect ask(edit mall, "count")
+    == "ok time=13 arrived=1 on_floors=0 on_landings=0 riding=0 departed=1"
+}
+
+test "an escalator carries as many shoppers a second as its speed" {
+  speed = each(1, 2, 3)
+  var mall = mall_of("{pair}; speed west {speed}; arrive f1 999 exit; step 30")
+  before = mall.departed
+  play(edit mall, "step 10")
+  expect mall.departed - before == 10 * speed
+}
+
+test "shoppers stay on the floor that they wanted, or where they are if there's no route" {
+  mall = mall_of("{tower}; arrive f0 30 f3; arrive f0 5 f1; arrive f2 4 exit; step 90")
+  expect values(mall, "floors", "shopping") == "0 5 0 30"
+  expect values(mall, "floors", "shoppers") == "0 5 4 30"
+}
+
+test "shoppers cross a floor from one landing to another" {
+  mall = mall_of(
+    "{pair}; floor f2 2; landing far f1 12 4; landing top f2 12 4; escalator north far top 8;"
+      + "arrive f0 9 f2; step 40"
+  )
+  expect values(mall, "floors", "shopping") == "0 0 9"
+}
+
+test "a large group doesn't keep a small one waiting" {
+  mall = mall_of("{tower}; arrive f0 9999 f3; arrive f0 1 f1; step 15")
+  expect values(mall, "floors", "shopping") == "0 1 0 0"
+}
