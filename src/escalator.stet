@@ -103,3 +103,16 @@ pub fn Escalator.carry(edit self) -> List<Goal> {
   for edit rider in @riders { rider.steps_left -= @speed }
   goals
 }
+
+pub fn Escalator.has_walker_at_end(self) -> Bool {
+  not @is_running() and @riders.first() is some(first) and first.steps_left == 1
+}
+
+// On a stopped escalator, riders walk forward a step a second, and queue at the end. Returns the
+// one who steps off.
+pub fn Escalator.walk(edit self, has_room: Bool) -> Goal? {
+  if @is_running() { return none }
+  goal: Goal? = if has_room and @has_walker_at_end() { @riders.remove(0).goal } else { none }
+  for ahead, edit rider in @riders { rider.steps_left = max(rider.steps_left - 1, ahead + 1) }
+  goal
+}

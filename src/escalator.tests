@@ -1,4 +1,4 @@
-import ./helpers { ask, mall_of, pair, play, values }
+import ./helpers { ask, mall_of, pair, play, tower, values }
 
 test "stopping, closing and speed are separate controls" {
   var mall = mall_of("{pair}; stop east; close east; close west; speed east 3")
@@ -21,4 +21,22 @@ test "a closed escalator carries its riders off, and takes no more" {
   mall = mall_of("{pair}; arrive f0 50 f1; step 4; close east; step 30")
   expect values(mall, "escalators", "riders") == "0 0"
   expect values(mall, "floors", "shopping") == "0 6"
+}
+
+test "riders walk off a stopped escalator, and only then can it start" {
+  var mall = mall_of("{pair}; arrive f0 2 f1; step 2; stop east; step 17")
+  expect ask(edit mall, "start east") == "error occupied escalator east has 1 on it"
+
+  play(edit mall, "step 1")
+  expect values(mall, "escalators", "riders") == "0 0"
+  play(edit mall, "step 600")
+  expect values(mall, "escalators", "state") == "emergency_stopped running"
+  expect ask(edit mall, "start east") == "ok"
+}
+
+test "a full landing makes way for those who are walking off" {
+  mall = mall_of("{tower}; stop up2; arrive f0 15 f2; step 9; stop up1; step 30")
+  expect values(mall, "escalators", "riders") == "0 0 0"
+  expect values(mall, "landings", "shoppers") == "0 12 0 0"
+  expect values(mall, "floors", "shoppers") == "0 3 0 0"
 }

@@ -155,3 +155,12 @@ pub fn Mall.carry_riders_to(edit self, id: LandingId) {
     if escalator.to == id { @landings[id].admit(escalator.carry()) }
   }
 }
+
+// Gives those on the stopped escalators that end at a landing a second to walk.
+pub fn Mall.walk_riders_to(edit self, id: LandingId) {
+  for edit escalator in @escalators {
+    if escalator.to != id { continue }
+    goal = escalator.walk(@landings[id].room() > 0) else continue
+    @landings[id].admit([goal])
+  }
+}

@@ -21,9 +21,13 @@ fn run_second(edit mall: Mall, routes: Routes) {
   for landing in landings {
     board_escalators(edit mall, routes, landing)
     leave_by_doorway(edit mall, routes, landing)
+    make_way(edit mall, landing)
   }
 
-  for landing in landings { mall.carry_riders_to(landing) }
+  for landing in landings {
+    mall.carry_riders_to(landing)
+    mall.walk_riders_to(landing)
+  }
 
   for landing in landings { enter_by_doorway(edit mall, routes, landing) }
 }
@@ -45,6 +49,15 @@ fn leave_by_doorway(edit mall: Mall, routes: Routes, id: LandingId) {
     at = mall.landings[id].crowd.find_where(goal => routes.leads_onto_floor(goal, id, floor))
       else return
     mall.step_onto_floor(id, at)
+  }
+}
+
+// The last to reach a full landing steps out to let a walker off. Otherwise a stopped escalator
+// might never empty, and so could never start again.
+fn make_way(edit mall: Mall, id: LandingId) {
+  if mall.landings[id].room() > 0 { return }
+  if mall.escalators.any(escalator => escalator.to == id and escalator.has_walker_at_end()) {
+    mall.step_onto_floor(id, mall.landings[id].crowd.size - 1)
   }
 }
 
