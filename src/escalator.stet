@@ -11,7 +11,9 @@ pub const max_speed = 3
 pub type Steps = Int where min_steps <= it <= max_steps
 pub type Speed = Int where 1 <= it <= max_speed  // in steps a second
 pub type Direction = up | down
-pub type Motion = running | emergency_stopped
+
+// An escalator is held by the controller, which also releases it.
+pub type Motion = running | emergency_stopped | held
 
 // What staff can do to an escalator.
 pub type Control = stop | start | close | open | speed(Speed)
@@ -48,6 +50,8 @@ pub fn Escalator.is_in_service(self) -> Bool {
 
 pub fn Escalator.is_running(self) -> Bool { @motion is :running }
 
+pub fn Escalator.is_held(self) -> Bool { @motion is :held }
+
 pub fn Escalator.is_boarding(self) -> Bool { @is_running() and not @is_closed }
 
 // ## Controls
@@ -65,6 +69,18 @@ pub fn Escalator.control(edit self, control: Control) {
 fn Escalator.start(edit self) {
   if @is_running() { return }
   @check_empty()
+  @motion = :running
+}
+
+pub fn Escalator.hold(edit self) {
+  require @is_running()
+
+  @motion = :held
+}
+
+pub fn Escalator.release(edit self) {
+  require @is_held() and @riders.is_empty()
+
   @motion = :running
 }
 
@@ -90,7 +106,7 @@ pub fn Escalator.board(edit self, goal: Goal) {
 
 // How many riders it will have set down after that long, if it carries on as it is.
 pub fn Escalator.due_within(self, seconds: u8) -> Size {
-  if not @is_running() { return 0 }
+  if not @is_running() or seconds == 0 { return 0 }
   @riders.find_where(rider => rider.steps_left > @speed * seconds) else @riders.size
 }
 

@@ -107,6 +107,10 @@ pub fn Mall.control(edit self, id: EscalatorId, control: Control) {
   @escalators[id].control(control)
 }
 
+pub fn Mall.hold(edit self, id: EscalatorId) { @escalators[id].hold() }
+
+pub fn Mall.release(edit self, id: EscalatorId) { @escalators[id].release() }
+
 // ## Shoppers
 
 pub fn Mall.arrive(edit self, floor: FloorId, shoppers: Party, goal: Goal) {
@@ -147,6 +151,11 @@ pub fn Mall.step_onto_floor(edit self, id: LandingId, at: Size) {
 pub fn Mall.board(edit self, id: EscalatorId, at: Size) {
   goal = @landings[@escalators[id].from].remove(at)
   @escalators[id].board(goal)
+}
+
+// How many riders the running escalators will have set down on a landing after that long.
+pub fn Mall.due_at(self, id: LandingId, seconds: u8) -> Int {
+  @escalators.sum(escalator => if escalator.to == id { escalator.due_within(seconds) } else { 0 })
 }
 
 // Runs the escalators that end at a landing for a second.

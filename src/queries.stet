@@ -63,4 +63,5 @@ fn escalator_line(mall: Mall, escalator: Escalator) -> Text {
 table state_word(motion: Motion) -> Str {
   :running           => "running"
   :emergency_stopped => "emergency_stopped"
+  :held              => "held"
 }

@@ -1,4 +1,5 @@
 // Moves the mall forward, a second at a time. Nothing here is random.
+import ./controller
 import ./floor { Goal }
 import ./mall { EscalatorId, LandingId, Mall }
 import ./routes { Routes }
@@ -25,11 +26,14 @@ fn run_second(edit mall: Mall, routes: Routes) {
   }
 
   for landing in landings {
+    controller.protect(edit mall, routes, landing)
     mall.carry_riders_to(landing)
     mall.walk_riders_to(landing)
   }
 
   for landing in landings { enter_by_doorway(edit mall, routes, landing) }
+
+  controller.release_holds(edit mall, routes)
 }
 
 fn board_escalators(edit mall: Mall, routes: Routes, landing: LandingId) {

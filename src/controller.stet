@@ -1,0 +1,47 @@
+// Holds escalators before they overfill a landing, and releases them once it has cleared. A held
+// escalator stops emptying the landing behind it, which is how the holds spread upstream.
+import graph
+import ./crowding
+import ./escalator { Escalator }
+import ./mall { LandingId, Mall }
+import ./routes { Routes }
+
+// Holds the escalators that feed a landing, busiest first, until it's predicted to stay safe.
+pub fn protect(edit mall: Mall, routes: Routes, landing: LandingId) {
+  while crowding.predict(mall, routes, landing) is some(overflow) {
+    feeders = mall.escalators_where(escalator => escalator.to == landing and escalator.is_running())
+    busiest = feeders.min_by(id => -mall.escalators[id].due_within(overflow.seconds))
+      else panic("only a running escalator can overfill a landing")
+    mall.hold(busiest)
+  }
+}
+
+pub fn release_holds(edit mall: Mall, routes: Routes) {
+  ready = mall.escalators_where(escalator => escalator.is_held() and escalator.riders.is_empty())
+  if ready.is_empty() { return }
+
+  rings = rings_of_waiting(mall, routes)
+  for id in ready {
+    escalator = mall.escalators[id]
+    ahead = mall.landings[escalator.to]
+    has_cleared = ahead.crowd.size <= ahead.half_capacity()
+    is_gridlocked = is_awaited(mall, routes, escalator)
+      and rings.labels[Int(escalator.from)] == rings.labels[Int(escalator.to)]
+    if has_cleared or is_gridlocked { mall.release(id) }
+  }
+}
+
+// Held escalators can wait for each other in a ring, each for a landing that only the next one can
+// clear. They would wait forever. The landings of such a ring share a label.
+fn rings_of_waiting(mall: Mall, routes: Routes) -> graph.Components {
+  awaited =
+    mall.escalators_where(escalator => escalator.is_held() and is_awaited(mall, routes, escalator))
+  edges = awaited.map(id => (Int(mall.escalators[id].from), Int(mall.escalators[id].to)))
+  waiting =
+    graph.Graph.from_edges(mall.landings.size, edges) else panic("every id is from this mall")
+  waiting.strongly_connected_components()
+}
+
+fn is_awaited(mall: Mall, routes: Routes, escalator: Escalator) -> Bool {
+  mall.landings[escalator.from].crowd.any(goal => routes.leads_onto_escalator(goal, escalator))
+}

@@ -1,0 +1,67 @@
+import ./helpers { mall_of, pair, play, tower, values }
+
+// Each different list of the escalators' states over the next two minutes.
+fn changes_of_state(edit mall: Mall) -> List<Text> {
+  var states = List<Text>()
+  for _ in 0..120 {
+    states.push(values(mall, "escalators", "state"))
+    play(edit mall, "step 1")
+  }
+
+  states.dedup()
+  states
+}
+
+test "the escalators upstream of an emergency stop are held in turn, and released in turn" {
+  var mall = mall_of("{tower}; arrive f0 500 f3; step 60; stop up3")
+  expect changes_of_state(edit mall) == [
+    "running running emergency_stopped",
+    "running held emergency_stopped",
+    "held held emergency_stopped",
+  ]
+
+  play(edit mall, "start up3")
+  expect changes_of_state(edit mall)
+    == ["held held running", "held running running", "running running running"]
+}
+
+test "an escalator is held while its landing is still nearly empty" {
+  mall = mall_of("{tower}; stop up2; arrive f0 500 f3; step 13")
+  expect values(mall, "escalators", "state") == "held emergency_stopped running"
+  expect mall.landings[1].crowd.size == 5
+}
+
+test "a crowd that exactly fits holds nothing, and one more shopper does" {
+  (shoppers, state) = each((12, "running"), (13, "held"))
+  mall = mall_of("{tower}; stop up2; arrive f0 {shoppers} f3; step 60")
+  expect values(mall, "escalators", "state") == "{state} emergency_stopped running"
+}
+
+test "a small landing that drains as fast as it fills holds nothing" {
+  var mall = mall_of("{tower.replace("12 4", "4 2")}; arrive f0 500 f3")
+  expect changes_of_state(edit mall) == ["running running running"]
+}
+
+test "of two feeders, only the busier is held if that's enough" {
+  var mall = mall_of("{pair}; escalator north l0 l1 20; speed north 3")
+  play(edit mall, "landing side f0 12 4; escalator south side l1 20; close east; arrive f0 999 f1")
+  expect changes_of_state(edit mall)[1] == "running running held running"
+}
+
+test "escalators that are held for each other's landings don't wait forever" {
+  var mall = mall_of("{tower}; escalator down3 l3 l2 20; escalator down2 l2 l1 4; stop down2")
+  play(edit mall, "arrive f3 200 f1; step 60; arrive f0 200 f2; step 120")
+  expect values(mall, "landings", "shoppers") == "4 12 11 4"  // One made way for walkers.
+
+  // Now up2 waits for l2, which only down2 can clear, and down2 for l1, which only up2 can.
+  // So up2 is released, although l2 is still crowded.
+  play(edit mall, "start down2; step 1")
+  expect values(mall, "escalators", "state") == "held running running held held"
+  play(edit mall, "step 600; step 600")
+  expect values(mall, "floors", "shopping") == "0 200 200 0"
+}
+
+test "an emergency stop of a held escalator isn't released" {
+  mall = mall_of("{tower}; stop up2; arrive f0 50 f3; step 60; stop up1; start up2; step 600")
+  expect values(mall, "escalators", "state") == "emergency_stopped running running"
+}

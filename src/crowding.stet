@@ -1,0 +1,58 @@
+// Predicts how full one landing will get in the next few seconds, if no escalator stops or starts.
+import ./floor { Goal }
+import ./mall { LandingId, Mall }
+import ./routes { Routes }
+
+const lookahead_seconds: u8 = 5
+
+// The first moment at which a landing would be over its capacity.
+pub data Overflow { seconds: u8, shoppers: Int }
+
+pub fn predict(mall: Mall, routes: Routes, id: LandingId) -> Overflow? {
+  landing = mall.landings[id]
+
+  // Usually everyone would fit even if nobody left.
+  if mall.due_at(id, lookahead_seconds) <= landing.room() { return none }
+
+  var crowd = copy landing.crowd
+  for seconds in 1..=lookahead_seconds {
+    shoppers = crowd.size + mall.due_at(id, seconds) - mall.due_at(id, seconds - 1)
+    if shoppers > landing.capacity { return Overflow { seconds, shoppers } }
+    add_arrivals(edit crowd, mall, id, seconds)
+    remove_leavers(edit crowd, mall, routes, id)
+  }
+
+  none
+}
+
+fn add_arrivals(edit crowd: List<Goal>, mall: Mall, id: LandingId, second: u8) {
+  for escalator in mall.escalators {
+    if escalator.to != id { continue }
+    arriving = escalator.riders[escalator.due_within(second - 1)..escalator.due_within(second)]
+    for rider in arriving { crowd.push(rider.goal) }
+  }
+}
+
+// Takes out those who would leave the landing in one second.
+fn remove_leavers(edit crowd: List<Goal>, mall: Mall, routes: Routes, id: LandingId) {
+  for escalator in mall.escalators {
+    if escalator.from == id and escalator.is_boarding() {
+      remove_first(
+        edit crowd,
+        escalator.speed,
+        goal => routes.leads_onto_escalator(goal, escalator),
+      )
+    }
+  }
+
+  landing = mall.landings[id]
+  remove_first(
+    edit crowd,
+    landing.doorway,
+    goal => routes.leads_onto_floor(goal, id, landing.floor),
+  )
+}
+
+fn remove_first(edit crowd: List<Goal>, at_most: Int, is_leaving: fn(Goal) -> Bool) {
+  for _ in 0..at_most { _ = crowd.remove(crowd.find_where(is_leaving) else return) }
+}
