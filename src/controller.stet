@@ -1,8 +1,9 @@
 // Holds escalators before they overfill a landing, and releases them once it has cleared. A held
 // escalator stops emptying the landing behind it, which is how the holds spread upstream.
 import graph
+import ./cause
 import ./crowding
-import ./escalator { Escalator }
+import ./escalator { Escalator, Hold }
 import ./mall { LandingId, Mall }
 import ./routes { Routes }
 
@@ -12,7 +13,13 @@ pub fn protect(edit mall: Mall, routes: Routes, landing: LandingId) {
     feeders = mall.escalators_where(escalator => escalator.to == landing and escalator.is_running())
     busiest = feeders.min_by(id => -mall.escalators[id].due_within(overflow.seconds))
       else panic("only a running escalator can overfill a landing")
-    mall.hold(busiest)
+    reason = cause.of_hold(mall, routes, busiest, overflow)
+    mall.hold(busiest, Hold {
+      since: mall.time,
+      landing,
+      predicted: overflow.shoppers,
+      cause: reason,
+    })
   }
 }
 

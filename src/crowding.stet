@@ -5,8 +5,9 @@ import ./routes { Routes }
 
 const lookahead_seconds: u8 = 5
 
-// The first moment at which a landing would be over its capacity.
-pub data Overflow { seconds: u8, shoppers: Int }
+// The first moment at which a landing would be over its capacity. `waiting` has those who would
+// still be there from earlier seconds.
+pub data Overflow { seconds: u8, shoppers: Int, waiting: List<Goal> }
 
 pub fn predict(mall: Mall, routes: Routes, id: LandingId) -> Overflow? {
   landing = mall.landings[id]
@@ -17,7 +18,7 @@ pub fn predict(mall: Mall, routes: Routes, id: LandingId) -> Overflow? {
   var crowd = copy landing.crowd
   for seconds in 1..=lookahead_seconds {
     shoppers = crowd.size + mall.due_at(id, seconds) - mall.due_at(id, seconds - 1)
-    if shoppers > landing.capacity { return Overflow { seconds, shoppers } }
+    if shoppers > landing.capacity { return Overflow { seconds, shoppers, waiting: crowd } }
     add_arrivals(edit crowd, mall, id, seconds)
     remove_leavers(edit crowd, mall, routes, id)
   }

@@ -1,4 +1,5 @@
 // One escalator. Other modules can't write its fields, so its safety rules are all here.
+import ./cause { Cause }
 import ./floor { Goal }
 import ./mall { LandingId }
 import ./names { Name }
@@ -13,7 +14,10 @@ pub type Speed = Int where 1 <= it <= max_speed  // in steps a second
 pub type Direction = up | down
 
 // An escalator is held by the controller, which also releases it.
-pub type Motion = running | emergency_stopped | held
+pub type Motion = running | emergency_stopped(since: Int) | held(Hold)
+
+// What was known when an escalator was held: `landing` would have had `predicted` shoppers on it.
+pub data Hold { since: Int, landing: LandingId, predicted: Int, cause: Cause }
 
 // What staff can do to an escalator.
 pub type Control = stop | start | close | open | speed(Speed)
@@ -29,8 +33,8 @@ pub type Escalator {
   pub readonly steps: Steps,
   pub readonly speed: Speed = 2,
   pub readonly motion: Motion = :running,
-  pub readonly is_closed: Bool = false,   // A barrier keeps new riders off, but it may still run.
-  pub readonly riders: List<Rider> = [],  // The one nearest the end is first.
+  pub readonly closed_since: Int? = none,  // A barrier keeps new riders off, but it may still run.
+  pub readonly riders: List<Rider> = [],   // The one nearest the end is first.
 }
 
 pub fn Escalator.new(
@@ -43,25 +47,36 @@ pub fn Escalator.new(
   Escalator { name, from, to, direction, steps }
 }
 
+pub fn Escalator.is_closed(self) -> Bool { @closed_since is not none }
+
 // Whether staff are letting it be used.
 pub fn Escalator.is_in_service(self) -> Bool {
-  not @is_closed and @motion is not :emergency_stopped
+  not @is_closed() and @motion is not :emergency_stopped(_)
 }
 
 pub fn Escalator.is_running(self) -> Bool { @motion is :running }
 
-pub fn Escalator.is_held(self) -> Bool { @motion is :held }
+pub fn Escalator.is_held(self) -> Bool { @motion is :held(_) }
 
-pub fn Escalator.is_boarding(self) -> Bool { @is_running() and not @is_closed }
+pub fn Escalator.is_boarding(self) -> Bool { @is_running() and not @is_closed() }
+
+// When it was stopped, or else closed. It's none if it's taking riders.
+pub fn Escalator.blocked_since(self) -> Int? {
+  match @motion {
+    :emergency_stopped(since) => since
+    :held(hold) => hold.since
+    :running => @closed_since
+  }
+}
 
 // ## Controls
 
-pub fn Escalator.control(edit self, control: Control) {
+pub fn Escalator.control(edit self, control: Control, now: Int) {
   match control {
-    :stop => @motion = :emergency_stopped
+    :stop => if @motion is not :emergency_stopped(_) { @motion = :emergency_stopped(now) }
     :start => @start()
-    :close => @is_closed = true
-    :open => @is_closed = false
+    :close => if not @is_closed() { @closed_since = now }
+    :open => @closed_since = none
     :speed(speed) => @speed = speed
   }
 }
@@ -72,10 +87,10 @@ fn Escalator.start(edit self) {
   @motion = :running
 }
 
-pub fn Escalator.hold(edit self) {
+pub fn Escalator.hold(edit self, take hold: Hold) {
   require @is_running()
 
-  @motion = :held
+  @motion = :held(hold)
 }
 
 pub fn Escalator.release(edit self) {

@@ -1,5 +1,5 @@
 // The whole state of a rehearsal. Other modules can read it, but only change it by these methods.
-import ./escalator { Control, Escalator, Steps }
+import ./escalator { Control, Escalator, Hold, Steps }
 import ./floor { Floor, Goal, Level }
 import ./landing { Capacity, Doorway, Landing }
 import ./names { Name }
@@ -104,10 +104,10 @@ pub fn Mall.add_escalator(edit self, name: Name, from: LandingId, to: LandingId,
 // ## Escalators
 
 pub fn Mall.control(edit self, id: EscalatorId, control: Control) {
-  @escalators[id].control(control)
+  @escalators[id].control(control, @time)
 }
 
-pub fn Mall.hold(edit self, id: EscalatorId) { @escalators[id].hold() }
+pub fn Mall.hold(edit self, id: EscalatorId, hold: Hold) { @escalators[id].hold(hold) }
 
 pub fn Mall.release(edit self, id: EscalatorId) { @escalators[id].release() }
 

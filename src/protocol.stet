@@ -21,7 +21,7 @@ pub type Command =
   | step(Seconds)
   | reset
 
-pub type Query = floors | landings | escalators | count | help
+pub type Query = floors | landings | escalators | count | why(escalator: Name) | help
 
 // How each request is written, for `help` and for a caller who gets one wrong.
 pub const forms: List<Text> = [
@@ -41,6 +41,7 @@ pub const forms: List<Text> = [
   "landings",
   "escalators",
   "count",
+  "why ESCALATOR",
   "help",
 ]
 
@@ -79,6 +80,7 @@ pub fn parse(line: Str) -> Request {
     ["landings"] => :query(:landings)
     ["escalators"] => :query(:escalators)
     ["count"] => :query(:count)
+    ["why", escalator] => :query(:why(name(escalator)))
     ["help"] => :query(:help)
     [verb, ..] => fail misuse_of(verb)
     [] => fail Refusal.unknown_command

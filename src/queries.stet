@@ -1,5 +1,6 @@
 // Answers the requests that change nothing.
-import ./escalator { Escalator, Motion }
+import ./escalator { Escalator }
+import ./explain
 import ./floor { Floor }
 import ./landing { Landing }
 import ./mall { FloorId, Mall }
@@ -12,6 +13,10 @@ pub fn answer(mall: Mall, query: Query) -> Text {
     :landings => listing(mall.landings.map(landing => landing_line(mall, landing)))
     :escalators => listing(mall.escalators.map(escalator => escalator_line(mall, escalator)))
     :count => count(mall)
+    :why(escalator) => {
+      id = mall.find_escalator(escalator)
+      "ok state={explain.motion(mall, id, mall.escalators[id].motion)}"
+    }
     :help => listing(protocol.forms)
   }
 }
@@ -56,12 +61,7 @@ fn landing_line(mall: Mall, landing: Landing) -> Text {
 fn escalator_line(mall: Mall, escalator: Escalator) -> Text {
   "escalator={escalator.name} from={mall.landings[escalator.from].name}"
     + " to={mall.landings[escalator.to].name} direction={escalator.direction.name}"
-    + " steps={escalator.steps} speed={escalator.speed} state={state_word(escalator.motion)}"
-    + " closed={yes_or_no(escalator.is_closed)} riders={escalator.riders.size}"
-}
-
-table state_word(motion: Motion) -> Str {
-  :running           => "running"
-  :emergency_stopped => "emergency_stopped"
-  :held              => "held"
+    + " steps={escalator.steps} speed={escalator.speed}"
+    + " state={explain.state_word(escalator.motion)}"
+    + " closed={yes_or_no(escalator.is_closed())} riders={escalator.riders.size}"
 }

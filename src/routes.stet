@@ -77,3 +77,8 @@ pub fn Routes.leads_onto_floor(self, goal: Goal, landing: LandingId, floor: Floo
 pub fn Routes.leads_onto_escalator(self, goal: Goal, escalator: Escalator) -> Bool {
   @is_on_the_way(goal, @node(escalator.from), @node(escalator.to), cost_of(escalator))
 }
+
+// Whether the shopper would take this escalator if it were in service.
+pub fn Routes.would_use(self, goal: Goal, escalator: Escalator) -> Bool {
+  @is_on_the_way(goal, @node(escalator.from), @node(escalator.to), ride_cost)
+}

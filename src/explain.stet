@@ -1,0 +1,40 @@
+// Words the reason for a stop.
+import ./cause { Cause }
+import ./escalator { Hold, Motion }
+import ./mall { EscalatorId, Mall }
+
+// An escalator's state, followed by its reason if it's stopped.
+pub fn motion(mall: Mall, id: EscalatorId, state: Motion) -> Text {
+  reason = match state {
+    :running => ""
+    :emergency_stopped(since) => " " + origin(mall, Cause { origin: :emergency_stop(id), since })
+    :held(held) => " " + hold(mall, held)
+  }
+
+  "{state_word(state)}{reason}"
+}
+
+pub table state_word(state: Motion) -> Str {
+  :running              => "running"
+  :emergency_stopped(_) => "emergency_stopped"
+  :held(_)              => "held"
+}
+
+fn hold(mall: Mall, held: Hold) -> Text {
+  landing = mall.landings[held.landing]
+  chain = held.cause.chain.map(id => "{mall.escalators[id].name}").join(",")
+  "landing={landing.name} capacity={landing.capacity} predicted={held.predicted}"
+    + " {origin(mall, held.cause)} chain={chain}"
+}
+
+fn origin(mall: Mall, cause: Cause) -> Text {
+  what = match cause.origin {
+    :emergency_stop(id) => "emergency_stop source={mall.escalators[id].name}"
+    :closure(id) => "closure source={mall.escalators[id].name}"
+    :slow_escalator(id) => "slow_escalator source={mall.escalators[id].name}"
+    :narrow_doorway(id) => "narrow_doorway source={mall.landings[id].name}"
+    :small_landing(id) => "small_landing source={mall.landings[id].name}"
+  }
+
+  "cause={what} since={cause.since}"
+}
