@@ -19,6 +19,8 @@ pub fn run(edit mall: Mall, command: Command) -> Text {
       simulation.advance(edit mall, seconds)
       return "ok time={mall.time}"
     }
+    :set_direction(escalator, direction) =>
+      mall.set_direction(mall.find_escalator(escalator), direction)
     :reset => mall = Mall()
   }
 

@@ -87,6 +87,15 @@ fn Escalator.start(edit self) {
   @motion = :running
 }
 
+// A hold was for the landing that's now behind it, so that ends. A stop or a closure by staff
+// stays.
+pub fn Escalator.reverse(edit self) {
+  @check_empty()
+  swap(edit @from, edit @to)
+  @direction = if @direction is :up { :down } else { :up }
+  if @is_held() { @motion = :running }
+}
+
 pub fn Escalator.hold(edit self, take hold: Hold) {
   require @is_running()
 

@@ -40,3 +40,20 @@ test "a full landing makes way for those who are walking off" {
   expect values(mall, "landings", "shoppers") == "0 12 0 0"
   expect values(mall, "floors", "shoppers") == "0 3 0 0"
 }
+
+test "an escalator doesn't reverse until it's empty" {
+  var mall =
+    mall_of("{pair}; arrive f0 1 f1; step 3; direction east up; {each("start", "stop")} east")
+  expect ask(edit mall, "direction east down") == "error occupied escalator east has 1 on it"
+
+  play(edit mall, "step 30; direction east down")
+  expect values(mall, "escalators", "direction") == "down down"
+  expect values(mall, "escalators", "to") == "l0 l0"
+}
+
+test "reversing ends a hold, but not an emergency stop" {
+  var mall = mall_of("{tower}; stop up2; arrive f0 50 f3; step 60")
+  expect values(mall, "escalators", "state") == "held emergency_stopped running"
+  play(edit mall, "direction up1 down; direction up2 down")
+  expect values(mall, "escalators", "state") == "running emergency_stopped running"
+}

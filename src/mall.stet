@@ -1,5 +1,6 @@
 // The whole state of a rehearsal. Other modules can read it, but only change it by these methods.
-import ./escalator { Control, Escalator, Hold, Steps }
+import ./escalator { Control, Direction, Escalator, Hold, Steps }
+import ./exits
 import ./floor { Floor, Goal, Level }
 import ./landing { Capacity, Doorway, Landing }
 import ./names { Name }
@@ -105,6 +106,16 @@ pub fn Mall.add_escalator(edit self, name: Name, from: LandingId, to: LandingId,
 
 pub fn Mall.control(edit self, id: EscalatorId, control: Control) {
   @escalators[id].control(control, @time)
+}
+
+// Callers name the direction that they want, so two who ask at once don't undo each other.
+pub fn Mall.set_direction(edit self, id: EscalatorId, direction: Direction) {
+  if @escalators[id].direction == direction { return }
+  if exits.cut_off_by_reversing(self, id) is some(floor) {
+    fail Refusal.no_way_out(@floors[floor].name)
+  }
+
+  @escalators[id].reverse()
 }
 
 pub fn Mall.hold(edit self, id: EscalatorId, hold: Hold) { @escalators[id].hold(hold) }

@@ -5,8 +5,8 @@ test "floors are listed as they were described, until a reset" {
   expect ask(edit mall, "floor ground 3") == "error duplicate floor ground already exists"
   expect ask(edit mall, "floors").lines() == [
     "ok lines=2",
-    "floor=ground level=0 exit=yes shoppers=0 shopping=0 no_route=0",
-    "floor=parking level=-1 exit=no shoppers=0 shopping=0 no_route=0",
+    "floor=ground level=0 exit=yes shoppers=0 shopping=0 no_route=0 way_out=yes",
+    "floor=parking level=-1 exit=no shoppers=0 shopping=0 no_route=0 way_out=no",
   ]
 
   play(edit mall, "reset")

@@ -1,5 +1,5 @@
 // Parses a line into a request, and checks each name and number as it comes in.
-import ./escalator { Control, Steps, max_speed, max_steps, min_steps }
+import ./escalator { Control, Direction, Steps, max_speed, max_steps, min_steps }
 import ./floor { Level, max_level }
 import ./landing { Capacity, Doorway, max_capacity, max_doorway, min_capacity }
 import ./mall { Party, max_party }
@@ -19,6 +19,7 @@ pub type Command =
   | send(floor: Name, Party, NamedGoal)
   | control(escalator: Name, Control)
   | step(Seconds)
+  | set_direction(escalator: Name, Direction)
   | reset
 
 pub type Query = floors | landings | escalators | count | why(escalator: Name) | help
@@ -36,6 +37,7 @@ pub const forms: List<Text> = [
   "open ESCALATOR",
   "speed ESCALATOR SPEED",
   "step SECONDS",
+  "direction ESCALATOR up|down",
   "reset",
   "floors",
   "landings",
@@ -75,6 +77,8 @@ pub fn parse(line: Str) -> Request {
     ["open", escalator] => control(escalator, :open)
     ["speed", escalator, speed] => control(escalator, :speed(number(speed, "SPEED", 1, max_speed)))
     ["step", count] => :command(:step(seconds(count)))
+    ["direction", escalator, way] if Direction.from_name(way) is some(direction) =>
+      :command(:set_direction(name(escalator), direction))
     ["reset"] => :command(:reset)
     ["floors"] => :query(:floors)
     ["landings"] => :query(:landings)

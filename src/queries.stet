@@ -1,7 +1,7 @@
 // Answers the requests that change nothing.
 import ./escalator { Escalator }
+import ./exits
 import ./explain
-import ./floor { Floor }
 import ./landing { Landing }
 import ./mall { FloorId, Mall }
 import ./protocol { Query }
@@ -41,16 +41,18 @@ fn count(mall: Mall) -> Text {
 
 fn floor_lines(mall: Mall) -> List<Text> {
   routes = Routes(mall)
+  ways_out = exits.working_ways_out(mall)
   var lines = List<Text>()
-  for id: FloorId, floor in mall.floors { lines.push(floor_line(id, floor, routes)) }
-  lines
-}
+  for id: FloorId, floor in mall.floors {
+    lost = floor.groups.filter(group => not routes.has_route(group.goal, id))
+    lines.push(
+      "floor={floor.name} level={floor.level} exit={yes_or_no(floor.has_exit)}"
+        + " shoppers={floor.headcount()} shopping={floor.heading_for(:floor(id))}"
+        + " no_route={lost.sum(group => group.shoppers)} way_out={yes_or_no(ways_out[Int(id)])}"
+    )
+  }
 
-fn floor_line(id: FloorId, floor: Floor, routes: Routes) -> Text {
-  lost = floor.groups.filter(group => not routes.has_route(group.goal, id))
-  "floor={floor.name} level={floor.level} exit={yes_or_no(floor.has_exit)}"
-    + " shoppers={floor.headcount()} shopping={floor.heading_for(:floor(id))}"
-    + " no_route={lost.sum(group => group.shoppers)}"
+  lines
 }
 
 fn landing_line(mall: Mall, landing: Landing) -> Text {

@@ -14,6 +14,7 @@ pub type Refusal =
   | same_level
   | too_few(floor: Name, shopping: Int)
   | occupied(escalator: Name, riders: Int)
+  | no_way_out(floor: Name)
 
 // The word after "error" is for programs, and the rest is for people.
 pub fn Refusal.reply(self) -> Text {
@@ -28,5 +29,6 @@ pub fn Refusal.reply(self) -> Text {
     :same_level => "error same_level an escalator has to join two different levels"
     :too_few(floor, shopping) => "error too_few floor {floor} has {shopping} shopping"
     :occupied(escalator, riders) => "error occupied escalator {escalator} has {riders} on it"
+    :no_way_out(floor) => "error no_way_out floor {floor} would have no way to an exit"
   }
 }

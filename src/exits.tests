@@ -1,0 +1,47 @@
+import ./helpers { ask, mall_of, pair, play, tower, values }
+
+fn reply(script: Str, request: Str) -> Text {
+  var mall = mall_of(script)
+  ask(edit mall, request)
+}
+
+fn no_way_out(floor: Str) -> Text {
+  "error no_way_out floor {floor} would have no way to an exit"
+}
+
+test "the only way down can be reversed only while nobody depends on it" {
+  expect reply(pair, "direction west up") == "ok"
+
+  on_floor = "arrive f1 1 f1"
+  on_landing = "arrive f1 1 exit; step 1"
+  riding_toward_it = "arrive f0 1 f1; step 3"
+  shopper = each(on_floor, on_landing, riding_toward_it)
+  expect reply("{pair}; {shopper}", "direction west up") == no_way_out("f1")
+}
+
+test "stopping or closing the way out first doesn't get around the rule" {
+  verb = each("stop", "close")
+  expect reply("{pair}; arrive f1 1 f1; {verb} west", "direction west up") == no_way_out("f1")
+}
+
+test "another way out only helps if it's in service" {
+  spare = "{pair}; escalator spare l1 l0 20; arrive f1 1 f1"
+  expect reply(spare, "direction west up") == "ok"
+  expect reply("{spare}; {each("stop", "close")} spare", "direction west up") == no_way_out("f1")
+}
+
+test "a floor further up is protected, even while its own way down is stopped" {
+  downward = "{tower}; direction up1 down; direction up2 down; arrive f2 1 f2"
+  expect reply("{downward}; {each("start", "stop")} up2", "direction up1 up") == no_way_out("f2")
+}
+
+test "floors that are already cut off can be mended, one reversal at a time" {
+  var mall = mall_of("{tower}; arrive f1 1 exit; arrive f2 1 exit")
+  expect values(mall, "floors", "way_out") == "yes no no no"
+  play(edit mall, "direction up2 down; direction up1 down; step 30")
+  expect values(mall, "floors", "way_out") == "yes yes yes no"
+  expect mall.departed == 2
+
+  play(edit mall, "stop up2")
+  expect values(mall, "floors", "way_out") == "yes yes no no"
+}
