@@ -1,6 +1,7 @@
 // One escalator. Other modules can't write its fields, so its safety rules are all here.
 import ./cause { Cause }
 import ./floor { Goal }
+import ./journal { Change }
 import ./mall { LandingId }
 import ./names { Name }
 import ./refusal { Refusal }
@@ -71,29 +72,42 @@ pub fn Escalator.blocked_since(self) -> Int? {
 
 // ## Controls
 
-pub fn Escalator.control(edit self, control: Control, now: Int) {
+// Returns what changed, or none if it was that way already.
+pub fn Escalator.control(edit self, control: Control, now: Int) -> Change? {
   match control {
-    :stop => if @motion is not :emergency_stopped(_) { @motion = :emergency_stopped(now) }
-    :start => @start()
-    :close => if not @is_closed() { @closed_since = now }
-    :open => @closed_since = none
-    :speed(speed) => @speed = speed
+    :stop => {
+      if @motion is :emergency_stopped(_) { return none }
+      @motion = :emergency_stopped(now)
+      :motion(@motion)
+    }
+    :start => {
+      if @is_running() { return none }
+      @check_empty()
+      @motion = :running
+      :motion(:running)
+    }
+    :close => {
+      if @is_closed() { return none }
+      @closed_since = now
+      :closed
+    }
+    :open => {
+      if not @is_closed() { return none }
+      @closed_since = none
+      :opened
+    }
+    :speed(speed) => {
+      if @speed == speed { return none }
+      @speed = speed
+      :speed(speed)
+    }
   }
 }
 
-fn Escalator.start(edit self) {
-  if @is_running() { return }
-  @check_empty()
-  @motion = :running
-}
-
-// A hold was for the landing that's now behind it, so that ends. A stop or a closure by staff
-// stays.
 pub fn Escalator.reverse(edit self) {
   @check_empty()
   swap(edit @from, edit @to)
   @direction = if @direction is :up { :down } else { :up }
-  if @is_held() { @motion = :running }
 }
 
 pub fn Escalator.hold(edit self, take hold: Hold) {

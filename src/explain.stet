@@ -1,7 +1,20 @@
-// Words the reason for a stop.
+// Words what happened to an escalator, and why.
 import ./cause { Cause }
 import ./escalator { Hold, Motion }
+import ./journal { Event }
 import ./mall { EscalatorId, Mall }
+
+pub fn event(mall: Mall, happened: Event) -> Text {
+  change = match happened.change {
+    :motion(state) => motion(mall, happened.escalator, state)
+    :closed => "closed"
+    :opened => "opened"
+    :speed(speed) => "speed speed={speed}"
+    :reversed(direction) => "reversed direction={direction.name}"
+  }
+
+  "time={happened.time} escalator={mall.escalators[happened.escalator].name} change={change}"
+}
 
 // An escalator's state, followed by its reason if it's stopped.
 pub fn motion(mall: Mall, id: EscalatorId, state: Motion) -> Text {

@@ -2,6 +2,7 @@
 import ./escalator { Control, Direction, Escalator, Hold, Steps }
 import ./exits
 import ./floor { Floor, Goal, Level }
+import ./journal { Journal }
 import ./landing { Capacity, Doorway, Landing }
 import ./names { Name }
 import ./refusal { Refusal }
@@ -25,6 +26,7 @@ pub type Mall {
   pub readonly arrived: Int = 0,
   pub readonly departed: Int = 0,
   pub readonly time: Int = 0,  // Simulated seconds since the rehearsal began.
+  pub readonly journal: Journal = Journal(),
 }
 
 pub fn Mall.new() -> Mall { Mall {} }
@@ -105,7 +107,8 @@ pub fn Mall.add_escalator(edit self, name: Name, from: LandingId, to: LandingId,
 // ## Escalators
 
 pub fn Mall.control(edit self, id: EscalatorId, control: Control) {
-  @escalators[id].control(control, @time)
+  change = @escalators[id].control(control, @time) else return
+  @journal.record(@time, id, change)
 }
 
 // Callers name the direction that they want, so two who ask at once don't undo each other.
@@ -116,11 +119,21 @@ pub fn Mall.set_direction(edit self, id: EscalatorId, direction: Direction) {
   }
 
   @escalators[id].reverse()
+  @journal.record(@time, id, :reversed(direction))
+
+  // A hold was for the landing that's now behind it.
+  if @escalators[id].is_held() { @release(id) }
 }
 
-pub fn Mall.hold(edit self, id: EscalatorId, hold: Hold) { @escalators[id].hold(hold) }
+pub fn Mall.hold(edit self, id: EscalatorId, hold: Hold) {
+  @escalators[id].hold(hold)
+  @journal.record(@time, id, :motion(:held(hold)))
+}
 
-pub fn Mall.release(edit self, id: EscalatorId) { @escalators[id].release() }
+pub fn Mall.release(edit self, id: EscalatorId) {
+  @escalators[id].release()
+  @journal.record(@time, id, :motion(:running))
+}
 
 // ## Shoppers
 

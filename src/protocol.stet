@@ -22,7 +22,14 @@ pub type Command =
   | set_direction(escalator: Name, Direction)
   | reset
 
-pub type Query = floors | landings | escalators | count | why(escalator: Name) | help
+pub type Query =
+  | floors
+  | landings
+  | escalators
+  | count
+  | why(escalator: Name)
+  | events(after: Int)
+  | help
 
 // How each request is written, for `help` and for a caller who gets one wrong.
 pub const forms: List<Text> = [
@@ -44,6 +51,7 @@ pub const forms: List<Text> = [
   "escalators",
   "count",
   "why ESCALATOR",
+  "events [AFTER]",
   "help",
 ]
 
@@ -85,6 +93,8 @@ pub fn parse(line: Str) -> Request {
     ["escalators"] => :query(:escalators)
     ["count"] => :query(:count)
     ["why", escalator] => :query(:why(name(escalator)))
+    ["events"] => :query(:events(0))
+    ["events", after] => :query(:events(number(after, "AFTER", 0, Int.max_value())))
     ["help"] => :query(:help)
     [verb, ..] => fail misuse_of(verb)
     [] => fail Refusal.unknown_command

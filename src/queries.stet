@@ -7,6 +7,8 @@ import ./mall { FloorId, Mall }
 import ./protocol { Query }
 import ./routes { Routes }
 
+const events_per_reply = 100
+
 pub fn answer(mall: Mall, query: Query) -> Text {
   match query {
     :floors => listing(floor_lines(mall))
@@ -16,6 +18,11 @@ pub fn answer(mall: Mall, query: Query) -> Text {
     :why(escalator) => {
       id = mall.find_escalator(escalator)
       "ok state={explain.motion(mall, id, mall.escalators[id].motion)}"
+    }
+    :events(after) => {
+      events = mall.journal.after(after)
+      page = events.first_items(events_per_reply)
+      listing(page.map(event => "event={event.number} {explain.event(mall, event)}"))
     }
     :help => listing(protocol.forms)
   }
