@@ -29,6 +29,7 @@ pub type Query =
   | count
   | why(escalator: Name)
   | events(after: Int)
+  | forecast(Seconds)
   | help
 
 // How each request is written, for `help` and for a caller who gets one wrong.
@@ -52,6 +53,7 @@ pub const forms: List<Text> = [
   "count",
   "why ESCALATOR",
   "events [AFTER]",
+  "forecast SECONDS",
   "help",
 ]
 
@@ -95,6 +97,7 @@ pub fn parse(line: Str) -> Request {
     ["why", escalator] => :query(:why(name(escalator)))
     ["events"] => :query(:events(0))
     ["events", after] => :query(:events(number(after, "AFTER", 0, Int.max_value())))
+    ["forecast", count] => :query(:forecast(seconds(count)))
     ["help"] => :query(:help)
     [verb, ..] => fail misuse_of(verb)
     [] => fail Refusal.unknown_command

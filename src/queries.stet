@@ -2,6 +2,7 @@
 import ./escalator { Escalator }
 import ./exits
 import ./explain
+import ./forecast { Forecast }
 import ./landing { Landing }
 import ./mall { FloorId, Mall }
 import ./protocol { Query }
@@ -24,6 +25,7 @@ pub fn answer(mall: Mall, query: Query) -> Text {
       page = events.first_items(events_per_reply)
       listing(page.map(event => "event={event.number} {explain.event(mall, event)}"))
     }
+    :forecast(seconds) => listing(forecast_lines(mall, forecast.of(mall, seconds)))
     :help => listing(protocol.forms)
   }
 }
@@ -73,4 +75,16 @@ fn escalator_line(mall: Mall, escalator: Escalator) -> Text {
     + " steps={escalator.steps} speed={escalator.speed}"
     + " state={explain.state_word(escalator.motion)}"
     + " closed={yes_or_no(escalator.is_closed())} riders={escalator.riders.size}"
+}
+
+fn forecast_lines(mall: Mall, ahead: Forecast) -> List<Text> {
+  var lines = List<Text>()
+  for at, landing in mall.landings {
+    lines.push(
+      "landing={landing.name} capacity={landing.capacity} shoppers={landing.crowd.size}"
+        + " peak={ahead.peaks[at].shoppers} peak_time={ahead.peaks[at].time}"
+    )
+  }
+
+  lines + ahead.first_holds.map(event => explain.event(mall, event))
 }

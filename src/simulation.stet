@@ -14,7 +14,7 @@ pub fn advance(edit mall: Mall, seconds: Seconds) {
   for _ in 0..seconds { run_second(edit mall, routes) }
 }
 
-fn run_second(edit mall: Mall, routes: Routes) {
+pub fn run_second(edit mall: Mall, routes: Routes) {
   mall.tick()
   mall.depart()
 

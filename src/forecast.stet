@@ -1,0 +1,36 @@
+// Looks ahead by running a copy of the mall, so it's exact until a caller changes something.
+import ./journal { Event }
+import ./mall { EscalatorId, Mall }
+import ./routes { Routes }
+import ./simulation { Seconds }
+
+// A landing's largest crowd, and when it's first reached.
+pub data Peak { shoppers: Int, time: Int }
+
+pub data Forecast {
+  peaks: List<Peak>,         // One for each landing.
+  first_holds: List<Event>,  // One for each escalator that will be held, earliest first.
+}
+
+pub fn of(take mall: Mall, seconds: Seconds) -> Forecast {
+  routes = Routes(mall)
+  var peaks = mall.landings.map(landing => Peak { shoppers: landing.crowd.size, time: mall.time })
+  var first_holds = Map<EscalatorId, Event>()
+  for _ in 0..seconds {
+    seen = mall.journal.last_number
+    simulation.run_second(edit mall, routes)
+    for at, landing in mall.landings {
+      if landing.crowd.size > peaks[at].shoppers {
+        peaks[at] = Peak { shoppers: landing.crowd.size, time: mall.time }
+      }
+    }
+
+    for event in mall.journal.after(seen) {
+      if event.change is :motion(:held(_)) and not first_holds.has(event.escalator) {
+        first_holds[event.escalator] = event
+      }
+    }
+  }
+
+  Forecast { peaks, first_holds: first_holds.values() }
+}
