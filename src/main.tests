@@ -1,6 +1,7 @@
 // These tests run the real main on a simulated network and clock.
 import tasks
 import server/scenarios { checkpoint, send_sigterm, write_bytes }
+import ./helpers { pair }
 
 fn with_server(scenario: fn()) {
   scenarios.run(main, settings: ["--listen", "127.0.0.1:8090"], scenario)
@@ -42,6 +43,34 @@ test "of callers who describe the same floor at once, one succeeds" with scenari
   with_server(() => {
     replies = simulate(only: [], () => tasks.map_index(3, i => send("c{i}", "floor ground {i}\n")))
     expect replies.count(reply => reply == "ok\n") == 1
+  })
+}
+
+fn describe(script: Str) {
+  for line in script.split(';') { expect send("setup", "{line}\n") == "ok\n" }
+}
+
+test "of two callers who reverse the last two ways out at once, one is refused" with scenarios {
+  with_server(() => {
+    describe("{pair}; direction east down; arrive f1 5 f1")
+    replies = simulate(
+      only: [],
+      () => tasks.map(["east", "west"], name => send(name, "direction {name} up\n")),
+    )
+    expect replies.sorted() == ["error no_way_out floor f1 would have no way to an exit\n", "ok\n"]
+  })
+}
+
+test "callers who inject and step at once lose no shopper and no second" with scenarios {
+  with_server(() => {
+    describe(pair)
+    _ = simulate(
+      only: [],
+      () => tasks.map_index(3, i => send("c{i}", "arrive f1 10 exit\nstep 5\n")),
+    )
+    expect send("setup", "step 60\n") == "ok time=75\n"
+    expect send("setup", "count\n")
+      == "ok time=75 arrived=30 on_floors=0 on_landings=0 riding=0 departed=30\n"
   })
 }
 

@@ -1,0 +1,200 @@
+// Random rehearsals in random malls, held to the rules in NOTES.md after every command.
+import random { Rng }
+import ./escalator { Escalator }
+import ./helpers { ask, play }
+
+const floor_count = 4
+const landing_count = 6  // Landing i is on floor i % floor_count.
+
+// The landings are few and small, so that escalators share them and are often held.
+fn random_mall(edit rng: Rng) -> Mall {
+  var mall = Mall()
+  for i in 0..floor_count {
+    exit = if i == 0 or rng.below(8) == 0 { "exit" } else { "" }
+    play(edit mall, "floor f{i} {i} {exit}")
+  }
+
+  for i in 0..landing_count {
+    play(edit mall, "landing l{i} f{i % floor_count} {2 + rng.below(10)} {1 + rng.below(3)}")
+  }
+
+  wanted = 3 + rng.below(8)
+  while mall.escalators.size < wanted {
+    ends = "l{rng.below(landing_count)} l{rng.below(landing_count)}"
+    _ = ask(edit mall, "escalator e{mall.escalators.size} {ends} {4 + rng.below(12)}")
+  }
+
+  mall
+}
+
+fn random_command(edit rng: Rng, mall: Mall) -> Text {
+  escalator = "e{rng.below(mall.escalators.size)}"
+  goal = if rng.below(4) == 0 { "exit" } else { "f{rng.below(floor_count)}" }
+  match rng.below(24) {
+    0..=2 => "arrive f{rng.below(floor_count)} {1 + rng.below(40)} {goal}"
+    3 => "send f{rng.below(floor_count)} {1 + rng.below(5)} {goal}"
+    4 => "stop {escalator}"
+    5 | 6 => "start {escalator}"
+    7 => "close {escalator}"
+    8 | 9 => "open {escalator}"
+    10 => "speed {escalator} {1 + rng.below(3)}"
+    11 => "direction {escalator} {if rng.below(2) == 0 { "up" } else { "down" }}"
+    else => "step 1"
+  }
+}
+
+// Calls `check` with the mall before each command, the command, and the mall after it.
+fn rehearse(seed: u64, check: fn(Mall, Str, Mall)) -> Mall {
+  var rng = random.new(seed)
+  var mall = random_mall(edit rng)
+  for _ in 0..150 {
+    before = copy mall
+    command = random_command(edit rng, mall)
+    if ask(edit mall, command).starts_with("error") { expect mall == before }
+    check(before, command, mall)
+  }
+
+  mall
+}
+
+fn heading_for(mall: Mall, goal: Goal) -> Int {
+  mall.floors.sum(
+    floor => floor.groups.filter(group => group.goal == goal).sum(group => group.shoppers)
+  )
+    + mall.landings.sum(landing => landing.crowd.count(each => each == goal))
+    + mall.escalators.sum(escalator => escalator.riders.count(rider => rider.goal == goal))
+}
+
+// How many shoppers have each floor as their goal, and last, how many have left or want to.
+fn census(mall: Mall) -> List<Int> {
+  mall.floors.map(floor => heading_for(mall, :floor(mall.find_floor(floor.name) catch _ {
+    panic("no floor")
+  }))) + [heading_for(mall, :exit) + mall.departed]
+}
+
+test "no landing overfills, and no shopper is lost, doubled or swapped" (seed: u64) {
+  _ = rehearse(seed, (before, command, after) => {
+    expect after.landings.all(landing => landing.crowd.size <= landing.capacity)
+    expect census(after).sum() == after.arrived
+    if command == "step 1" { expect census(after) == census(before) }
+    for escalator in after.escalators {
+      taken = escalator.riders.map(rider => rider.steps_left)
+      expect Set.of(taken).size == taken.size and taken.is_sorted()
+      expect taken.all(step => 1 <= step <= escalator.steps)
+    }
+  })
+}
+
+test "escalators start and reverse only when empty, and emergency stops stay" (seed: u64) {
+  _ = rehearse(seed, (before, command, after) => {
+    for at, was in before.escalators {
+      now = after.escalators[at]
+      if was.motion is not :running and now.motion is :running { expect now.riders.is_empty() }
+      if was.to != now.to { expect was.riders.is_empty() }
+      is_restarted = command == "start {was.name}" and was.riders.is_empty()
+      stays = was.motion is :emergency_stopped(_) and not is_restarted
+      expect (now.motion is :emergency_stopped(_)) == (stays or command == "stop {was.name}")
+    }
+  })
+}
+
+test "a hold's cause is at its landing, or is that of the next escalator" (seed: u64) {
+  _ = rehearse(seed, (before, _, after) => {
+    for event in after.journal.after(before.journal.last_number) {
+      :motion(:held(hold)) = event.change else continue
+      expect hold.landing == after.escalators[event.escalator].to
+      expect hold.predicted > after.landings[hold.landing].capacity
+      expect hold.cause.chain.last() == event.escalator
+
+      outlets = after.escalators_from(hold.landing)
+      is_inherited = after.journal.after(0).any(
+        earlier => earlier.number < event.number
+          and outlets.has(earlier.escalator)
+          and earlier.change is :motion(:held(next))
+          and (next.cause.origin, next.cause.since) == (hold.cause.origin, hold.cause.since)
+      )
+      is_here = match hold.cause.origin {
+        :emergency_stop(id) =>
+          outlets.has(id) and after.escalators[id].motion == :emergency_stopped(hold.cause.since)
+        :closure(id) => outlets.has(id) and after.escalators[id].closed_since == hold.cause.since
+        :slow_escalator(id) => outlets.has(id) and before.escalators[id].motion is :running
+        :narrow_doorway(id) | :small_landing(id) => id == hold.landing
+      }
+
+      expect is_here or is_inherited
+    }
+  })
+}
+
+// A plain model: the floors from which these escalators lead to an exit.
+fn floors_with_way_out(mall: Mall, escalators: [Escalator], turned: Str) -> Set<Int> {
+  var safe = Set.of(List.filled_by(floor_count, i => i).filter(i => mall.floors[i].has_exit))
+  for _ in 0..floor_count {
+    for escalator in escalators {
+      var from = Int(escalator.from) % floor_count, to = Int(escalator.to) % floor_count
+      if escalator.name == turned { swap(edit from, edit to) }
+      if safe.has(to) { safe.add(from) }
+    }
+  }
+
+  safe
+}
+
+fn would_trap_someone(mall: Mall, name: Str) -> Bool {
+  var occupied = List.filled_by(floor_count, i => i).filter(i => mall.floors[i].groups.size > 0)
+  for at, landing in mall.landings {
+    if landing.crowd.size > 0 { occupied.push(at % floor_count) }
+  }
+
+  for each in mall.escalators {
+    if each.riders.size > 0 { occupied.push(Int(each.to) % floor_count) }
+  }
+
+  working = mall.escalators.filter(
+    each => each.name == name
+      or (each.closed_since is none and each.motion is not :emergency_stopped(_))
+  )
+  [working, mall.escalators].any(usable => {
+    lost = floors_with_way_out(mall, usable, "").difference(floors_with_way_out(mall, usable, name))
+    occupied.any(floor => lost.has(floor))
+  })
+}
+
+test "a reversal is refused exactly when it has riders or would trap someone" (seed: u64) {
+  _ = rehearse(seed, (_, command, mall) => {
+    if command == "step 1" and mall.time % 10 != 0 { return }
+    for escalator in mall.escalators {
+      var trial = copy mall
+      opposite = if escalator.direction is :up { "down" } else { "up" }
+      is_allowed = escalator.riders.is_empty() and not would_trap_someone(mall, escalator.name)
+      expect (ask(edit trial, "direction {escalator.name} {opposite}") == "ok") == is_allowed
+    }
+  })
+}
+
+test "once every escalator is back in service, everyone who has a route gets there" (seed: u64) {
+  var mall = rehearse(seed, (_, _, _) => {})
+  play(edit mall, "step 200")
+  for at in 0..mall.escalators.size {
+    if mall.escalators[at].motion is :emergency_stopped(_) { play(edit mall, "start e{at}") }
+    play(edit mall, "open e{at}")
+  }
+
+  var quiet_seconds = 0
+  while quiet_seconds < 3 {
+    play(edit mall, "step 1")
+    expect mall.time < 20_000
+    is_quiet = mall.landings.all(landing => landing.crowd.is_empty())
+      and mall.escalators.all(escalator => escalator.riders.is_empty())
+    quiet_seconds = if is_quiet { quiet_seconds + 1 } else { 0 }
+  }
+
+  expect total(mall, "shoppers") == total(mall, "shopping") + total(mall, "no_route")
+}
+
+fn total(mall: Mall, key: Str) -> Int {
+  helpers.values(mall, "floors", key)
+    .words()
+    .map(word => word.to_int() else panic("not a number"))
+    .sum()
+}
