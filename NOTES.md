@@ -13,4 +13,4 @@
 4. Every shopper is counted in exactly one place.
 5. Every stop is explained by its original cause.
 6. An emergency stop always works, and only staff can undo it.
-7. Nobody is stuck for good: while every escalator is in service, every shopper who has a route gets there.
+7. Nobody is stuck for good: riders always get off a stopped escalator, and while every escalator is in service, every shopper who has a route gets there.

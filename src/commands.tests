@@ -172,6 +172,19 @@ test "a reversal is refused exactly when it has riders or would trap someone" (s
   })
 }
 
+test "however long a crowd lasts, nobody is stranded on a stopped escalator" (seed: u64) {
+  var mall = rehearse(seed, (_, _, _) => {})
+  for from in 0..floor_count { play(edit mall, "arrive f{from} 9999 f{seed % floor_count}") }
+  play(edit mall, "step 200")
+
+  // At worst, ten full escalators of 15 steps empty onto one landing, a rider each second.
+  for escalator in mall.escalators {
+    if not escalator.is_running() and escalator.blocked_since() is some(since) {
+      expect escalator.riders.is_empty() or mall.time - since <= 150
+    }
+  }
+}
+
 test "once every escalator is back in service, everyone who has a route gets there" (seed: u64) {
   var mall = rehearse(seed, (_, _, _) => {})
   play(edit mall, "step 200")

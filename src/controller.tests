@@ -28,7 +28,7 @@ test "the escalators upstream of an emergency stop are held in turn, and release
 test "an escalator is held while its landing is still nearly empty" {
   mall = mall_of("{tower}; stop up2; arrive f0 500 f3; step 13")
   expect values(mall, "escalators", "state") == "held emergency_stopped running"
-  expect mall.landings[1].crowd.size == 5
+  expect mall.landings[1].crowd.size == 4
 }
 
 test "a crowd that exactly fits holds nothing, and one more shopper does" {

@@ -57,3 +57,9 @@ test "reversing ends a hold, but not an emergency stop" {
   play(edit mall, "direction up1 down; direction up2 down")
   expect values(mall, "escalators", "state") == "running emergency_stopped running"
 }
+
+test "a running escalator can't keep riders stranded on the stopped one beside it" {
+  var mall = mall_of("{pair.replace("l1 f1 12 4", "l1 f1 2 1")}; escalator twin l0 l1 4")
+  play(edit mall, "speed east 1; speed twin 1; arrive f0 9999 f1; step 15; stop east; step 25")
+  expect ask(edit mall, "start east") == "ok"
+}

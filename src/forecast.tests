@@ -8,7 +8,7 @@ test "a forecast gives each landing's peak and the holds to come, and changes no
   expect ask(edit mall, "forecast 60").lines() == [
     "ok lines=5",
     "landing=l0 capacity=12 shoppers=0 peak=6 peak_time=2",
-    "landing=l1 capacity=12 shoppers=0 peak=12 peak_time=20",
+    "landing=l1 capacity=12 shoppers=0 peak=12 peak_time=21",
     "landing=l2 capacity=12 shoppers=0 peak=0 peak_time=0",
     "landing=l3 capacity=12 shoppers=0 peak=0 peak_time=0",
     hold,

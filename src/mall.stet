@@ -189,11 +189,9 @@ pub fn Mall.carry_riders_to(edit self, id: LandingId) {
   }
 }
 
-// Gives those on the stopped escalators that end at a landing a second to walk.
-pub fn Mall.walk_riders_to(edit self, id: LandingId) {
-  for edit escalator in @escalators {
-    if escalator.to != id { continue }
-    goal = escalator.walk(@landings[id].room() > 0) else continue
-    @landings[id].admit([goal])
-  }
+// Gives those on a stopped escalator a second to walk.
+pub fn Mall.walk_riders(edit self, id: EscalatorId) {
+  to = @escalators[id].to
+  goal = @escalators[id].walk(@landings[to].room() > 0) else return
+  @landings[to].admit([goal])
 }

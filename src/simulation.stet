@@ -22,13 +22,13 @@ pub fn run_second(edit mall: Mall, routes: Routes) {
   for landing in landings {
     board_escalators(edit mall, routes, landing)
     leave_by_doorway(edit mall, routes, landing)
-    make_way(edit mall, landing)
   }
+
+  walk_off_stopped_escalators(edit mall)
 
   for landing in landings {
     controller.protect(edit mall, routes, landing)
     mall.carry_riders_to(landing)
-    mall.walk_riders_to(landing)
   }
 
   for landing in landings { enter_by_doorway(edit mall, routes, landing) }
@@ -56,13 +56,21 @@ fn leave_by_doorway(edit mall: Mall, routes: Routes, id: LandingId) {
   }
 }
 
-// The last to reach a full landing steps out to let a walker off. Otherwise a stopped escalator
-// might never empty, and so could never start again.
-fn make_way(edit mall: Mall, id: LandingId) {
-  if mall.landings[id].room() > 0 { return }
-  if mall.escalators.any(escalator => escalator.to == id and escalator.has_walker_at_end()) {
-    mall.step_onto_floor(id, mall.landings[id].crowd.size - 1)
+// Walkers get a landing's room before anyone is carried onto it, and those who were stopped first
+// go first. Otherwise a lasting crowd could strand them, and their escalator could never start.
+fn walk_off_stopped_escalators(edit mall: Mall) {
+  var stopped = mall.escalators_where(escalator => not escalator.is_running())
+  stopped.sort_by(id => mall.escalators[id].blocked_since() else panic("it's stopped"))
+  for id in stopped {
+    if mall.escalators[id].has_walker_at_end() { make_way(edit mall, mall.escalators[id].to) }
   }
+
+  for id in stopped { mall.walk_riders(id) }
+}
+
+// The last to reach a full landing steps out onto the floor.
+fn make_way(edit mall: Mall, id: LandingId) {
+  if mall.landings[id].room() == 0 { mall.step_onto_floor(id, mall.landings[id].crowd.size - 1) }
 }
 
 // Shoppers stay on the floor until an escalator of theirs is taking riders. They leave half of the
