@@ -18,32 +18,31 @@ pub fn run_second(edit mall: Mall, routes: Routes) {
   mall.tick()
   mall.depart()
 
-  landings = mall.landing_ids()
-  for landing in landings {
-    board_escalators(edit mall, routes, landing)
-    leave_by_doorway(edit mall, routes, landing)
+  for id in mall.escalators_where(escalator => escalator.is_boarding()) {
+    board(edit mall, routes, id)
   }
 
+  for landing in mall.landing_ids() { leave_by_doorway(edit mall, routes, landing) }
   walk_off_stopped_escalators(edit mall)
 
-  for landing in landings {
+  for landing in Set.of(mall.escalators.map(escalator => escalator.to)) {
     controller.protect(edit mall, routes, landing)
     mall.carry_riders_to(landing)
   }
 
-  for landing in landings { enter_by_doorway(edit mall, routes, landing) }
+  for landing in Set.of(mall.escalators.map(escalator => escalator.from)) {
+    enter_by_doorway(edit mall, routes, landing)
+  }
 
   controller.release_holds(edit mall, routes)
 }
 
-fn board_escalators(edit mall: Mall, routes: Routes, landing: LandingId) {
-  for id in mall.escalators_from(landing) {
-    while mall.escalators[id].has_free_step() {
-      at = mall.landings[landing].crowd.find_where(
-        goal => routes.leads_onto_escalator(goal, mall.escalators[id])
-      ) else break
-      mall.board(id, at)
-    }
+fn board(edit mall: Mall, routes: Routes, id: EscalatorId) {
+  while mall.escalators[id].has_free_step() {
+    escalator = mall.escalators[id]
+    crowd = mall.landings[escalator.from].crowd
+    at = crowd.find_where(goal => routes.leads_onto_escalator(goal, escalator)) else return
+    mall.board(id, at)
   }
 }
 

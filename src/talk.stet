@@ -34,6 +34,10 @@ pub fn handle_connection(edit connection: listener.Connection) {
     }
 
     connection.send("{reply}\n")
+
+    // A caller who sends many long steps together has to take turns with the others.
+    connection.flush()
+    if not tasks.yield_now() { return }
   }
 }
 

@@ -1,8 +1,80 @@
-// Checks the built server, for what a simulation can't show: real sockets, speed and memory.
+// Checks the built server, for what a simulation can't show: real sockets, many callers, and the
+// largest mall that's allowed.
 import exec
 import net
 import settings
 import unix
+
+// Sends a request that has to succeed, and returns the whole reply.
+fn ask(client: net.Conn, request: Str) -> Text {
+  client.add("{request}\n".bytes)
+  reply = read_reply(client)
+  if not reply.starts_with("ok") { panic("{request}: {reply}") }
+  reply
+}
+
+fn read_reply(client: net.Conn) -> Text {
+  var reply = ""
+  while reply.count("\n") < 1 + numbers(reply, "lines").sum() {
+    reply.add((client.next() else panic("the server hung up")).utf8_lossy())
+  }
+
+  reply
+}
+
+fn numbers(reply: Str, key: Str) -> List<Int> {
+  reply.words().filter_map(word => word.strip_prefix("{key}=")?.to_int())
+}
+
+// Each floor has escalators to four others, and narrow doorways where they arrive.
+fn describe_largest_mall(client: net.Conn) {
+  for i in 0..32 {
+    _ = ask(client, "floor f{i} {i} {if i == 0 { "exit" } else { "" }}")
+  }
+
+  for i in 0..256 {
+    _ = ask(client, "landing start{i} f{i % 32} 100 20")
+    _ = ask(client, "landing end{i} f{(i + 1 + i / 64 * 7) % 32} 100 1")
+    _ = ask(client, "escalator e{i} start{i} end{i} 200")
+    _ = ask(client, "speed e{i} {1 + i % 3}")
+  }
+}
+
+fn rehearse_largest_crowd(client: net.Conn) {
+  _ = ask(client, "direction e0 down")
+  for from in 0..32 {
+    for to in 0..32 { _ = ask(client, "arrive f{from} 1000000 f{to}") }
+    _ = ask(client, "send f{from} 1000000 exit")
+  }
+
+  for request in ["step 600", "stop e1", "close e2", "step 600", "start e1", "open e2", "why e5"] {
+    _ = ask(client, request)
+  }
+
+  for (request, lines) in [
+    ("floors", 32),
+    ("landings", 512),
+    ("escalators", 256),
+    ("events", 100),
+  ] {
+    if numbers(ask(client, request), "lines") != [lines] { panic("{request} has the wrong size") }
+  }
+
+  peaks = numbers(ask(client, "forecast 600"), "peak")
+  if peaks.size != 512 or peaks.any(peak => peak > 100) { panic("the forecast is unsafe") }
+
+  count = ask(client, "count")
+  found = ["on_floors", "on_landings", "riding", "departed"].sum(key => numbers(count, key).sum())
+  if found != 32 * 32 * 1_000_000 { panic("shoppers were lost: {count}") }
+}
+
+fn step_from_many_callers(port: net.Port) {
+  var clients = List<net.Conn>()
+  for _ in 0..100 { clients.push(net.connect("127.0.0.1", port)) }
+  for client in clients { client.add("step 1\n".bytes) }
+  times = clients.flat_map(client => numbers(read_reply(client), "time"))
+  if times.sorted() != List.filled_by(100, i => 1201 + i) { panic("the steps overlapped") }
+}
 
 fn main() {
   program = Env.get("PROGRAM") else panic("PROGRAM isn't set")
@@ -13,8 +85,9 @@ fn main() {
   if Exec.stream(server, :output)?.next() is none { panic("the server didn't start") }
 
   client = net.connect("127.0.0.1", port)
-  client.add("floor ground 0 exit\n".bytes)
-  if (client.next() else []).utf8_lossy() != "ok\n" { panic("the floor was refused") }
+  describe_largest_mall(client)
+  rehearse_largest_crowd(client)
+  step_from_many_callers(port)
 
   // On Windows, :term is a kill.
   stopped = exec.stop(server, :term, 10s)
