@@ -24,7 +24,7 @@ pub fn protect(edit mall: Mall, routes: Routes, landing: LandingId) {
 }
 
 pub fn release_holds(edit mall: Mall, routes: Routes) {
-  ready = mall.escalators_where(escalator => escalator.is_held() and escalator.riders.is_empty())
+  ready = mall.escalators_where(escalator => escalator.can_be_released())
   if ready.is_empty() { return }
 
   rings = rings_of_waiting(mall, routes)

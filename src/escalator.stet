@@ -37,6 +37,19 @@ pub type Escalator {
   pub readonly closed_since: Int? = none,  // A barrier keeps new riders off, but it may still run.
   pub readonly riders: List<Rider> = [],   // The one nearest the end is first.
 }
+  // An escalator never starts or reverses with anyone on it.
+  claim every method {
+    if not (old @riders).is_empty() {
+      (old @motion is :running or @motion is not :running)
+        and @from == old @from
+        and @to == old @to
+        and @direction == old @direction
+    }
+  }
+  // Nothing but staff's controls ends an emergency stop.
+  claim every method except [control] {
+    if old @motion is :emergency_stopped(_) { @motion == old @motion }
+  }
 
 pub fn Escalator.new(
   name: Name,
@@ -74,6 +87,11 @@ pub fn Escalator.blocked_since(self) -> Int? {
 
 // Returns what changed, or none if it was that way already.
 pub fn Escalator.control(edit self, control: Control, now: Int) -> Change? {
+  // An emergency stop is never refused, and only `start` ends it, which works once it's empty.
+  claim if control is :stop { succeeds and @motion is :emergency_stopped(_) }
+  claim if control is not :start and old @motion is :emergency_stopped(_) { @motion == old @motion }
+  claim if control is :start and (old @riders).is_empty() { succeeds and @motion is :running }
+
   match control {
     :stop => {
       if @motion is :emergency_stopped(_) { return none }
@@ -105,6 +123,11 @@ pub fn Escalator.control(edit self, control: Control, now: Int) -> Change? {
 }
 
 pub fn Escalator.reverse(edit self) {
+  claim succeeds == (old @riders).is_empty()
+  claim if succeeds {
+    @from == old @to and @to == old @from and @direction != old @direction
+  }
+
   @check_empty()
   swap(edit @from, edit @to)
   @direction = if @direction is :up { :down } else { :up }
@@ -116,10 +139,13 @@ pub fn Escalator.hold(edit self, take hold: Hold) {
   @motion = :held(hold)
 }
 
-pub fn Escalator.release(edit self) {
-  require @is_held() and @riders.is_empty()
+pub fn Escalator.can_be_released(self) -> Bool { @is_held() and @riders.is_empty() }
 
+// Returns whether it ended a hold.
+pub fn Escalator.release(edit self) -> Bool {
+  if not @can_be_released() { return false }
   @motion = :running
+  true
 }
 
 fn Escalator.check_empty(self) {

@@ -121,8 +121,8 @@ pub fn Mall.set_direction(edit self, id: EscalatorId, direction: Direction) {
   @escalators[id].reverse()
   @journal.record(@time, id, :reversed(direction))
 
-  // A hold was for the landing that's now behind it.
-  if @escalators[id].is_held() { @release(id) }
+  // Any hold was for the landing that's now behind it.
+  @release(id)
 }
 
 pub fn Mall.hold(edit self, id: EscalatorId, hold: Hold) {
@@ -131,8 +131,7 @@ pub fn Mall.hold(edit self, id: EscalatorId, hold: Hold) {
 }
 
 pub fn Mall.release(edit self, id: EscalatorId) {
-  @escalators[id].release()
-  @journal.record(@time, id, :motion(:running))
+  if @escalators[id].release() { @journal.record(@time, id, :motion(:running)) }
 }
 
 // ## Shoppers
