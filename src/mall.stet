@@ -28,6 +28,15 @@ pub type Mall {
   pub readonly time: Int = 0,  // Simulated seconds since the rehearsal began.
   pub readonly journal: Journal = Journal(),
 }
+  // Every shopper who has arrived is counted in exactly one place.
+  claim @arrived
+    == @floors.sum(floor => floor.groups.sum(group => group.shoppers))
+      + @landings.sum(landing => landing.crowd.size)
+      + @escalators.sum(escalator => escalator.riders.size)
+      + @departed
+  // The totals can't be adjusted to hide a shopper who was lost or doubled.
+  claim every method except [arrive] { @arrived == old @arrived }
+  claim every method except [depart] { @departed == old @departed }
 
 pub fn Mall.new() -> Mall { Mall {} }
 
@@ -137,6 +146,8 @@ pub fn Mall.release(edit self, id: EscalatorId) {
 // ## Shoppers
 
 pub fn Mall.arrive(edit self, floor: FloorId, shoppers: Party, goal: Goal) {
+  claim @arrived == old @arrived + shoppers
+
   @floors[floor].add(goal, shoppers)
   @arrived += shoppers
 }
