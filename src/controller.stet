@@ -9,6 +9,8 @@ import ./routes { Routes }
 
 // Holds the escalators that feed a landing, busiest first, until it's predicted to stay safe.
 pub fn protect(edit mall: Mall, routes: Routes, landing: LandingId) {
+  claim mall.has_room_for_next_riders(landing)
+
   while crowding.predict(mall, routes, landing) is some(overflow) {
     feeders = mall.escalators_where(escalator => escalator.to == landing and escalator.is_running())
     busiest = feeders.min_by(id => -mall.escalators[id].due_within(overflow.seconds))

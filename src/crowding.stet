@@ -10,6 +10,8 @@ const lookahead_seconds: u8 = 5
 pub data Overflow { seconds: u8, shoppers: Int, waiting: List<Goal> }
 
 pub fn predict(mall: Mall, routes: Routes, id: LandingId) -> Overflow? {
+  claim if result is none { mall.has_room_for_next_riders(id) }
+
   landing = mall.landings[id]
 
   // Usually everyone would fit even if nobody left.

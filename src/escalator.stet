@@ -174,8 +174,14 @@ pub fn Escalator.due_within(self, seconds: u8) -> Size {
   @riders.find_where(rider => rider.steps_left > @speed * seconds) else @riders.size
 }
 
+pub fn Escalator.due_at(self, landing: LandingId, seconds: u8) -> Size {
+  if @to == landing { @due_within(seconds) } else { 0 }
+}
+
 // Runs for a second, and returns the riders that it sets down.
 pub fn Escalator.carry(edit self) -> List<Goal> {
+  claim result.size == (old self).due_within(1)
+
   if not @is_running() { return [] }
   due = @due_within(1)
   goals = @riders[..due].map(rider => rider.goal)

@@ -21,6 +21,8 @@ pub type Landing {
   pub readonly doorway: Doorway,
   pub readonly crowd: List<Goal> = [],  // One for each shopper, in the order that they came.
 }
+  // A landing never holds more than is safe.
+  claim @crowd.size <= @capacity
 
 pub fn Landing.new(name: Name, floor: FloorId, capacity: Capacity, doorway: Doorway) -> Landing {
   Landing { name, floor, capacity, doorway }
@@ -31,7 +33,7 @@ pub fn Landing.half_capacity(self) -> Int { @capacity / 2 }
 pub fn Landing.room(self) -> Int { @capacity - @crowd.size }
 
 pub fn Landing.admit(edit self, shoppers: [Goal]) {
-  require shoppers.size <= @room()
+  proved require shoppers.size <= @room()
 
   @crowd.extend(shoppers)
 }

@@ -171,7 +171,13 @@ pub fn Mall.depart(edit self) {
   }
 }
 
+pub spec fn Mall.has_room(self, id: LandingId, shoppers: Int) -> Bool {
+  Int(id) < @landings.size and @landings[id].crowd.size + shoppers <= @landings[id].capacity
+}
+
 pub fn Mall.step_onto_landing(edit self, id: LandingId, goal: Goal) {
+  proved require @has_room(id, 1)
+
   @floors[@landings[id].floor].remove(goal, 1)
   @landings[id].admit([goal])
 }
@@ -189,12 +195,21 @@ pub fn Mall.board(edit self, id: EscalatorId, at: Size) {
 
 // How many riders the running escalators will have set down on a landing after that long.
 pub fn Mall.due_at(self, id: LandingId, seconds: u8) -> Int {
-  @escalators.sum(escalator => if escalator.to == id { escalator.due_within(seconds) } else { 0 })
+  @escalators.sum(escalator => escalator.due_at(id, seconds))
 }
 
-// Runs the escalators that end at a landing for a second.
+pub spec fn Mall.has_room_for_next_riders(self, id: LandingId) -> Bool {
+  @has_room(id, @escalators.sum(escalator => escalator.due_at(id, 1)))
+}
+
+// Runs the escalators that end at a landing for a second. They set their riders down whether or not
+// there's room, so enough of them have to have been held first.
 pub fn Mall.carry_riders_to(edit self, id: LandingId) {
-  for edit escalator in @escalators {
+  proved require @has_room_for_next_riders(id)
+
+  for at, edit escalator in @escalators {
+    invariant @has_room(id, (old @escalators)[at..].sum(each => each.due_at(id, 1)))
+
     if escalator.to == id { @landings[id].admit(escalator.carry()) }
   }
 }
