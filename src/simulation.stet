@@ -1,5 +1,6 @@
 // Moves the mall forward, a second at a time. Nothing here is random.
 import ./controller
+import ./escalator { Escalator }
 import ./floor { Goal }
 import ./mall { EscalatorId, LandingId, Mall }
 import ./routes { Routes }
@@ -10,6 +11,9 @@ pub const max_seconds = 600
 pub type Seconds = Int where 1 <= it <= max_seconds
 
 pub fn advance(edit mall: Mall, seconds: Seconds) {
+  // The passing of time never works staff's controls, so it can't end an emergency stop.
+  claim Escalator.control never called
+
   routes = Routes(mall)
   for _ in 0..seconds { run_second(edit mall, routes) }
 }
