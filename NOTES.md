@@ -14,3 +14,17 @@
 5. Every stop is explained by its original cause.
 6. An emergency stop always works, and only staff can undo it.
 7. Nobody is stuck for good: riders always get off a stopped escalator, and while every escalator is in service, every shopper who has a route gets there.
+
+## Other rules
+- Shoppers take the fewest rides, and then the fewest doorways. Length, speed and holds don't change their route.
+- They go around an escalator that staff have stopped or closed. With no way around they go as far as it and wait, and with no route at all they wait on their floor, as `no_route`.
+- Shoppers step from a floor onto a landing only while it's under half full and an escalator of theirs is taking riders. So a queue on a shared landing can block its other escalators, and a floor between two landings ends a chain of holds.
+- Riders on a stopped escalator walk forward a step a second. The escalator that stopped first empties first, and the last shopper to reach a full landing steps onto the floor to make way.
+- Held escalators that wait for each other's landings in a ring restart as soon as they're empty, since those landings would never clear.
+- Staff may `start` an empty held escalator, and reversing one also ends its hold. A reversal leaves an emergency stop or a barrier in place.
+- Speed may change with riders aboard. Stopping or closing is never refused, even for a floor's last way out.
+- Asking for what's already so replies `ok` and records no event.
+- A hold blames the way off its landing that most shoppers would be waiting for. The explanation is fixed at that moment, even if its cause later ends.
+- A stopped or closed escalator is blamed for those it diverts at its own landing. If they crowd some other landing, that landing's own bottleneck is blamed.
+- A name is 1 to 32 ASCII letters, digits, `-` or `_`, and isn't `exit`. Case matters. Parts can be added at any time, but only `reset` removes them, and it also restarts the time and the event numbers.
+- A caller who is silent for 30 minutes is disconnected.
