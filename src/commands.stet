@@ -1,11 +1,42 @@
 // Carries out the requests that change the mall.
 import ./floor { Goal }
 import ./mall { Mall }
+import ./names { Name }
 import ./protocol { Command, NamedGoal }
 import ./simulation
 
 // Returns the reply.
 pub fn run(edit mall: Mall, command: Command) -> Text {
+  // A stop is never refused, and reaches the escalator that it names.
+  claim every at, was in old mall.escalators {
+    if command == :control(was.name, :stop) {
+      succeeds and result == "ok" and mall.escalators[at].motion is :emergency_stopped(_)
+    }
+  }
+
+  // Short of a reset, an emergency stop lasts until a start names that escalator.
+  claim every at, was in old mall.escalators {
+    if was.motion is :emergency_stopped(_)
+        and command is not :reset
+        and command != :control(was.name, :start) {
+      mall.escalators[at].motion == was.motion
+    }
+  }
+
+  // A start always works on an empty escalator.
+  claim every at, was in old mall.escalators {
+    if command == :control(was.name, :start) and was.riders.is_empty() {
+      succeeds and mall.escalators[at].motion is :running
+    }
+  }
+
+  // No command changes the settings of an escalator that it doesn't name.
+  claim every at, was in old mall.escalators {
+    if command is not :reset and not is_about(command, was.name) {
+      mall.escalators[at].is_set_like(was)
+    }
+  }
+
   match command {
     :add_floor(name, level, has_exit) => mall.add_floor(name, level, has_exit)
     :add_landing(name, floor, capacity, doorway) =>
@@ -25,6 +56,10 @@ pub fn run(edit mall: Mall, command: Command) -> Text {
   }
 
   "ok"
+}
+
+spec fn is_about(command: Command, escalator: Name) -> Bool {
+  command is :control(name, _) | :set_direction(name, _) and name == escalator
 }
 
 fn find_goal(mall: Mall, goal: NamedGoal) -> Goal {

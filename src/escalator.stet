@@ -83,6 +83,18 @@ pub fn Escalator.blocked_since(self) -> Int? {
   }
 }
 
+// It's the same escalator, and all that staff can set is as it was, including any emergency stop.
+pub spec fn Escalator.is_set_like(self, was: Escalator) -> Bool {
+  @name == was.name
+    and @from == was.from
+    and @to == was.to
+    and @direction == was.direction
+    and @speed == was.speed
+    and @closed_since == was.closed_since
+    and (@motion == was.motion
+      or (@motion is not :emergency_stopped(_) and was.motion is not :emergency_stopped(_)))
+}
+
 // ## Controls
 
 // Returns what changed, or none if it was that way already.

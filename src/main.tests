@@ -61,6 +61,19 @@ test "of two callers who reverse the last two ways out at once, one is refused" 
   })
 }
 
+test "a stop holds, whatever other callers ask of that escalator at the same time" with scenarios {
+  with_server(() => {
+    describe(pair)
+    requests = ["stop west", "direction west up", "close west\nopen west", "start east", "step 60"]
+    replies =
+      simulate(only: [], () => tasks.map_index(requests.size, i => send("c{i}", "{requests[i]}\n")))
+    expect replies == ["ok\n", "ok\n", "ok\nok\n", "ok\n", "ok time=60\n"]
+    expect send("setup", "why west\n")
+      .starts_with("ok state=emergency_stopped cause=emergency_stop source=west ")
+    expect send("setup", "why east\n") == "ok state=running\n"
+  })
+}
+
 test "callers who inject and step at once lose no shopper and no second" with scenarios {
   with_server(() => {
     describe(pair)

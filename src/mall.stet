@@ -37,6 +37,17 @@ pub type Mall {
   // The totals can't be adjusted to hide a shopper who was lost or doubled.
   claim every method except [arrive] { @arrived == old @arrived }
   claim every method except [depart] { @departed == old @departed }
+  // A name stands for one escalator.
+  claim every second in 0..@escalators.size {
+    every first in 0..second { @escalators[first].name != @escalators[second].name }
+  }
+  // Only staff change an escalator's settings.
+  claim every method except [control, set_direction] { @keeps_settings_of(old self) }
+
+pub spec fn Mall.keeps_settings_of(self, was: Mall) -> Bool {
+  was.escalators.size <= @escalators.size
+    and every at in 0..was.escalators.size { @escalators[at].is_set_like(was.escalators[at]) }
+}
 
 pub fn Mall.new() -> Mall { Mall {} }
 

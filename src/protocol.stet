@@ -60,6 +60,20 @@ pub const forms: List<Text> = [
 pub fn is_comment(line: Str) -> Bool { line.is_blank() or line.trim_start().starts_with("#") }
 
 pub fn parse(line: Str) -> Request {
+  // "stop NAME" is always read as that escalator's emergency stop.
+  claim every escalator: Name {
+    if line.word_list() == ["stop", escalator] {
+      succeeds and result == :command(:control(escalator, :stop))
+    }
+  }
+
+  // No other line is taken for one of the two requests that end an emergency stop.
+  claim if succeeds and result is :command(:control(escalator, :start)) {
+    line.word_list() == ["start", escalator]
+  }
+
+  claim if succeeds and result is :command(:reset) { line.word_list() == ["reset"] }
+
   match line.words().list() {
     ["floor", floor, level] => :command(:add_floor(name(floor), level_of(level), false))
     ["floor", floor, level, "exit"] => :command(:add_floor(name(floor), level_of(level), true))
