@@ -4,6 +4,7 @@ import ./mall { Mall }
 import ./names { Name }
 import ./protocol { Command, NamedGoal }
 import ./simulation
+import ./way_out
 
 // Returns the reply.
 pub fn run(edit mall: Mall, command: Command) -> Text {
@@ -36,6 +37,15 @@ pub fn run(edit mall: Mall, command: Command) -> Text {
       mall.escalators[at].is_set_like(was)
     }
   }
+
+  // Only `direction` reverses an escalator, and it leaves every occupied floor its way out.
+  claim every at, was in old mall.escalators {
+    if command is not (:reset | :set_direction(_, _)) {
+      mall.escalators[at].from == was.from and mall.escalators[at].to == was.to
+    }
+  }
+
+  claim if command is :set_direction(_, _) { way_out.keeps_ways_out(old mall, mall) }
 
   match command {
     :add_floor(name, level, has_exit) => mall.add_floor(name, level, has_exit)

@@ -1,28 +1,39 @@
 // Which floors have a way to an exit, and whether a reversal would take one away.
-import graph
+import ./escalator { Escalator }
 import ./mall { EscalatorId, FloorId, Mall }
-
-// An escalator, by the floors that it goes from and to.
-data Link { from: Int, to: Int }
+import ./way_out { Link, Usable }
 
 // A flag for each floor, which is set if the escalators that are in service lead from it to an
 // exit.
 pub fn working_ways_out(mall: Mall) -> List<Bool> {
-  working = mall.escalators_where(escalator => escalator.is_in_service())
-  ways_out(mall, working.map(id => link(mall, id)))
+  claim every floor in 0..mall.floors.size {
+    result[floor] == way_out.has_way_out(mall, floor, :in_service)
+  }
+
+  ways_out(mall, links(mall, mall.escalators, :in_service))
 }
 
 // Returns an occupied floor that would lose its last working way out, or else its last way out
 // even if every escalator were put back in service.
 pub fn cut_off_by_reversing(mall: Mall, id: EscalatorId) -> FloorId? {
-  working = mall.escalators_where(escalator => escalator.is_in_service())
-  cut_off_among(mall, working, id) else cut_off_among(mall, mall.escalators_where(_ => true), id)
+  claim if result is some(floor) { way_out.would_be_cut_off(mall, Int(floor), id) }
+  claim if result is none {
+    every floor in 0..mall.floors.size { not way_out.would_be_cut_off(mall, floor, id) }
+  }
+
+  cut_off_among(mall, :in_service, id) else cut_off_among(mall, :all, id)
 }
 
 // The reversed escalator always counts as usable, since staff close it to empty it first.
-fn cut_off_among(mall: Mall, usable: [EscalatorId], reversed: EscalatorId) -> FloorId? {
-  others = usable.filter(id => id != reversed).map(id => link(mall, id))
-  now = link(mall, reversed)
+fn cut_off_among(mall: Mall, usable: Usable, reversed: EscalatorId) -> FloorId? {
+  claim if result is some(floor) { way_out.depends_on(mall, Int(floor), reversed, usable) }
+  claim if result is none {
+    every floor in 0..mall.floors.size { not way_out.depends_on(mall, floor, reversed, usable) }
+  }
+
+  now = link(mall, mall.escalators[reversed])
+  others = links(mall, mall.escalators[..Int(reversed)], usable)
+    + links(mall, mall.escalators[Int(reversed) + 1..], usable)
   before = ways_out(mall, others + [now])
   after = ways_out(mall, others + [Link { from: now.to, to: now.from }])
   for id: FloorId, _ in mall.floors {
@@ -34,6 +45,8 @@ fn cut_off_among(mall: Mall, usable: [EscalatorId], reversed: EscalatorId) -> Fl
 
 // Riders can't turn back, so they count as being on the floor ahead.
 fn is_occupied(mall: Mall, id: FloorId) -> Bool {
+  claim result == way_out.has_someone(mall, Int(id))
+
   mall.floors[id].headcount() > 0
     or mall.landings.any(landing => landing.floor == id and not landing.crowd.is_empty())
     or mall.escalators.any(
@@ -41,16 +54,40 @@ fn is_occupied(mall: Mall, id: FloorId) -> Bool {
     )
 }
 
-fn link(mall: Mall, id: EscalatorId) -> Link {
-  escalator = mall.escalators[id]
+fn links(mall: Mall, escalators: [Escalator], usable: Usable) -> List<Link> {
+  claim result == way_out.links_of(mall.landings, escalators, usable)
+
+  escalators.filter(each => usable is :all or each.is_in_service()).map(each => link(mall, each))
+}
+
+fn link(mall: Mall, escalator: Escalator) -> Link {
   Link {
     from: Int(mall.landings[escalator.from].floor),
     to: Int(mall.landings[escalator.to].floor),
   }
 }
 
+// Spreads back from the exits, a floor at a time.
 fn ways_out(mall: Mall, links: [Link]) -> List<Bool> {
-  floors = graph.Graph.from_edges(mall.floors.size, links.map(each => (each.from, each.to)))
-    else panic("every id is from this mall")
-  floors.ancestors(mall.floors.map(floor => floor.has_exit))
+  claim terminates
+  claim result.size == mall.floors.size
+  claim every floor in 0..result.size {
+    result[floor] == way_out.leads_out(mall.floors, links, floor)
+  }
+
+  var is_safe = mall.floors.map(floor => floor.has_exit)
+  while links.first_where(each => is_safe[each.to] and not is_safe[each.from]) is some(next) {
+    decreases is_safe.count(each => not each)
+    invariant is_safe.size == mall.floors.size
+    invariant every floor in 0..is_safe.size {
+      (if mall.floors[floor].has_exit { is_safe[floor] })
+        and (if is_safe[floor] { way_out.leads_out(mall.floors, links, floor) })
+    }
+
+    proof way_out.one_ride_further(mall.floors, links, next)
+    is_safe[next.from] = true
+  }
+
+  proof way_out.none_is_missed(mall.floors, links, is_safe)
+  is_safe
 }

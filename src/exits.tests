@@ -45,3 +45,11 @@ test "floors that are already cut off can be mended, one reversal at a time" {
   play(edit mall, "stop up2")
   expect values(mall, "floors", "way_out") == "yes yes no no"
 }
+
+test "the top of the tallest mall depends on its lowest escalator" {
+  var mall = mall_of("floor f0 0 exit; landing l0 f0 12 4")
+  for i in 1..32 { play(edit mall, "floor f{i} {i}; landing l{i} f{i} 12 4") }
+  for i in reverse 1..32 { play(edit mall, "escalator down{i} l{i} l{i - 1} 20") }
+  play(edit mall, "arrive f31 1 f31")
+  expect ask(edit mall, "direction down1 up") == no_way_out("f31")
+}

@@ -6,6 +6,7 @@ import ./journal { Journal }
 import ./landing { Capacity, Doorway, Landing }
 import ./names { Name }
 import ./refusal { Refusal }
+import ./way_out
 
 pub const max_floors = 32
 pub const max_landings = 512
@@ -133,6 +134,17 @@ pub fn Mall.control(edit self, id: EscalatorId, control: Control) {
 
 // Callers name the direction that they want, so two who ask at once don't undo each other.
 pub fn Mall.set_direction(edit self, id: EscalatorId, direction: Direction) {
+  // A reversal never takes away an occupied floor's way to an exit.
+  claim way_out.keeps_ways_out(old self, self)
+
+  // It's refused only for that, or because it has riders, and then nothing changes.
+  spec was = old @escalators[id]
+  claim fails
+    == (was.direction != direction
+      and (not was.riders.is_empty()
+        or any floor in 0..@floors.size { way_out.would_be_cut_off(old self, floor, id) }))
+  claim if fails { identical(self, old self) } else { @escalators[id].direction == direction }
+
   if @escalators[id].direction == direction { return }
   if exits.cut_off_by_reversing(self, id) is some(floor) {
     fail Refusal.no_way_out(@floors[floor].name)
@@ -143,6 +155,7 @@ pub fn Mall.set_direction(edit self, id: EscalatorId, direction: Direction) {
 
   // Any hold was for the landing that's now behind it.
   @release(id)
+  proof way_out.allowed_reversal_is_safe(old self, self, id)
 }
 
 pub fn Mall.hold(edit self, id: EscalatorId, hold: Hold) {

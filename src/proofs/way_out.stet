@@ -1,0 +1,153 @@
+// Why the search for ways out is exact, and why an allowed reversal traps nobody.
+part of way_out
+
+pub proof fn one_ride_further(floors: [Floor], links: [Link], link: Link) {
+  require links.has(link), 0 <= link.from < floors.size, leads_out(floors, links, link.to)
+  claim leads_out(floors, links, link.from)
+
+  prove every rides: Rides {
+    if leads_out_within(floors, links, link.to, rides.count) {
+      leads_out_within(floors, links, link.from, Rides { count: max(rides.count, 0) + 1 }.count)
+    }
+  }
+}
+
+// Flags that cover the exits, and can't spread any further, cover every floor that has a way out.
+pub proof fn none_is_missed(floors: [Floor], links: [Link], flags: [Bool]) {
+  require cannot_spread(floors, links, flags)
+  claim every floor in 0..flags.size {
+    if leads_out(floors, links, floor) { flags[floor] }
+  }
+
+  prove every rides: Rides {
+    every floor in 0..flags.size {
+      if leads_out_within(floors, links, floor, rides.count) { flags[floor] }
+    }
+  } by {
+    none_is_missed_within(floors, links, flags, rides.count)
+  }
+}
+
+spec fn cannot_spread(floors: [Floor], links: [Link], flags: [Bool]) -> Bool {
+  flags.size == floors.size
+    and (every floor in 0..flags.size {
+      if floors[floor].has_exit { flags[floor] }
+    })
+    and every link in links {
+      if 0 <= link.from < flags.size and 0 <= link.to < flags.size and flags[link.to] {
+        flags[link.from]
+      }
+    }
+}
+
+proof fn none_is_missed_within(floors: [Floor], links: [Link], flags: [Bool], rides: Int) {
+  require cannot_spread(floors, links, flags)
+  claim every floor in 0..flags.size {
+    if leads_out_within(floors, links, floor, rides) { flags[floor] }
+  }
+
+  decreases rides
+
+  if rides > 0 { none_is_missed_within(floors, links, flags, rides - 1) }
+}
+
+// A way out stays if none of its links is taken away.
+proof fn more_links(floors: [Floor], few: [Link], many: [Link]) {
+  require every link in few { many.has(link) }
+  claim every floor in 0..floors.size {
+    if leads_out(floors, few, floor) { leads_out(floors, many, floor) }
+  }
+
+  prove every rides: Rides {
+    every floor in 0..floors.size {
+      if leads_out_within(floors, few, floor, rides.count) {
+        leads_out_within(floors, many, floor, rides.count)
+      }
+    }
+  } by {
+    more_links_within(floors, few, many, rides.count)
+  }
+}
+
+proof fn more_links_within(floors: [Floor], few: [Link], many: [Link], rides: Int) {
+  require every link in few { many.has(link) }
+  claim every floor in 0..floors.size {
+    if leads_out_within(floors, few, floor, rides) { leads_out_within(floors, many, floor, rides) }
+  }
+
+  decreases rides
+
+  if rides > 0 { more_links_within(floors, few, many, rides - 1) }
+}
+
+spec fn is_reversal(was: Mall, now: Mall, id: EscalatorId) -> Bool {
+  now.floors == was.floors
+    and now.landings == was.landings
+    and Int(id) < was.escalators.size
+    and now.escalators.size == was.escalators.size
+    and now.escalators[..Int(id)] == was.escalators[..Int(id)]
+    and now.escalators[Int(id) + 1..] == was.escalators[Int(id) + 1..]
+    and now.escalators[id].from == was.escalators[id].to
+    and now.escalators[id].to == was.escalators[id].from
+    and may_use(now.escalators[id], :in_service) == may_use(was.escalators[id], :in_service)
+}
+
+// The usable links are the others, and this escalator's own if it may be used.
+proof fn split_links(mall: Mall, id: EscalatorId, usable: Usable) {
+  require Int(id) < mall.escalators.size
+
+  spec whole = links_of(mall.landings, mall.escalators, usable)
+  spec others = other_links(mall, id, usable)
+  spec own = link_of(mall.landings, mall.escalators[id])
+  claim every link: Link {
+    whole.has(link) == (others.has(link) or (may_use(mall.escalators[id], usable) and link == own))
+  }
+
+  (ahead, behind) = (mall.escalators[..Int(id)], mall.escalators[Int(id) + 1..])
+  prove mall.escalators == ahead + [mall.escalators[id]] + behind
+  prove whole
+    == links_of(mall.landings, ahead, usable)
+      + links_of(mall.landings, [mall.escalators[id]], usable)
+      + links_of(mall.landings, behind, usable)
+  prove links_of(mall.landings, [mall.escalators[id]], usable)
+    == if may_use(mall.escalators[id], usable) { [own] } else { [] }
+}
+
+proof fn reversal_keeps(was: Mall, now: Mall, id: EscalatorId, usable: Usable, floor: Int) {
+  require is_reversal(was, now, id), 0 <= floor < was.floors.size
+  require not depends_on(was, floor, id, usable),
+    has_someone(was, floor),
+    has_way_out(was, floor, usable)
+  claim has_way_out(now, floor, usable)
+
+  before = links_of(was.landings, was.escalators, usable)
+  after = links_of(now.landings, now.escalators, usable)
+  others = other_links(was, id, usable)
+  own = link_of(was.landings, was.escalators[id])
+  split_links(was, id, usable)
+  split_links(now, id, usable)
+  prove other_links(now, id, usable) == others
+  if may_use(was.escalators[id], usable) {
+    more_links(was.floors, before, others + [own])
+    more_links(was.floors, others + [Link { from: own.to, to: own.from }], after)
+  } else {
+    more_links(was.floors, before, after)
+  }
+}
+
+// Following the rule prevents the harm.
+pub proof fn allowed_reversal_is_safe(was: Mall, now: Mall, id: EscalatorId) {
+  require is_reversal(was, now, id)
+  require every floor in 0..was.floors.size { not would_be_cut_off(was, floor, id) }
+  claim keeps_ways_out(was, now)
+
+  prove every usable: Usable {
+    every floor in 0..was.floors.size {
+      if has_someone(was, floor) and has_way_out(was, floor, usable) {
+        has_way_out(now, floor, usable)
+      }
+    }
+  } by {
+    reversal_keeps(was, now, id, usable, floor)
+  }
+}

@@ -1,0 +1,100 @@
+// What a way to an exit is, for the claims about reversals. None of these functions is ever run,
+// and they share no helper with exits.stet, which they check.
+part proofs/way_out
+
+import ./escalator { Escalator }
+import ./floor { Floor }
+import ./landing { Landing }
+import ./mall { EscalatorId, LandingId, Mall }
+
+// An escalator, by the floors that it goes from and to.
+pub data Link { from: Int, to: Int }
+
+// Which escalators a way out may use.
+pub type Usable = in_service | all
+
+// ## Ways out
+
+spec data Rides { count: Int }
+
+// Whether some number of rides leads from this floor to one that has an exit.
+pub spec fn leads_out(floors: [Floor], links: [Link], floor: Int) -> Bool {
+  any rides: Rides { leads_out_within(floors, links, floor, rides.count) }
+}
+
+spec fn leads_out_within(floors: [Floor], links: [Link], floor: Int, rides: Int) -> Bool {
+  decreases rides
+
+  if not 0 <= floor < floors.size { return false }
+  if floors[floor].has_exit { return true }
+  rides > 0 and any link in links {
+    link.from == floor and leads_out_within(floors, links, link.to, rides - 1)
+  }
+}
+
+spec fn floor_of(landings: [Landing], id: LandingId) -> Int {
+  if Int(id) < landings.size { Int(landings[Int(id)].floor) } else { -1 }
+}
+
+spec fn link_of(landings: [Landing], escalator: Escalator) -> Link {
+  Link { from: floor_of(landings, escalator.from), to: floor_of(landings, escalator.to) }
+}
+
+spec fn may_use(escalator: Escalator, usable: Usable) -> Bool {
+  usable is :all
+    or (escalator.closed_since is none and escalator.motion is not :emergency_stopped(_))
+}
+
+pub spec fn links_of(landings: [Landing], escalators: [Escalator], usable: Usable) -> [Link] {
+  escalators.filter(each => may_use(each, usable)).map(each => link_of(landings, each))
+}
+
+pub spec fn has_way_out(mall: Mall, floor: Int, usable: Usable) -> Bool {
+  leads_out(mall.floors, links_of(mall.landings, mall.escalators, usable), floor)
+}
+
+// Someone is on the floor, on one of its landings, or riding toward one.
+pub spec fn has_someone(mall: Mall, floor: Int) -> Bool {
+  (0 <= floor < mall.floors.size and mall.floors[floor].groups.size > 0)
+    or (any landing in mall.landings { Int(landing.floor) == floor and landing.crowd.size > 0 })
+    or (any each in mall.escalators {
+      floor_of(mall.landings, each.to) == floor and each.riders.size > 0
+    })
+}
+
+// ## The harm
+
+// Every occupied floor that had a way out still has one. That goes for the escalators that are in
+// service, and also for all of them.
+pub spec fn keeps_ways_out(was: Mall, now: Mall) -> Bool {
+  every usable: Usable {
+    every floor in 0..was.floors.size {
+      if has_someone(was, floor) and has_way_out(was, floor, usable) {
+        has_way_out(now, floor, usable)
+      }
+    }
+  }
+}
+
+// ## The rule
+
+pub spec fn would_be_cut_off(mall: Mall, floor: Int, reversed: EscalatorId) -> Bool {
+  depends_on(mall, floor, reversed, :in_service) or depends_on(mall, floor, reversed, :all)
+}
+
+// Beside the other usable escalators, this one gives an occupied floor a way out as it runs now,
+// and wouldn't if it ran the other way.
+pub spec fn depends_on(mall: Mall, floor: Int, id: EscalatorId, usable: Usable) -> Bool {
+  if Int(id) >= mall.escalators.size { return false }
+  now = link_of(mall.landings, mall.escalators[id])
+  others = other_links(mall, id, usable)
+  has_someone(mall, floor)
+    and leads_out(mall.floors, others + [now], floor)
+    and not leads_out(mall.floors, others + [Link { from: now.to, to: now.from }], floor)
+}
+
+spec fn other_links(mall: Mall, id: EscalatorId, usable: Usable) -> [Link] {
+  if Int(id) >= mall.escalators.size { return [] }
+  links_of(mall.landings, mall.escalators[..Int(id)], usable)
+    + links_of(mall.landings, mall.escalators[Int(id) + 1..], usable)
+}
