@@ -17,6 +17,10 @@ pub type Floor {
   pub readonly has_exit: Bool,
   pub readonly groups: List<Group> = [],  // Those whose goal is this floor are shopping.
 }
+  // Those who share a goal are one group, so `heading_for` misses nobody.
+  claim every second in 0..@groups.size {
+    every first in 0..second { @groups[first].goal != @groups[second].goal }
+  }
 
 pub fn Floor.new(name: Name, level: Level, has_exit: Bool) -> Floor {
   Floor { name, level, has_exit }

@@ -186,6 +186,14 @@ pub fn Mall.send(edit self, floor: FloorId, shoppers: Party, goal: Goal) {
 
 // Everyone who wants to leave, and is on a floor that has an exit, does.
 pub fn Mall.depart(edit self) {
+  // Nobody else does.
+  claim @floors.size == old @floors.size
+  claim every at, was in old @floors {
+    @floors[at].groups == was.groups.filter(group => not (was.has_exit and group.goal is :exit))
+  }
+
+  claim identical(self, Mall { ..old self, floors: @floors, departed: @departed })
+
   for edit floor in @floors {
     leaving = floor.heading_for(:exit)
     if floor.has_exit and leaving > 0 {

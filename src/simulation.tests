@@ -46,3 +46,12 @@ test "a large group doesn't keep a small one waiting" {
   mall = mall_of("{tower}; arrive f0 9999 f3; arrive f0 1 f1; step 15")
   expect values(mall, "floors", "shopping") == "0 1 0 0"
 }
+
+test "shoppers leave only by an exit, whatever its level" {
+  level = each(-200, -1, 0, 1, 200)
+  mall = mall_of(
+    "floor shut {level}; floor open {level} exit; arrive shut 3 exit; arrive open 4 exit; arrive open 5 open; step 9"
+  )
+  expect values(mall, "floors", "shoppers") == "3 5"
+  expect values(mall, "count", "departed") == "4"
+}
