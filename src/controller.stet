@@ -10,7 +10,7 @@ import ./routes { Routes }
 // Holds the escalators that feed a landing, busiest first, until it's predicted to stay safe.
 pub fn protect(edit mall: Mall, routes: Routes, landing: LandingId) {
   claim mall.has_room_for_next_riders(landing)
-  claim mall.keeps_settings_of(old mall)
+  claim mall.keeps_settings_of(old mall) and mall.keeps_goals_of(old mall)
 
   while crowding.predict(mall, routes, landing) is some(overflow) {
     feeders = mall.escalators_where(escalator => escalator.to == landing and escalator.is_running())
@@ -27,7 +27,7 @@ pub fn protect(edit mall: Mall, routes: Routes, landing: LandingId) {
 }
 
 pub fn release_holds(edit mall: Mall, routes: Routes) {
-  claim mall.keeps_settings_of(old mall)
+  claim mall.keeps_settings_of(old mall) and mall.keeps_goals_of(old mall)
 
   ready = mall.escalators_where(escalator => escalator.can_be_released())
   if ready.is_empty() { return }

@@ -193,6 +193,10 @@ pub fn Escalator.due_at(self, landing: LandingId, seconds: u8) -> Size {
 // Runs for a second, and returns the riders that it sets down.
 pub fn Escalator.carry(edit self) -> List<Goal> {
   claim result.size == (old self).due_within(1)
+  claim every goal: Goal {
+    result.count(each => each == goal) + @riders.count(rider => rider.goal == goal)
+      == (old @riders).count(rider => rider.goal == goal)
+  }
 
   if not @is_running() { return [] }
   due = @due_within(1)

@@ -38,12 +38,41 @@ pub type Mall {
   // The totals can't be adjusted to hide a shopper who was lost or doubled.
   claim every method except [arrive] { @arrived == old @arrived }
   claim every method except [depart] { @departed == old @departed }
+  // Only `arrive` and `send` give a shopper a goal.
+  claim every method except [arrive, send] { @keeps_goals_of(old self) }
+  // No escalator starts or reverses with anyone on it, even by being replaced with another.
+  claim every method {
+    every at, was in old @escalators {
+      if not was.riders.is_empty() {
+        at < @escalators.size
+          and (was.motion is :running or @escalators[at].motion is not :running)
+          and @escalators[at].from == was.from
+          and @escalators[at].to == was.to
+      }
+    }
+  }
   // A name stands for one escalator.
   claim every second in 0..@escalators.size {
     every first in 0..second { @escalators[first].name != @escalators[second].name }
   }
   // Only staff change an escalator's settings.
   claim every method except [control, set_direction] { @keeps_settings_of(old self) }
+
+// How many shoppers have this goal, counting those who have departed as bound for the exit.
+spec fn Mall.bound_for(self, goal: Goal) -> Int {
+  @floors.sum(floor => floor.groups.sum(group => if group.goal == goal {
+    group.shoppers
+  } else {
+    0
+  }))
+    + @landings.sum(landing => landing.crowd.count(each => each == goal))
+    + @escalators.sum(escalator => escalator.riders.count(rider => rider.goal == goal))
+    + if goal is :exit { @departed } else { 0 }
+}
+
+pub spec fn Mall.keeps_goals_of(self, was: Mall) -> Bool {
+  every goal: Goal { @bound_for(goal) == was.bound_for(goal) }
+}
 
 pub spec fn Mall.keeps_settings_of(self, was: Mall) -> Bool {
   was.escalators.size <= @escalators.size

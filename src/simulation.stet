@@ -17,12 +17,15 @@ pub fn advance(edit mall: Mall, seconds: Seconds) {
   // Nor does it change a setting in any other way, so the routes stay right.
   claim mall.keeps_settings_of(old mall)
 
+  // It loses nobody, adds nobody, and changes nobody's goal.
+  claim mall.keeps_goals_of(old mall)
+
   routes = Routes(mall)
   for _ in 0..seconds { run_second(edit mall, routes) }
 }
 
 pub fn run_second(edit mall: Mall, routes: Routes) {
-  claim mall.keeps_settings_of(old mall)
+  claim mall.keeps_settings_of(old mall) and mall.keeps_goals_of(old mall)
 
   mall.tick()
   mall.depart()
@@ -67,7 +70,7 @@ fn leave_by_doorway(edit mall: Mall, routes: Routes, id: LandingId) {
 // Walkers get a landing's room before anyone is carried onto it, and those who were stopped first
 // go first. Otherwise a lasting crowd could strand them, and their escalator could never start.
 fn walk_off_stopped_escalators(edit mall: Mall) {
-  claim mall.keeps_settings_of(old mall)
+  claim mall.keeps_settings_of(old mall) and mall.keeps_goals_of(old mall)
 
   var stopped = mall.escalators_where(escalator => not escalator.is_running())
   stopped.sort_by(id => mall.escalators[id].blocked_since() else panic("it's stopped"))
