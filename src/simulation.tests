@@ -1,4 +1,5 @@
 import ./helpers { ask, mall_of, pair, play, tower, values }
+import ./rehearsals { rehearse }
 
 test "a shopper crosses a landing, rides step by step, and leaves the mall" {
   var mall = mall_of("{pair}; arrive f1 1 exit")
@@ -54,4 +55,17 @@ test "shoppers leave only by an exit, whatever its level" {
   )
   expect values(mall, "floors", "shoppers") == "3 5"
   expect values(mall, "count", "departed") == "4"
+}
+
+test "one long step does what as many steps of a second do" (seed: u64) {
+  start = rehearse(seed, (_, _, _) => {})
+  var slow = copy start
+  for seconds in 1..=max_seconds {
+    play(edit slow, "step 1")
+    if seconds is 2 | 7 | 60 | 600 {
+      var quick = copy start
+      play(edit quick, "step {seconds}")
+      expect quick == slow
+    }
+  }
 }

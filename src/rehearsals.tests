@@ -1,0 +1,60 @@
+// Makes up malls and rehearsals, for the tests of any module.
+import random { Rng }
+import ./helpers { ask, play }
+import ./mall { Mall }
+
+pub const floor_count = 4
+const landing_count = 6  // Landing i is on floor i % floor_count.
+
+// The landings are few and small, so that escalators share them and are often held.
+fn random_mall(edit rng: Rng) -> Mall {
+  var mall = Mall()
+  basements = rng.below(floor_count)
+  for i in 0..floor_count {
+    exit = if i == 0 or rng.below(8) == 0 { "exit" } else { "" }
+    play(edit mall, "floor f{i} {i - basements} {exit}")
+  }
+
+  for i in 0..landing_count {
+    doorway = if rng.below(5) == 0 { 20 } else { 1 + rng.below(3) }
+    play(edit mall, "landing l{i} f{i % floor_count} {2 + rng.below(10)} {doorway}")
+  }
+
+  wanted = 3 + rng.below(8)
+  while mall.escalators.size < wanted {
+    ends = "l{rng.below(landing_count)} l{rng.below(landing_count)}"
+    _ = ask(edit mall, "escalator e{mall.escalators.size} {ends} {4 + rng.below(12)}")
+  }
+
+  mall
+}
+
+fn random_command(edit rng: Rng, mall: Mall) -> Text {
+  escalator = "e{rng.below(mall.escalators.size)}"
+  goal = if rng.below(4) == 0 { "exit" } else { "f{rng.below(floor_count)}" }
+  match rng.below(24) {
+    0..=2 => "arrive f{rng.below(floor_count)} {1 + rng.below(40)} {goal}"
+    3 => "send f{rng.below(floor_count)} {1 + rng.below(5)} {goal}"
+    4 => "stop {escalator}"
+    5 | 6 => "start {escalator}"
+    7 => "close {escalator}"
+    8 | 9 => "open {escalator}"
+    10 => "speed {escalator} {1 + rng.below(3)}"
+    11 => "direction {escalator} {if rng.below(2) == 0 { "up" } else { "down" }}"
+    else => "step 1"
+  }
+}
+
+// Calls `check` with the mall before each command, the command, and the mall after it.
+pub fn rehearse(seed: u64, check: fn(Mall, Str, Mall)) -> Mall {
+  var rng = random.new(seed)
+  var mall = random_mall(edit rng)
+  for _ in 0..150 {
+    before = copy mall
+    command = random_command(edit rng, mall)
+    if ask(edit mall, command).starts_with("error") { expect mall == before }
+    check(before, command, mall)
+  }
+
+  mall
+}
