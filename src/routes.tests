@@ -1,5 +1,7 @@
 import ./helpers { mall_of, pair, tower, values }
 import ./names { Name }
+import ./plain_routes { PlainRoutes }
+import ./rehearsals { rehearse }
 
 // The escalators that a shopper who stood at their start would take.
 fn taken(script: Str, floor: Name) -> Text {
@@ -27,4 +29,56 @@ test "shoppers go around an escalator that's out of service, if they can" {
 test "shoppers who have no route are reported" {
   mall = mall_of("{tower}; arrive f0 1 exit; arrive f2 2 f3; arrive f2 4 f1; arrive f2 8 exit")
   expect values(mall, "floors", "no_route") == "0 0 12 0"
+}
+
+const two_ends =
+  "floor street 0 exit; floor roof 99; landing first street 12 4; landing last roof 12 4"
+
+// Describes a way from `first` to `last`, by floors of its own and the escalators NAME1, NAME2 and
+// so on.
+fn way(name: Str, rides: Int, crosses_each_floor: Bool) -> Text {
+  var script = "", from = "first"
+  for i in 1..rides {
+    script.add("floor {name}{i} {i}; landing {name}{i} {name}{i} 12 4;")
+    script.add("escalator {name}{i} {from} {name}{i} 20;")
+    from = "{name}{i}"
+    if crosses_each_floor {
+      from.add("-far")
+      script.add("landing {from} {name}{i} 12 4;")
+    }
+  }
+
+  script + "escalator {name}{rides} {from} last 20"
+}
+
+test "shoppers pass any number of doorways to save one ride" {
+  rides = each(2, 15)
+  wanted = taken("{two_ends}; {way("few", rides, true)}; {way("many", rides + 1, false)}", "roof")
+  expect wanted.words().has("few1") and not wanted.words().has("many1")
+}
+
+test "shoppers take the longest way that a mall can have to avoid a stopped escalator" {
+  wanted =
+    taken("{two_ends}; {way("long", 31, true)}; {way("short", 1, false)}; stop short1", "roof")
+  expect wanted.words().has("long1") and not wanted.words().has("short1")
+}
+
+test "the routes agree with a plain version" (seed: u64) {
+  _ = rehearse(seed, (_, command, mall) => {
+    if command == "step 1" { return }
+    (routes, plain) = (Routes(mall), PlainRoutes(mall))
+    for goal in plain_routes.goals(mall) {
+      for id: LandingId, landing in mall.landings {
+        floor = landing.floor
+        expect routes.has_route(goal, floor) == plain.has_route(goal, floor)
+        expect routes.leads_onto_landing(goal, floor, id) == plain.enters(goal, floor, id)
+        expect routes.leads_onto_floor(goal, id, floor) == plain.leaves(goal, id, floor)
+      }
+
+      for escalator in mall.escalators {
+        expect routes.leads_onto_escalator(goal, escalator) == plain.rides(goal, escalator)
+        expect routes.would_use(goal, escalator) == plain.would_ride(goal, escalator)
+      }
+    }
+  })
 }
