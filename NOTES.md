@@ -25,6 +25,7 @@
 - Speed may change with riders aboard. Stopping or closing is never refused, even for a floor's last way out.
 - Asking for what's already so replies `ok` and records no event.
 - A hold blames the way off its landing that most shoppers would be waiting for. The explanation is fixed at that moment, even if its cause later ends.
+- Riders who have just walked off a stopped escalator count among that second's arrivals, and not as a queue. So if they and those being carried wouldn't fit on the empty landing, the cause is `small_landing`.
 - A stopped or closed escalator is blamed for those it diverts at its own landing. If they crowd some other landing, that landing's own bottleneck is blamed.
 - A name is 1 to 32 ASCII letters, digits, `-` or `_`, and isn't `exit`. Case matters. Parts can be added at any time, but only `reset` removes them, and it also restarts the time and the event numbers.
 - A caller who is silent for 30 minutes is disconnected.

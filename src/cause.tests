@@ -1,4 +1,5 @@
-import ./helpers { ask, mall_of, pair, tower }
+import ./helpers { ask, mall_of, pair, tower, values }
+import ./rehearsals { rehearse }
 
 // The part of `why`'s reply that gives the cause.
 fn cause_of(script: Str, escalator: Str) -> Text {
@@ -57,4 +58,23 @@ test "a chain that goes around a ring doesn't grow" {
   (east, west) = (mall.find_escalator("east"), mall.find_escalator("west"))
   first = Cause { origin: :closure(west), since: 0 }.passed_to(east)
   expect first.passed_to(west).passed_to(east) == first
+}
+
+test "riders who walk off count among a second's arrivals, and not as a queue" {
+  // Each second, one walks off up1 and two come off twin. Either way on would take all three.
+  twins = "{tower.replace("l1 f1 12 4", "l1 f1 2 20")}; escalator twin l0 l1 20; speed up2 3"
+  goal = each("f1", "f2")
+  script = "{twins}; close twin; arrive f0 500 {goal}; step 15; stop up1; open twin; step 15"
+  expect values(mall_of(script), "events", "cause") == "emergency_stop small_landing"
+}
+
+test "a doorway that could empty its landing every second is never blamed" (seed: u64) {
+  _ = rehearse(seed, (before, _, after) => {
+    for event in after.journal.after(before.journal.last_number) {
+      :motion(:held(hold)) = event.change else continue
+      if hold.cause.origin is :narrow_doorway(id) {
+        expect after.landings[id].doorway < after.landings[id].capacity
+      }
+    }
+  })
 }

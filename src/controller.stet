@@ -8,11 +8,11 @@ import ./mall { LandingId, Mall }
 import ./routes { Routes }
 
 // Holds the escalators that feed a landing, busiest first, until it's predicted to stay safe.
-pub fn protect(edit mall: Mall, routes: Routes, landing: LandingId) {
+pub fn protect(edit mall: Mall, routes: Routes, landing: LandingId, walkers: Size) {
   claim mall.has_room_for_next_riders(landing)
   claim mall.keeps_settings_of(old mall) and mall.keeps_goals_of(old mall)
 
-  while crowding.predict(mall, routes, landing) is some(overflow) {
+  while crowding.predict(mall, routes, landing, walkers) is some(overflow) {
     feeders = mall.escalators_where(escalator => escalator.to == landing and escalator.is_running())
     busiest = feeders.min_by(id => -mall.escalators[id].due_within(overflow.seconds))
       else panic("only a running escalator can overfill a landing")

@@ -9,7 +9,9 @@ const lookahead_seconds: u8 = 5
 // still be there from earlier seconds.
 pub data Overflow { seconds: u8, shoppers: Int, waiting: List<Goal> }
 
-pub fn predict(mall: Mall, routes: Routes, id: LandingId) -> Overflow? {
+// The last `walkers` of its crowd have only just stepped off stopped escalators. They've had no
+// chance to leave, so they're among the first second's arrivals, and aren't waiting.
+pub fn predict(mall: Mall, routes: Routes, id: LandingId, walkers: Size) -> Overflow? {
   claim if result is none { mall.has_room_for_next_riders(id) }
 
   landing = mall.landings[id]
@@ -20,7 +22,11 @@ pub fn predict(mall: Mall, routes: Routes, id: LandingId) -> Overflow? {
   var crowd = copy landing.crowd
   for seconds in 1..=lookahead_seconds {
     shoppers = crowd.size + mall.due_at(id, seconds) - mall.due_at(id, seconds - 1)
-    if shoppers > landing.capacity { return Overflow { seconds, shoppers, waiting: crowd } }
+    if shoppers > landing.capacity {
+      if seconds == 1 { crowd.truncate(crowd.size - walkers) }
+      return Overflow { seconds, shoppers, waiting: crowd }
+    }
+
     add_arrivals(edit crowd, mall, id, seconds)
     remove_leavers(edit crowd, mall, routes, id)
   }

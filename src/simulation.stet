@@ -35,10 +35,10 @@ pub fn run_second(edit mall: Mall, routes: Routes) {
   }
 
   for landing in mall.landing_ids() { leave_by_doorway(edit mall, routes, landing) }
-  walk_off_stopped_escalators(edit mall)
+  walkers = walk_off_stopped_escalators(edit mall)
 
   for landing in Set.of(mall.escalators.map(escalator => escalator.to)) {
-    controller.protect(edit mall, routes, landing)
+    controller.protect(edit mall, routes, landing, walkers[Int(landing)])
     mall.carry_riders_to(landing)
   }
 
@@ -69,7 +69,8 @@ fn leave_by_doorway(edit mall: Mall, routes: Routes, id: LandingId) {
 
 // Walkers get a landing's room before anyone is carried onto it, and those who were stopped first
 // go first. Otherwise a lasting crowd could strand them, and their escalator could never start.
-fn walk_off_stopped_escalators(edit mall: Mall) {
+// Returns how many stepped onto each landing.
+fn walk_off_stopped_escalators(edit mall: Mall) -> List<Int> {
   claim mall.keeps_settings_of(old mall) and mall.keeps_goals_of(old mall)
 
   var stopped = mall.escalators_where(escalator => not escalator.is_running())
@@ -78,7 +79,12 @@ fn walk_off_stopped_escalators(edit mall: Mall) {
     if mall.escalators[id].has_walker_at_end() { make_way(edit mall, mall.escalators[id].to) }
   }
 
-  for id in stopped { mall.walk_riders(id) }
+  var walkers = List.filled(mall.landings.size, 0)
+  for id in stopped {
+    if mall.walk_riders(id) { walkers[Int(mall.escalators[id].to)] += 1 }
+  }
+
+  walkers
 }
 
 // The last to reach a full landing steps out onto the floor.
