@@ -1,4 +1,5 @@
 import ./helpers { ask, mall_of, pair, play, tower, values }
+import ./plain_second { World }
 import ./rehearsals { rehearse }
 
 test "a shopper crosses a landing, rides step by step, and leaves the mall" {
@@ -68,4 +69,12 @@ test "one long step does what as many steps of a second do" (seed: u64) {
       expect quick == slow
     }
   }
+}
+
+test "each second's moves, holds, causes and releases agree with a plain version" (seed: u64) {
+  _ = rehearse(seed, (before, command, after) => {
+    if command == "step 1" {
+      expect World.of(after) == plain_second.after_a_second(before)
+    }
+  })
 }
