@@ -78,3 +78,19 @@ test "a doorway that could empty its landing every second is never blamed" (seed
     }
   })
 }
+
+test "a slow escalator dates from the first hold that it causes, all the way up the chain" {
+  mall = mall_of("{tower}; speed up3 1; arrive f0 500 f3; step 40")
+  expect values(mall, "events 1", "chain") == "up2 up2,up1"
+  expect values(mall, "events 1", "source") == "up3 up3"
+  first_hold = values(mall, "events 1", "time").cut(' ').0
+  expect values(mall, "events 1", "since") == "{first_hold} {first_hold}"
+}
+
+test "a stop is blamed for the crowd that it diverts to the doorway" {
+  // Everyone who waits counts toward both, and the tie goes to the escalator.
+  narrow = tower.replace("l1 f1 12 4", "l1 f1 12 1")
+  detour = "{narrow}; landing far f1 12 4; escalator around far l2 20"
+  expect cause_of("{detour}; step 3; stop up2; arrive f0 500 f2; step 25", "up1")
+    == "emergency_stop source=up2 since=3 chain=up1"
+}

@@ -59,12 +59,18 @@ test "a hold's cause is at its landing, or is that of the next escalator" (seed:
           and earlier.change is :motion(:held(next))
           and (next.cause.origin, next.cause.since) == (hold.cause.origin, hold.cause.since)
       )
+      landing = after.landings[hold.landing]
+      most_arrivals =
+        after.escalators.sum(each => if each.to == hold.landing { each.speed } else { 0 })
+      is_new = hold.cause.since == after.time and hold.cause.chain.size == 1
       is_here = match hold.cause.origin {
         :emergency_stop(id) =>
           outlets.has(id) and after.escalators[id].motion == :emergency_stopped(hold.cause.since)
         :closure(id) => outlets.has(id) and after.escalators[id].closed_since == hold.cause.since
-        :slow_escalator(id) => outlets.has(id) and before.escalators[id].motion is :running
-        :narrow_doorway(id) | :small_landing(id) => id == hold.landing
+        :slow_escalator(id) =>
+          is_new and outlets.has(id) and before.escalators[id].motion is :running
+        :narrow_doorway(id) => is_new and id == hold.landing and landing.doorway < landing.capacity
+        :small_landing(id) => is_new and id == hold.landing and most_arrivals > landing.capacity
       }
 
       expect is_here or is_inherited
