@@ -65,3 +65,35 @@ test "an emergency stop of a held escalator isn't released" {
   mall = mall_of("{tower}; stop up2; arrive f0 50 f3; step 60; stop up1; start up2; step 600")
   expect values(mall, "escalators", "state") == "emergency_stopped running running"
 }
+
+test "a hold ends when the landing ahead is down to half, and no sooner" {
+  capacity = each(12, 13)
+  sized = tower.replace("l1 f1 12", "l1 f1 {capacity}")
+  var mall = mall_of("{sized}; speed up2 1; stop up2; arrive f0 20 f3; step 60; start up2")
+  for _ in 0..capacity {
+    play(edit mall, "step 1")
+    expect mall.escalators[0].is_held() == (mall.landings[1].crowd.size > 6)
+  }
+}
+
+// This is as far as rule 7 goes. NOTES.md asks the owner whether feeders should take turns.
+test "a held escalator may wait for as long as a crowd lasts, and then its shoppers get through" {
+  var mall = mall_of(
+    "floor a 0 exit; floor b -1; floor middle 1; floor top 2;"
+      + "landing a a 12 4; landing b b 12 4; landing middle middle 8 6; landing top top 12 4;"
+      + "escalator A a middle 20; escalator B b middle 30; escalator U middle top 20;"
+      + "speed B 1; speed U 1; arrive a 5000 top; arrive b 5000 top; arrive middle 5000 top; step 600"
+  )
+  expect values(mall, "events 2", "time") == "11"
+  expect values(mall, "escalators", "state") == "held running running"
+  expect mall.escalators[0].riders.is_empty()
+
+  // Those on the middle floor wait too, since its landing stays over half full.
+  waiting = mall.floors[2].headcount()
+  play(edit mall, "step 600")
+  expect mall.floors[2].headcount() == waiting
+
+  // U carries one a second, and is hardly ever short of riders.
+  for _ in 0..24 { play(edit mall, "step 600") }
+  expect values(mall, "floors", "shopping") == "0 0 0 15000"
+}
