@@ -47,6 +47,9 @@ pub fn run(edit mall: Mall, command: Command) -> Text {
 
   claim if command is :set_direction(_, _) { way_out.keeps_ways_out(old mall, mall) }
 
+  // A reset leaves nothing behind.
+  claim if command is :reset { succeeds and mall == Mall() }
+
   match command {
     :add_floor(name, level, has_exit) => mall.add_floor(name, level, has_exit)
     :add_landing(name, floor, capacity, doorway) =>

@@ -104,6 +104,13 @@ pub fn Escalator.control(edit self, control: Control, now: Int) -> Change? {
   claim if control is not :start and old @motion is :emergency_stopped(_) { @motion == old @motion }
   claim if control is :start and (old @riders).is_empty() { succeeds and @motion is :running }
 
+  // A stop or a closure dates from when staff first asked for it, which is what holds report.
+  claim if control is :stop and old @motion is not :emergency_stopped(_) {
+    @motion == :emergency_stopped(now)
+  }
+
+  claim if control is :close { @closed_since == (old @closed_since else now) }
+
   match control {
     :stop => {
       if @motion is :emergency_stopped(_) { return none }

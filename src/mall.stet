@@ -200,6 +200,9 @@ pub fn Mall.release(edit self, id: EscalatorId) {
 
 pub fn Mall.arrive(edit self, floor: FloorId, shoppers: Party, goal: Goal) {
   claim @arrived == old @arrived + shoppers
+  claim every each: Goal {
+    @bound_for(each) == (old self).bound_for(each) + if each == goal { shoppers } else { 0 }
+  }
 
   @floors[floor].add(goal, shoppers)
   @arrived += shoppers
@@ -207,6 +210,15 @@ pub fn Mall.arrive(edit self, floor: FloorId, shoppers: Party, goal: Goal) {
 
 // Gives a new goal to some of those who are shopping on a floor.
 pub fn Mall.send(edit self, floor: FloorId, shoppers: Party, goal: Goal) {
+  claim if succeeds {
+    every each: Goal {
+      @bound_for(each)
+        == (old self).bound_for(each)
+          + (if each == goal { shoppers } else { 0 })
+          - if each == :floor(floor) { shoppers } else { 0 }
+    }
+  }
+
   shopping = @floors[floor].heading_for(:floor(floor))
   if shopping < shoppers { fail Refusal.too_few(@floors[floor].name, shopping) }
   @floors[floor].remove(:floor(floor), shoppers)
