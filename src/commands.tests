@@ -1,6 +1,6 @@
 // Random rehearsals in random malls, held to the rules in NOTES.md after every command.
 import ./escalator { Escalator }
-import ./helpers { ask, play }
+import ./helpers { ask, play, total }
 import ./rehearsals { floor_count, rehearse }
 
 fn heading_for(mall: Mall, goal: Goal) -> Int {
@@ -154,12 +154,6 @@ test "once every escalator is back in service, everyone who has a route gets the
     quiet_seconds = if is_quiet { quiet_seconds + 1 } else { 0 }
   }
 
-  expect total(mall, "shoppers") == total(mall, "shopping") + total(mall, "no_route")
-}
-
-fn total(mall: Mall, key: Str) -> Int {
-  helpers.values(mall, "floors", key)
-    .words()
-    .map(word => word.to_int() else panic("not a number"))
-    .sum()
+  expect total(mall, "floors", "shoppers")
+    == total(mall, "floors", "shopping") + total(mall, "floors", "no_route")
 }

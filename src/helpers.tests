@@ -36,6 +36,11 @@ pub fn values(take mall: Mall, request: Str, key: Str) -> Text {
   reply.words().filter_map(word => word.strip_prefix("{key}=")).join(" ")
 }
 
+// Adds up one key's values in a request's reply.
+pub fn total(mall: Mall, request: Str, key: Str) -> Int {
+  values(mall, request, key).words().map(word => word.to_int() else panic("not a number")).sum()
+}
+
 // Three escalators in a row go up from the street, each from the landing where the last one ends.
 pub const tower = "floor f0 0 exit; floor f1 1; floor f2 2; floor f3 3;"
   + "landing l0 f0 12 4; landing l1 f1 12 4; landing l2 f2 12 4; landing l3 f3 12 4;"

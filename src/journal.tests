@@ -1,4 +1,5 @@
 import ./helpers { ask, mall_of, pair, play, tower, values }
+import ./rehearsals { rehearse }
 
 test "staff's changes are recorded, but not those that change nothing" {
   var mall = mall_of("{pair}; stop east; stop east; step 5; close east; direction east down")
@@ -28,4 +29,16 @@ test "the latest thousand events are kept, and come a hundred at a time" {
   expect values(mall, "events", "event").starts_with("3 4 ")
   expect values(mall, "events 1000", "event") == "1001 1002"
   expect ask(edit mall, "events 1002") == "ok lines=0"
+}
+
+test "every stop and restart is recorded, with its reason" (seed: u64) {
+  _ = rehearse(seed, (before, _, after) => {
+    var motions = before.escalators.map(escalator => copy escalator.motion)
+    for event in after.journal.after(before.journal.last_number) {
+      expect event.time == after.time
+      if event.change is :motion(motion) { motions[Int(event.escalator)] = motion }
+    }
+
+    expect motions == after.escalators.map(escalator => copy escalator.motion)
+  })
 }

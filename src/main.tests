@@ -87,6 +87,14 @@ test "callers who inject and step at once lose no shopper and no second" with sc
   })
 }
 
+test "a caller is disconnected after 30 silent minutes, and not before" with scenarios {
+  with_server(() => {
+    expect send("a", "reset\n") == "ok\n"
+    expect not write_bytes("a", "", 29m).is_closed()
+    expect write_bytes("a", "", 2m).is_closed()
+  })
+}
+
 test "a shutdown doesn't wait for an idle caller" with scenarios {
   with_server(() => {
     expect send("a", "reset\n") == "ok\n"

@@ -26,3 +26,28 @@ test "a number has to be in its range" {
   )
   expect parse(line) fails :bad_number(_, _, _)
 }
+
+test "each range takes both of its ends, and nothing beyond them" {
+  (form, low, high) = each(
+    ("floor a N", -200, 200),
+    ("landing a b N 1", 2, 100),
+    ("landing a b 10 N", 1, 20),
+    ("escalator a b c N", 4, 200),
+    ("arrive a N exit", 1, 1_000_000),
+    ("send a N exit", 1, 1_000_000),
+    ("speed a N", 1, 3),
+    ("step N", 1, 600),
+    ("forecast N", 1, 600),
+  )
+  expect parse(form.replace("N", "{each(low, high)}")) succeeds
+  expect parse(form.replace("N", "{each(low - 1, high + 1)}")) fails :bad_number(_, _, _)
+}
+
+test "a name may have up to 32 letters, digits, hyphens and underscores" {
+  word: Name = each("a", "Exit", "azAZ09-_", "abcdefghijklmnopqrstuvwxyz012345")
+  expect parse("stop {word}") == :command(:control(word, :stop))
+}
+
+// A caller who adds a remark to a stop is told of the mistake, and isn't met with silence.
+expect not is_comment("stop up1 # at once")
+expect is_comment("  # stop up1")
