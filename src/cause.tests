@@ -94,3 +94,10 @@ test "a stop is blamed for the crowd that it diverts to the doorway" {
   expect cause_of("{detour}; step 3; stop up2; arrive f0 500 f2; step 25", "up1")
     == "emergency_stop source=up2 since=3 chain=up1"
 }
+
+test "a stop in the very first second is blamed ahead of a running escalator beside it" {
+  stopped = each("up2", "twin")
+  twins = "{tower}; escalator twin l1 l2 20; speed up2 1; speed twin 1"
+  expect cause_of("{twins}; stop {stopped}; arrive f0 500 f2; step 25", "up1")
+    == "emergency_stop source={stopped} since=0 chain=up1"
+}

@@ -1,6 +1,6 @@
 import ./helpers { ask, mall_of, pair, play, tower, values }
 import ./plain_second { World }
-import ./rehearsals { rehearse }
+import ./rehearsals { floor_count, rehearse }
 
 test "a shopper crosses a landing, rides step by step, and leaves the mall" {
   var mall = mall_of("{pair}; arrive f1 1 exit")
@@ -77,4 +77,23 @@ test "each second's moves, holds, causes and releases agree with a plain version
       expect World.of(after) == plain_second.after_a_second(before)
     }
   })
+}
+
+// Ordinary rehearsals are too quiet for long chains and rings of holds.
+test "the plain version also agrees when every floor is crowded" (seed: u64) {
+  var mall = rehearse(seed, (_, _, _) => {})
+  for from in 0..floor_count {
+    for to in 0..floor_count { play(edit mall, "arrive f{from} 60 f{to}") }
+  }
+
+  for at in 0..mall.escalators.size {
+    _ = ask(edit mall, "start e{at}")
+    play(edit mall, "open e{at}")
+  }
+
+  for _ in 0..100 {
+    expected = plain_second.after_a_second(mall)
+    play(edit mall, "step 1")
+    expect World.of(mall) == expected
+  }
 }
