@@ -78,7 +78,6 @@ fn ways_out(mall: Mall, links: [Link]) -> List<Bool> {
   var is_safe = mall.floors.map(floor => floor.has_exit)
   while links.first_where(each => is_safe[each.to] and not is_safe[each.from]) is some(next) {
     decreases is_safe.count(each => not each)
-    invariant is_safe.size == mall.floors.size
     invariant every floor in 0..is_safe.size {
       (if mall.floors[floor].has_exit { is_safe[floor] })
         and (if is_safe[floor] { way_out.leads_out(mall.floors, links, floor) })

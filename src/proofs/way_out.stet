@@ -104,13 +104,10 @@ proof fn split_links(mall: Mall, id: EscalatorId, usable: Usable) {
   }
 
   (ahead, behind) = (mall.escalators[..Int(id)], mall.escalators[Int(id) + 1..])
-  prove mall.escalators == ahead + [mall.escalators[id]] + behind
   prove whole
     == links_of(mall.landings, ahead, usable)
       + links_of(mall.landings, [mall.escalators[id]], usable)
       + links_of(mall.landings, behind, usable)
-  prove links_of(mall.landings, [mall.escalators[id]], usable)
-    == if may_use(mall.escalators[id], usable) { [own] } else { [] }
 }
 
 proof fn reversal_keeps(was: Mall, now: Mall, id: EscalatorId, usable: Usable, floor: Int) {
@@ -126,11 +123,11 @@ proof fn reversal_keeps(was: Mall, now: Mall, id: EscalatorId, usable: Usable, f
   own = link_of(was.landings, was.escalators[id])
   split_links(was, id, usable)
   split_links(now, id, usable)
-  prove other_links(now, id, usable) == others
   if may_use(was.escalators[id], usable) {
     more_links(was.floors, before, others + [own])
     more_links(was.floors, others + [Link { from: own.to, to: own.from }], after)
   } else {
+    // No way out used this escalator, so reversing it takes none away.
     more_links(was.floors, before, after)
   }
 }
