@@ -4,6 +4,7 @@
 - **Does a floor that's already cut off block every reversal?** Here it doesn't: a reversal is refused only if it *takes away* an occupied floor's way out. Otherwise a mall that needs two reversals to mend could never be mended.
 - **Is a stopped escalator a way out?** Here one that staff have stopped or closed can't be relied on, so the last working way out can't be reversed. Nor can the last way out that restarting would bring back.
 - **When is a floor occupied?** Here, when anyone is on it, on one of its landings, or riding toward one. Shoppers who only plan to go there don't count, and arrivals aren't refused, so a floor with no way out can fill up later. `floors` shows it as `way_out=no`.
+- **Should the escalators that feed a landing take turns?** Here they don't. A slow feeder can keep the landing over half full, so that a held one beside it waits, empty, for as long as the crowd lasts. Rule 7 still holds, since every crowd runs out, but the wait has no limit. Taking turns would mean holding an escalator whose riders would have fitted.
 - **Who may call, and must a rehearsal outlive the server?** The spec names no accounts and no storage. Here every caller may do everything to one shared rehearsal, which is kept in memory.
 
 ## Rules that must always hold
@@ -25,6 +26,9 @@
 - Speed may change with riders aboard. Stopping or closing is never refused, even for a floor's last way out.
 - Asking for what's already so replies `ok` and records no event.
 - A hold blames the way off its landing that most shoppers would be waiting for. The explanation is fixed at that moment, even if its cause later ends.
+- In a tie, an escalator is blamed ahead of the doorway, and the one that stopped taking riders last is blamed ahead of the others.
+- For a slow escalator, a narrow doorway or a small landing, `since` is the time of the first hold in that chain.
+- The five-second prediction counts those on the landing and the riders of its running feeders. Shoppers who will come in from the floor or walk off a stopped escalator count only once they're there.
 - Riders who have just walked off a stopped escalator count among that second's arrivals, and not as a queue. So if they and those being carried wouldn't fit on the empty landing, the cause is `small_landing`.
 - A stopped or closed escalator is blamed for those it diverts at its own landing. If they crowd some other landing, that landing's own bottleneck is blamed.
 - A name is 1 to 32 ASCII letters, digits, `-` or `_`, and isn't `exit`. Case matters. Parts can be added at any time, but only `reset` removes them, and it also restarts the time and the event numbers.

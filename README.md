@@ -66,16 +66,29 @@ An explanation gives the `landing` at risk and the crowd that was `predicted`, t
 | `narrow_doorway` | A landing whose doorway does |
 | `small_landing` | A landing that can't hold even one second's riders |
 
+A held escalator isn't promised a turn. While other feeders keep the landing ahead over half full, it stays held even though it's empty, and shoppers on that landing's floor can't step onto it either. That can last as long as the crowd does. So "nobody is stuck for good" means that everyone gets through once the crowd ahead of them has, and sets no limit on the wait.
+
 ## What's proved and what's tested
 Proved, for every mall and every order of commands:
 - No landing ever holds more than its capacity. Escalators are always held in time for the riders of those still running to fit.
-- An escalator never starts or reverses with anyone on it, and staff can always start an empty one.
-- The shoppers on floors, on landings and on escalators, with those who have departed, add up to exactly those who arrived.
-- An escalator never refuses an emergency stop. Only `start` ends one, and the passing of time never does.
+- An escalator never starts or reverses with anyone on it, and staff can always start an empty one. Only `direction` reverses one.
+- After a reversal, every occupied floor that had a way to an exit still has one. That holds for the escalators that are in service, and also for all of them. Stopping or closing one may still take a way out away.
+- A reversal is refused only if the escalator has riders, or an occupied floor depends on it for a way out, counting that escalator as in service. Then nothing changes.
+- The shoppers on floors, on landings and on escalators, with those who have departed, add up to exactly those who arrived. Time never changes how many have each goal. Shoppers depart only from a floor that has an exit, and only if they want to.
+- `stop NAME` is always read as that escalator's emergency stop, is never refused if it exists, and stops it. The stop lasts until `start NAME` or `reset`. No other request ends it, and nor does time.
+- Apart from `reset`, no request changes the speed, direction, barrier or emergency stop of an escalator that it doesn't name.
 
-Only tested, on examples and random rehearsals:
-- A reversal is refused exactly when it has riders or would cut off an occupied floor. That's compared with a plain model.
-- Each stop is given the right cause, and shoppers keep their goals.
-- Riders get off a stopped escalator, and with everything in service, everyone who has a route gets there.
+Where the proofs stop:
+- They're about requests that finish, and don't rule out a panic or an endless loop. A command runs on a draft of the mall, so a panic ends that caller's connection and changes nothing.
+- They begin at a line's words and end at the mall. Reading lines, skipping comments, sharing the mall among callers and printing replies are only tested. So is the parsing of every request but `stop`, except that no other line is taken for `start` or `reset`.
+- What "occupied" and "a way to an exit" mean is defined in src/way_out.stet, which is worth reading as part of those claims.
 
-Only tested on examples: how early escalators are held and that they aren't held needlessly, routes, forecasts, the parsing of requests, the wording of replies, callers who act at once, and the largest mall.
+Only tested, on examples and on random rehearsals in malls of four floors:
+- Each second's moves, holds and releases, and each hold's cause, time and chain, match a plain version of these pages (src/plain_second.tests). So do the routes (src/plain_routes.tests). A mistake in the rules themselves would be in both, so other tests check that a doorway that can empty its landing every second is never blamed, and nor is a landing that has room for a second's arrivals.
+- A forecast says what stepping for as long would show, and a long step does what as many short ones do.
+- Every stop and restart is in the events, and `count` agrees with the listings.
+- Riders get off a stopped escalator, even while a crowd lasts. With everything in service and no more arrivals, everyone who has a route gets there in the end.
+
+Only tested on examples: the limits on names and numbers, the wording of replies, callers who act at once, the idle timeout, and the largest mall.
+
+Checked at run time: that a name or a number is in its type's range, that an id is in its list, and that counts don't overflow.
