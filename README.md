@@ -84,7 +84,7 @@ Where the proofs stop:
 - What "occupied" and "a way to an exit" mean is defined in src/way_out.stet, which is worth reading as part of those claims.
 
 Only tested, on examples and on random rehearsals in malls of four floors:
-- Each second's moves, holds and releases, and each hold's cause, time and chain, match a plain version of these pages (src/plain_second.tests). So do the routes (src/plain_routes.tests). A mistake in the rules themselves would be in both, so other tests check that a doorway that can empty its landing every second is never blamed, and nor is a landing that has room for a second's arrivals.
+- Each second's moves, holds and releases, and each hold's cause, time and chain, match a plain version of these pages (src/plain_second.tests). So do the routes (src/plain_routes.tests). A mistake in the rules themselves would be in both, so other tests check that a doorway that can empty its landing every second is never called narrow, and that a landing with room for all that its escalators can bring in a second is never called small.
 - A forecast says what stepping for as long would show, and a long step does what as many short ones do.
 - Every stop and restart is in the events, and `count` agrees with the listings.
 - Riders get off a stopped escalator, even while a crowd lasts. With everything in service and no more arrivals, everyone who has a route gets there in the end.
