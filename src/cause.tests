@@ -1,4 +1,4 @@
-import ./helpers { ask, mall_of, pair, tower, values }
+import ./helpers { ask, mall_of, pair, play, tower, values }
 import ./rehearsals { rehearse }
 
 // The part of `why`'s reply that gives the cause.
@@ -100,4 +100,14 @@ test "a stop in the very first second is blamed ahead of a running escalator bes
   twins = "{tower}; escalator twin l1 l2 20; speed up2 1; speed twin 1"
   expect cause_of("{twins}; stop {stopped}; arrive f0 500 f2; step 25", "up1")
     == "emergency_stop source={stopped} since=0 chain=up1"
+}
+
+test "a stop is blamed for the crowd that it diverts, when others take that way too" {
+  var mall = mall_of("{tower}; escalator express l1 l3 20; speed up2 1")
+  play(edit mall, "arrive f0 500 f3; arrive f0 500 f2; step 60")
+  expect values(mall, "forecast 600", "cause") == ""
+
+  play(edit mall, "stop express; step 20")
+  expect ask(edit mall, "why up1")
+    .ends_with("cause=emergency_stop source=express since=60 chain=up1")
 }
