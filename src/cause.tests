@@ -1,3 +1,4 @@
+import random { Rng }
 import ./helpers { ask, mall_of, pair, play, tower, values }
 import ./rehearsals { rehearse }
 
@@ -110,4 +111,48 @@ test "a stop is blamed for the crowd that it diverts, when others take that way 
   play(edit mall, "stop express; step 20")
   expect ask(edit mall, "why up1")
     .ends_with("cause=emergency_stop source=express since=60 chain=up1")
+}
+
+// `feeder` brings a lasting crowd with several goals to `hub`. From there, out2, out3 and out4 go
+// to floors that are also joined to each other, and perhaps to the far side of the hub's floor.
+fn random_junction(edit rng: Rng) -> Mall {
+  var mall = mall_of("floor f0 0 exit; floor f1 1; landing l0 f0 100 20; landing far f1 100 20")
+  play(edit mall, "landing hub f1 {4 + rng.below(20)} {1 + rng.below(3)}")
+  play(edit mall, "escalator feeder l0 hub {4 + rng.below(30)}; speed feeder {2 + rng.below(2)}")
+  for i in 2..=4 {
+    play(edit mall, "floor f{i} {i}; landing l{i} f{i} 100 20; escalator out{i} hub l{i} 4")
+    play(edit mall, "speed out{i} {1 + rng.below(2)}")
+    if rng.below(3) == 0 { play(edit mall, "escalator around{i} far l{i} 4") }
+    if rng.below(4) == 0 {
+      play(edit mall, "escalator twin{i} hub l{i} 4; speed twin{i} 1")
+    }
+  }
+
+  for (from, to) in [(2, 3), (3, 4), (4, 2)] {
+    play(edit mall, "escalator on{from} l{from} l{to} 4; speed on{from} 3")
+  }
+
+  var goals: List<Int> = [1, 2, 3, 4]
+  rng.shuffle(edit goals)
+  for goal in goals.first_items(1 + rng.below(4)) { play(edit mall, "arrive f0 9999 f{goal}") }
+  mall
+}
+
+test "holds that wouldn't happen without a stop or closure at their landing blame it" (seed: u64) {
+  var rng = random.new(seed)
+  var mall = random_junction(edit rng)
+  while values(mall, "forecast 300", "cause") != "" { mall = random_junction(edit rng) }
+  play(edit mall, "step {1 + rng.below(40)}")
+
+  for (verb, cause) in [("stop", "emergency_stop"), ("close", "closure")] {
+    for outlet in ["out2", "out3", "out4"] {
+      var trial = copy mall
+      play(edit trial, "{verb} {outlet}; step 120")
+      for line in ask(edit trial, "events").lines() {
+        if line.contains("change=held") {
+          expect line.ends_with("cause={cause} source={outlet} since={mall.time} chain=feeder")
+        }
+      }
+    }
+  }
 }
