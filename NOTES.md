@@ -30,6 +30,6 @@
 - For a slow escalator, a narrow doorway or a small landing, `since` is the time of the first hold in that chain.
 - The five-second prediction counts those on the landing and the riders of its running feeders. Shoppers who will come in from the floor or walk off a stopped escalator count only once they're there.
 - Riders who have just walked off a stopped escalator count among that second's arrivals, and not as a queue. So if they and those being carried wouldn't fit on the empty landing, the cause is `small_landing`.
-- A stopped or closed escalator is blamed for those it diverts at its own landing. If they crowd some other landing, that landing's own bottleneck is blamed.
+- A stopped, closed or held escalator is blamed for those it diverts to an open way off its own landing, unless that way would fall behind without them, and need more than six seconds for the next five seconds' other riders. If they crowd some other landing, that landing's own bottleneck is blamed.
 - A name is 1 to 32 ASCII letters, digits, `-` or `_`, and isn't `exit`. Case matters. Parts can be added at any time, but only `reset` removes them, and it also restarts the time and the event numbers.
 - A caller who is silent for 30 minutes is disconnected.

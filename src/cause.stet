@@ -3,6 +3,7 @@ import ./crowding { Overflow }
 import ./escalator { Escalator }
 import ./mall { EscalatorId, LandingId, Mall }
 import ./routes { Routes }
+import ./floor { Goal }
 
 pub type Origin =
   | emergency_stop(EscalatorId)
@@ -25,29 +26,75 @@ fn Cause.passed_to(self, feeder: EscalatorId) -> Cause {
   Cause { origin: @origin, since: @since, chain: @chain[..earlier] + [feeder] }
 }
 
-// Blames the way off the landing that the most shoppers would be left waiting for.
+// Blames the way off the landing that the most shoppers would be left waiting for, unless it's only
+// crowded because an escalator beside it isn't taking riders.
 fn of_overflow(mall: Mall, routes: Routes, id: LandingId, overflow: Overflow) -> Cause {
   landing = mall.landings[id]
-  if overflow.shoppers - overflow.waiting.size > landing.capacity {
+  if overflow.crowd.size - overflow.waiting.size > landing.capacity {
     return Cause { origin: :small_landing(id), since: mall.time }
   }
 
-  at_doorway = overflow.waiting.count(goal => routes.leads_onto_floor(goal, id, landing.floor))
-  if longest_queue(mall, routes, id, overflow) is some(queue) and queue.shoppers >= at_doorway {
-    return of_queue(queue.escalator, mall.escalators[queue.escalator], mall.time)
+  crowded = most_crowded(mall, routes, id, overflow.waiting)
+  if diverted_from(mall, routes, id, crowded, overflow.crowd) is some(blocked) {
+    return of_queue(blocked, mall.escalators[blocked], mall.time)
   }
 
-  Cause { origin: :narrow_doorway(id), since: mall.time }
+  match crowded {
+    :escalator(outlet) => of_queue(outlet, mall.escalators[outlet], mall.time)
+    :doorway(_) => Cause { origin: :narrow_doorway(id), since: mall.time }
+  }
+}
+
+// A way off a landing.
+type Way = doorway(LandingId) | escalator(EscalatorId)
+
+fn Way.is_wanted(self, mall: Mall, routes: Routes, goal: Goal) -> Bool {
+  match self {
+    :doorway(id) => routes.leads_onto_floor(goal, id, mall.landings[id].floor)
+    :escalator(id) => routes.would_use(goal, mall.escalators[id])
+  }
+}
+
+fn most_crowded(mall: Mall, routes: Routes, landing: LandingId, waiting: [Goal]) -> Way {
+  doorway = Way.doorway(landing)
+  queue = longest_queue(mall, routes, mall.escalators_from(landing), waiting) else return doorway
+  at_doorway = waiting.count(goal => doorway.is_wanted(mall, routes, goal))
+  if queue.shoppers >= at_doorway { :escalator(queue.escalator) } else { doorway }
+}
+
+// The escalator whose shoppers crowd an open way, since it isn't taking riders itself. It's none if
+// that way would fall behind even without them.
+fn diverted_from(
+  mall: Mall,
+  routes: Routes,
+  landing: LandingId,
+  way: Way,
+  crowd: [Goal],
+) -> EscalatorId? {
+  blocked = mall.escalators_from(landing).filter(id => not mall.escalators[id].is_boarding())
+  if way is :escalator(id) and blocked.has(id) { return none }
+
+  queue = crowd.filter(goal => way.is_wanted(mall, routes, goal))
+  diverted = try longest_queue(mall, routes, blocked, queue)
+  if diverted.shoppers == 0 { return none }
+
+  backlog = crowding.backlog_without(
+    mall,
+    routes,
+    landing,
+    goal => blocked.any(id => routes.would_use(goal, mall.escalators[id])),
+  )
+  if backlog.any(goal => way.is_wanted(mall, routes, goal)) { none } else { diverted.escalator }
 }
 
 data Queue { escalator: EscalatorId, shoppers: Int }
 
-// Shoppers who were diverted from an escalator still count toward its queue, so that it's blamed
-// and not the one that they now crowd. A tie goes to the last escalator that stopped taking riders.
-fn longest_queue(mall: Mall, routes: Routes, landing: LandingId, overflow: Overflow) -> Queue? {
-  queues = mall.escalators_from(landing).map(id => Queue {
+// A shopper counts toward each escalator that they'd take if it were in service. A tie goes to the
+// last one that stopped taking riders.
+fn longest_queue(mall: Mall, routes: Routes, among: [EscalatorId], crowd: [Goal]) -> Queue? {
+  queues = among.map(id => Queue {
     escalator: id,
-    shoppers: overflow.waiting.count(goal => routes.would_use(goal, mall.escalators[id])),
+    shoppers: crowd.count(goal => routes.would_use(goal, mall.escalators[id])),
   })
 
   queues.max_by(queue => (queue.shoppers, mall.escalators[queue.escalator].blocked_since() else -1))

@@ -156,3 +156,25 @@ test "holds that wouldn't happen without a stop or closure at their landing blam
     }
   }
 }
+
+test "a few who were diverted don't hide an escalator that's too slow without them" {
+  script = "{tower}; escalator express l1 l3 20; speed up2 1; stop express; arrive f0 500 f2"
+  delay = each(1..=12)
+  expect cause_of("{script}; step {delay}; arrive f0 2 f3; step {30 - delay}", "up1")
+    .starts_with("slow_escalator source=up2 ")
+}
+
+test "a hold passes its cause on, when its shoppers crowd the escalator beside it" {
+  // Those for f3 may go by `side` or by up2, which those for f2 need as well.
+  roomy = tower.replace("l2 f2 12", "l2 f2 100")
+  var mall = mall_of(
+    "{roomy}; floor wing 2; landing wing wing 12 4; escalator side l1 wing 20;"
+      + "escalator last wing l3 20; speed up2 1; arrive f0 999 f3; arrive f0 999 f2; step 60"
+  )
+  expect values(mall, "forecast 600", "cause") == ""
+
+  // Both ways to f3 end at a stop, so neither is better, but the small landing fills first.
+  play(edit mall, "stop last; stop up3")
+  expect values(mall, "forecast 60", "source") == "last last"
+  expect values(mall, "forecast 60", "chain") == "side side,up1"
+}

@@ -20,7 +20,7 @@ pub fn protect(edit mall: Mall, routes: Routes, landing: LandingId, walkers: Siz
     mall.hold(busiest, Hold {
       since: mall.time,
       landing,
-      predicted: overflow.shoppers,
+      predicted: overflow.crowd.size,
       cause: reason,
     })
   }

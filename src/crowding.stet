@@ -5,9 +5,9 @@ import ./routes { Routes }
 
 const lookahead_seconds: u8 = 5
 
-// The first moment at which a landing would be over its capacity. `waiting` has those who would
-// still be there from earlier seconds.
-pub data Overflow { seconds: u8, shoppers: Int, waiting: List<Goal> }
+// The first moment at which a landing would be over its capacity. `crowd` has all who would be on
+// it, and `waiting` those who would still be there from earlier seconds.
+pub data Overflow { seconds: u8, crowd: List<Goal>, waiting: List<Goal> }
 
 // The last `walkers` of its crowd have only just stepped off stopped escalators. They've had no
 // chance to leave, so they're among the first second's arrivals, and aren't waiting.
@@ -23,8 +23,9 @@ pub fn predict(mall: Mall, routes: Routes, id: LandingId, walkers: Size) -> Over
   for seconds in 1..=lookahead_seconds {
     shoppers = crowd.size + mall.due_at(id, seconds) - mall.due_at(id, seconds - 1)
     if shoppers > landing.capacity {
-      if seconds == 1 { crowd.truncate(crowd.size - walkers) }
-      return Overflow { seconds, shoppers, waiting: crowd }
+      waiting = copy crowd[..crowd.size - if seconds == 1 { walkers } else { 0 }]
+      add_arrivals(edit crowd, mall, id, seconds)
+      return Overflow { seconds, crowd, waiting }
     }
 
     add_arrivals(edit crowd, mall, id, seconds)
@@ -32,6 +33,25 @@ pub fn predict(mall: Mall, routes: Routes, id: LandingId, walkers: Size) -> Over
   }
 
   none
+}
+
+// Who would pile up if the landing began empty, and some of its next riders never came. Goals come
+// in bunches, so the last riders get an extra second to leave.
+pub fn backlog_without(
+  mall: Mall,
+  routes: Routes,
+  id: LandingId,
+  is_left_out: fn(Goal) -> Bool,
+) -> List<Goal> {
+  var crowd = List<Goal>()
+  for second in 1..=lookahead_seconds {
+    add_arrivals(edit crowd, mall, id, second)
+    crowd.retain(goal => not is_left_out(goal))
+    remove_leavers(edit crowd, mall, routes, id)
+  }
+
+  remove_leavers(edit crowd, mall, routes, id)
+  crowd
 }
 
 fn add_arrivals(edit crowd: List<Goal>, mall: Mall, id: LandingId, second: u8) {

@@ -172,8 +172,14 @@ fn World.fill(edit self, setting: Setting, id: LandingId) {
 
 // ## Holding
 
-// In `seconds`, a landing would have `shoppers` on it, of whom `waiting` were there before.
-data Danger { seconds: Int, shoppers: Int, waiting: List<Goal> }
+// In `seconds`, a landing would have `crowd` on it, of whom `waiting` were there before.
+data Danger { seconds: Int, crowd: List<Goal>, waiting: List<Goal> }
+
+// Lets shoppers leave a landing as if its escalators had moved on.
+fn World.drain_again(edit self, setting: Setting, id: LandingId) {
+  for at in setting.outlets(id) { @steps[at] = List.filled_by(@steps[at].size, _ => none) }
+  @drain(setting, id)
+}
 
 // Runs just this landing for five seconds, and lets it overfill.
 fn World.foresee(take self, setting: Setting, id: LandingId, walkers: Int) -> Danger? {
@@ -181,13 +187,11 @@ fn World.foresee(take self, setting: Setting, id: LandingId, walkers: Int) -> Da
     crowd = @crowds[Int(id)]
     waiting = copy crowd[..crowd.size - if seconds == 1 { walkers } else { 0 }]
     @carry(setting, id)
-    shoppers = @crowds[Int(id)].size
-    if shoppers > setting.mall.landings[id].capacity {
-      return Danger { seconds, shoppers, waiting }
+    if @crowds[Int(id)].size > setting.mall.landings[id].capacity {
+      return Danger { seconds, crowd: @crowds[Int(id)], waiting }
     }
 
-    for at in setting.outlets(id) { @steps[at] = List.filled_by(@steps[at].size, _ => none) }
-    @drain(setting, id)
+    @drain_again(setting, id)
   }
 
   none
@@ -204,41 +208,75 @@ fn World.hold_feeders(edit self, setting: Setting, id: LandingId, walkers: Int) 
     held = EscalatorId.at(setting.mall.escalators, busiest)
     while cause.chain.has(held) { _ = cause.chain.pop() }
     cause.chain.push(held)
-    @motions[busiest] = :held(Hold { since: @time, landing: id, predicted: danger.shoppers, cause })
+    @motions[busiest] =
+      :held(Hold { since: @time, landing: id, predicted: danger.crowd.size, cause })
   }
 }
 
-fn World.blame(self, setting: Setting, id: LandingId, danger: Danger) -> Cause {
-  landing = setting.mall.landings[id]
-  arriving = danger.shoppers - danger.waiting.size
-  if arriving > landing.capacity { return Cause { origin: :small_landing(id), since: @time } }
+// ## Blaming
 
-  // The longest queue wins. Of equals, an escalator beats the doorway, and one that has stopped
-  // taking riders beats those that stopped earlier, or haven't.
-  var cause = Cause { origin: :narrow_doorway(id), since: @time }
-  var worst =
-    (Int(danger.waiting.count(goal => setting.routes.leaves(goal, id, landing.floor))), -2)
-  for at in setting.outlets(id) {
-    outlet = setting.mall.escalators[at]
-    queue = (
-      Int(danger.waiting.count(goal => setting.routes.would_ride(goal, outlet))),
-      @blocked_since(setting, at),
+type Way = doorway | outlet(Int)
+
+fn Setting.would_take(self, goal: Goal, id: LandingId, way: Way) -> Bool {
+  match way {
+    :doorway => @routes.leaves(goal, id, @mall.landings[id].floor)
+    :outlet(at) => @routes.would_ride(goal, @mall.escalators[at])
+  }
+}
+
+// The way that most of the crowd would take. Of equals, an escalator beats the doorway, and one
+// that has stopped taking riders beats those that stopped earlier, or haven't.
+fn World.most_wanted(self, setting: Setting, id: LandingId, ways: [Way], crowd: [Goal]) -> Way? {
+  ways
+    .filter(way => crowd.any(goal => setting.would_take(goal, id, way)))
+    .max_by(
+      way => (
+        crowd.count(goal => setting.would_take(goal, id, way)),
+        if way is :outlet(at) { @blocked_since(setting, at) } else { -2 },
+      )
     )
-    if queue <= worst { continue }
-    worst = queue
-    source = EscalatorId.at(setting.mall.escalators, at)
-    cause = if @motions[at] is :emergency_stopped(since) {
-      Cause { origin: :emergency_stop(source), since }
-    } else if outlet.closed_since is some(since) {
-      Cause { origin: :closure(source), since }
-    } else if @motions[at] is :held(hold) {
-      hold.cause
-    } else {
-      Cause { origin: :slow_escalator(source), since: @time }
-    }
+}
+
+// Whether a way would clear five seconds' riders in six, apart from those who'd take a blocked one.
+fn World.keeps_up(take self, setting: Setting, id: LandingId, way: Way, blocked: [Way]) -> Bool {
+  @crowds[Int(id)].clear()
+  for second in 1..=6 {
+    if second <= 5 { @carry(setting, id) }
+    @crowds[Int(id)].retain(goal => blocked.all(other => not setting.would_take(goal, id, other)))
+    @drain_again(setting, id)
   }
 
-  cause
+  not @crowds[Int(id)].any(goal => setting.would_take(goal, id, way))
+}
+
+fn World.way_to_blame(self, setting: Setting, id: LandingId, danger: Danger) -> Way {
+  ways = setting.outlets(id).map(at => Way.outlet(at)) + [Way.doorway]
+  blocked = ways.filter(way => way is :outlet(at) and not @is_boarding(setting, at))
+  crowded = @most_wanted(setting, id, ways, danger.waiting) else panic("somebody is waiting")
+  if blocked.has(crowded) or not @keeps_up(setting, id, crowded, blocked) { return crowded }
+
+  queue = danger.crowd.filter(goal => setting.would_take(goal, id, crowded))
+  @most_wanted(setting, id, blocked, queue) else crowded
+}
+
+fn World.blame(self, setting: Setting, id: LandingId, danger: Danger) -> Cause {
+  arriving = danger.crowd.size - danger.waiting.size
+  if arriving > setting.mall.landings[id].capacity {
+    return Cause { origin: :small_landing(id), since: @time }
+  }
+
+  :outlet(at) = @way_to_blame(setting, id, danger)
+    else return Cause { origin: :narrow_doorway(id), since: @time }
+  source = EscalatorId.at(setting.mall.escalators, at)
+  if @motions[at] is :emergency_stopped(since) {
+    Cause { origin: :emergency_stop(source), since }
+  } else if setting.mall.escalators[at].closed_since is some(since) {
+    Cause { origin: :closure(source), since }
+  } else if @motions[at] is :held(hold) {
+    hold.cause
+  } else {
+    Cause { origin: :slow_escalator(source), since: @time }
+  }
 }
 
 // ## Releasing
