@@ -63,3 +63,12 @@ test "a running escalator can't keep riders stranded on the stopped one beside i
   play(edit mall, "speed east 1; speed twin 1; arrive f0 9999 f1; step 15; stop east; step 25")
   expect ask(edit mall, "start east") == "ok"
 }
+
+test "an emergency stop doesn't keep a held escalator's riders on it for longer" {
+  var mall = mall_of("{tower}; escalator twin l0 l1 20; stop up2; arrive f0 500 f2; step 16")
+  expect values(mall, "events 1", "escalator") == "up1 twin"
+
+  if each(false, true) { play(edit mall, "stop up1") }
+  play(edit mall, "step 15")
+  expect values(mall, "escalators", "riders") == "0 0 0 16"
+}
