@@ -97,3 +97,25 @@ test "the plain version also agrees when every floor is crowded" (seed: u64) {
     expect World.of(mall) == expected
   }
 }
+
+test "working the controls of a stopped escalator never delays its riders" (seed: u64) {
+  var mall = rehearse(seed, (_, _, _) => {})
+  for from in 0..floor_count { play(edit mall, "arrive f{from} 999 f{seed % floor_count}") }
+
+  for _ in 0..40 {
+    before = copy mall
+    play(edit mall, "step 1")
+    for at, escalator in before.escalators {
+      if escalator.is_running() or escalator.riders.is_empty() { continue }
+
+      // It's closed in both, so that everyone else takes the same routes.
+      var left_alone = copy before
+      play(edit left_alone, "close e{at}; step 1")
+      for control in ["stop e{at}", "speed e{at} 1", "open e{at}"] {
+        var trial = copy before
+        play(edit trial, "{control}; close e{at}; step 1")
+        expect trial.escalators[at].riders.size == left_alone.escalators[at].riders.size
+      }
+    }
+  }
+}
