@@ -36,6 +36,8 @@ test "escalators start and reverse only when empty, and emergency stops stay" (s
     for at, was in before.escalators {
       now = after.escalators[at]
       if was.motion is not :running and now.motion is :running { expect now.riders.is_empty() }
+      has_halted = was.motion is :running and now.motion is not :running
+      expect now.halted_at == if has_halted { after.time } else { was.halted_at }
       if was.to != now.to { expect was.riders.is_empty() }
       is_restarted = command == "start {was.name}" and was.riders.is_empty()
       stays = was.motion is :emergency_stopped(_) and not is_restarted
@@ -131,8 +133,8 @@ test "however long a crowd lasts, nobody is stranded on a stopped escalator" (se
 
   // At worst, ten full escalators of 15 steps empty onto one landing, a rider each second.
   for escalator in mall.escalators {
-    if not escalator.is_running() and escalator.blocked_since() is some(since) {
-      expect escalator.riders.is_empty() or mall.time - since <= 150
+    if not escalator.is_running() {
+      expect escalator.riders.is_empty() or mall.time - escalator.halted_at <= 150
     }
   }
 }

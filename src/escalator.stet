@@ -34,6 +34,7 @@ pub type Escalator {
   pub readonly steps: Steps,
   pub readonly speed: Speed = 2,
   pub readonly motion: Motion = :running,
+  pub readonly halted_at: Int = 0,         // When it last went from running to stopped or held.
   pub readonly closed_since: Int? = none,  // A barrier keeps new riders off, but it may still run.
   pub readonly riders: List<Rider> = [],   // The one nearest the end is first.
 }
@@ -114,6 +115,7 @@ pub fn Escalator.control(edit self, control: Control, now: Int) -> Change? {
   match control {
     :stop => {
       if @motion is :emergency_stopped(_) { return none }
+      if @is_running() { @halted_at = now }
       @motion = :emergency_stopped(now)
       :motion(@motion)
     }
@@ -155,6 +157,7 @@ pub fn Escalator.reverse(edit self) {
 pub fn Escalator.hold(edit self, take hold: Hold) {
   require @is_running()
 
+  @halted_at = hold.since
   @motion = :held(hold)
 }
 

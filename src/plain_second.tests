@@ -116,7 +116,7 @@ fn World.walk(edit self, setting: Setting) -> List<LandingId> {
   stopped = List
     .filled_by(@motions.size, at => at)
     .filter(at => @motions[at] is not :running)
-    .sorted_by(at => @blocked_since(setting, at))
+    .sorted_by(at => setting.mall.escalators[at].halted_at)
   var walkers = List<LandingId>()
   for at in stopped {
     to = setting.mall.escalators[at].to

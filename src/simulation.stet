@@ -74,7 +74,7 @@ fn walk_off_stopped_escalators(edit mall: Mall) -> List<Int> {
   claim mall.keeps_settings_of(old mall) and mall.keeps_goals_of(old mall)
 
   var stopped = mall.escalators_where(escalator => not escalator.is_running())
-  stopped.sort_by(id => mall.escalators[id].blocked_since() else panic("it's stopped"))
+  stopped.sort_by(id => mall.escalators[id].halted_at)
   for id in stopped {
     if mall.escalators[id].has_walker_at_end() { make_way(edit mall, mall.escalators[id].to) }
   }
