@@ -97,3 +97,12 @@ test "a held escalator may wait for as long as a crowd lasts, and then its shopp
   for _ in 0..24 { play(edit mall, "step 600") }
   expect values(mall, "floors", "shopping") == "0 0 0 15000"
 }
+
+test "an escalator that nobody waits for isn't released with the ring beside it" {
+  var mall = mall_of("{tower}; escalator down3 l3 l2 20; escalator down2 l2 l1 4; stop down2")
+  play(edit mall, "escalator twin l1 l2 20; arrive f3 200 f1; step 60; arrive f0 200 f2; step 120")
+  expect mall.escalators[5].is_held() and mall.escalators[5].riders.is_empty()
+
+  play(edit mall, "close twin; start down2; step 1")
+  expect values(mall, "escalators", "state") == "held running running held held held"
+}

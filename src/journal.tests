@@ -42,3 +42,11 @@ test "every stop and restart is recorded, with its reason" (seed: u64) {
     expect motions == after.escalators.map(escalator => copy escalator.motion)
   })
 }
+
+test "holds are still recorded after a day of rehearsing" {
+  var mall = mall_of(tower)
+  for _ in 0..144 { play(edit mall, "step 600") }
+  play(edit mall, "stop up2; arrive f0 99 f3; step 60")
+  expect values(mall, "events", "change") == "emergency_stopped held"
+  expect values(mall, "events", "time") == "86400 86413"
+}
