@@ -1,6 +1,7 @@
 // Carries out the requests that change the mall.
+import ./escalator { Direction }
 import ./floor { Goal }
-import ./mall { Mall }
+import ./mall { EscalatorId, Mall }
 import ./names { Name }
 import ./protocol { Command, NamedGoal }
 import ./simulation
@@ -46,6 +47,28 @@ pub fn run(edit mall: Mall, command: Command) -> Text {
   }
 
   claim if command is :set_direction(_, _) { way_out.keeps_ways_out(old mall, mall) }
+
+  // It reaches the escalator that it names, and is refused only for riders or for a way out.
+  claim every id: EscalatorId {
+    every direction: Direction {
+      if Int(id) < old mall.escalators.size
+          and command == :set_direction(old mall.escalators[id].name, direction) {
+        if succeeds {
+          mall.escalators[id].direction == direction
+        } else {
+          not (old mall.escalators[id].riders).is_empty() or any floor in 0..old mall.floors.size {
+            way_out.would_be_cut_off(old mall, floor, id)
+          }
+        }
+      }
+    }
+  }
+
+  // Those who have arrived are exactly those whom callers asked for.
+  claim if command is not :reset {
+    mall.arrived
+      == old mall.arrived + if succeeds and command is :arrive(_, party, _) { party } else { 0 }
+  }
 
   // A reset leaves nothing behind.
   claim if command is :reset { succeeds and mall == Mall() }
