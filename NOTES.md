@@ -1,6 +1,8 @@
 # Notes
 
 ## Open questions
+- **Is a jammed way out still a way out?** Here it is. A reversal is allowed even if the way that's left crosses a landing that's full of shoppers waiting for a stopped or closed escalator. Then nobody gets out until staff restore that one, though `floors` says `way_out=yes`. The alternatives are to refuse such a reversal, or to have that queue step aside onto the floor.
+- **How far should a cause follow a diverted crowd?** Here a stop or closure is blamed only at its own landing, and up the chain of holds from there. If it sends shoppers another way and they crowd some other landing, that landing's bottleneck is blamed, as it is after a reversal. Blaming the stop would mean recording why each shopper came that way.
 - **Does a floor that's already cut off block every reversal?** Here it doesn't: a reversal is refused only if it *takes away* an occupied floor's way out. Otherwise a mall that needs two reversals to mend could never be mended.
 - **Is a stopped escalator a way out?** Here one that staff have stopped or closed can't be relied on, so the last working way out can't be reversed. Nor can the last way out that restarting would bring back.
 - **When is a floor occupied?** Here, when anyone is on it, on one of its landings, or riding toward one. Shoppers who only plan to go there don't count, and arrivals aren't refused, so a floor with no way out can fill up later. `floors` shows it as `way_out=no`.
@@ -19,17 +21,17 @@
 ## Other rules
 - Shoppers take the fewest rides, and then the fewest doorways. Length, speed and holds don't change their route.
 - They go around an escalator that staff have stopped or closed. With no way around they go as far as it and wait, and with no route at all they wait on their floor, as `no_route`.
-- Shoppers step from a floor onto a landing only while it's under half full and an escalator of theirs is taking riders. So a queue on a shared landing can block its other escalators, and a floor between two landings ends a chain of holds.
-- Riders on a stopped escalator walk forward a step a second. The escalator that stopped first empties first, and the last shopper to reach a full landing steps onto the floor to make way.
+- Shoppers step from a floor onto a landing only if that leaves it at most half full, and an escalator of theirs is taking riders. So a queue on a shared landing can block its other escalators, and a floor between two landings ends a chain of holds.
+- Riders on a stopped escalator walk forward a step a second. The escalator that came to a halt first empties first, even if its emergency stop is pressed later, and the last shopper to reach a full landing steps onto the floor to make way.
 - Held escalators that wait for each other's landings in a ring restart as soon as they're empty, since those landings would never clear.
 - Staff may `start` an empty held escalator, and reversing one also ends its hold. A reversal leaves an emergency stop or a barrier in place.
 - Speed may change with riders aboard. Stopping or closing is never refused, even for a floor's last way out.
 - Asking for what's already so replies `ok` and records no event.
 - A hold blames the way off its landing that most shoppers would be waiting for. The explanation is fixed at that moment, even if its cause later ends.
-- In a tie, an escalator is blamed ahead of the doorway, and the one that stopped taking riders last is blamed ahead of the others.
+- In a tie, an escalator is blamed ahead of the doorway, and the one with the latest stop or hold (or closure, if it's running) is blamed ahead of the others.
 - For a slow escalator, a narrow doorway or a small landing, `since` is the time of the first hold in that chain.
 - The five-second prediction counts those on the landing and the riders of its running feeders. Shoppers who will come in from the floor or walk off a stopped escalator count only once they're there.
 - Riders who have just walked off a stopped escalator count among that second's arrivals, and not as a queue. So if they and those being carried wouldn't fit on the empty landing, the cause is `small_landing`.
-- A stopped, closed or held escalator is blamed for those it diverts to an open way off its own landing, unless that way would fall behind without them, and need more than six seconds for the next five seconds' other riders. If they crowd some other landing, that landing's own bottleneck is blamed.
+- A stopped, closed or held escalator is blamed for those it diverts to an open way off its own landing, unless that way would fall behind without them, and need more than six seconds for the next five seconds' other riders.
 - A name is 1 to 32 ASCII letters, digits, `-` or `_`, and isn't `exit`. Case matters. Parts can be added at any time, but only `reset` removes them, and it also restarts the time and the event numbers.
 - A caller who is silent for 30 minutes is disconnected.

@@ -72,9 +72,9 @@ A held escalator isn't promised a turn. While other feeders keep the landing ahe
 Proved, for every mall and every order of commands:
 - No landing ever holds more than its capacity. Escalators are always held in time for the riders of those still running to fit.
 - An escalator never starts or reverses with anyone on it, and staff can always start an empty one. Only `direction` reverses one.
-- After a reversal, every occupied floor that had a way to an exit still has one. That holds for the escalators that are in service, and also for all of them. Stopping or closing one may still take a way out away.
-- A reversal is refused only if the escalator has riders, or an occupied floor depends on it for a way out, counting that escalator as in service. Then nothing changes.
-- The shoppers on floors, on landings and on escalators, with those who have departed, add up to exactly those who arrived. Time never changes how many have each goal. Shoppers depart only from a floor that has an exit, and only if they want to.
+- After a reversal, every occupied floor that had a way to an exit still has one. That holds for the escalators that are in service, and also for all of them. Stopping or closing one may still take a way out away. A way out is a route, and needn't be moving: it may use a held escalator, or a landing that a queue is blocking.
+- A reversal is refused only if the escalator has riders, or an occupied floor depends on it for a way out, counting that escalator as in service. Then nothing changes. Otherwise the escalator that was named has the direction that was asked for.
+- The shoppers on floors, on landings and on escalators, with those who have departed, add up to exactly those whom `arrive` has let in since the last reset. Time never changes how many have each goal. Shoppers depart only from a floor that has an exit, and only if they want to.
 - `stop NAME` is always read as that escalator's emergency stop, is never refused if it exists, and stops it. The stop lasts until `start NAME` or `reset`. No other request ends it, and nor does time.
 - Apart from `reset`, no request changes the speed, direction, barrier or emergency stop of an escalator that it doesn't name.
 
@@ -85,9 +85,12 @@ Where the proofs stop:
 
 Only tested, on examples and on random rehearsals in malls of four floors:
 - Each second's moves, holds and releases, and each hold's cause, time and chain, match a plain version of these pages (src/plain_second.tests). So do the routes (src/plain_routes.tests). A mistake in the rules themselves would be in both, so other tests check that a doorway that can empty its landing every second is never called narrow, and that a landing with room for all that its escalators can bring in a second is never called small.
+- Working the controls of a stopped escalator doesn't delay the riders who are walking off it.
 - A forecast says what stepping for as long would show, and a long step does what as many short ones do.
 - Every stop and restart is in the events, and `count` agrees with the listings.
 - Riders get off a stopped escalator, even while a crowd lasts. With everything in service and no more arrivals, everyone who has a route gets there in the end.
+
+Only tested, on random junctions with one feeder and up to four goals: if nothing would be held but for a stop or closure at that landing, the holds blame it.
 
 Only tested on examples: the limits on names and numbers, the wording of replies, callers who act at once, the idle timeout, and the largest mall.
 

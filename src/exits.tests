@@ -53,3 +53,17 @@ test "the top of the tallest mall depends on its lowest escalator" {
   play(edit mall, "arrive f31 1 f31")
   expect ask(edit mall, "direction down1 up") == no_way_out("f31")
 }
+
+// This is as far as rule 3 goes. NOTES.md asks the owner whether a jammed way out should count.
+test "a way out counts even while the queue for a stopped escalator blocks it" {
+  var mall = mall_of(
+    "{tower}; landing side f1 12 4; escalator jammed l1 l0 20; escalator clear side l0 20;"
+      + "stop up2; arrive f0 50 f2; step 100; arrive f1 100 exit"
+  )
+  play(edit mall, "direction clear up; step 600")
+  expect values(mall, "floors", "way_out") == "yes yes no no"
+  expect mall.departed == 0
+
+  play(edit mall, "start up2; step 600")
+  expect mall.departed == 100
+}
