@@ -1,4 +1,4 @@
-import ./helpers { ask, mall_of, pair, play, tower, values }
+import ./helpers { ask, evening, mall_of, pair, play, tower, values }
 
 fn reply(script: Str, request: Str) -> Text {
   var mall = mall_of(script)
@@ -52,6 +52,34 @@ test "the top of the tallest mall depends on its lowest escalator" {
   for i in reverse 1..32 { play(edit mall, "escalator down{i} l{i} l{i - 1} 20") }
   play(edit mall, "arrive f31 1 f31")
   expect ask(edit mall, "direction down1 up") == no_way_out("f31")
+}
+
+test "a crowd that's on its way to a floor keeps that floor's way out" {
+  var mall = mall_of("{evening}; arrive ground 500 cinema; step 10")
+  expect ask(edit mall, "direction down2 up") == no_way_out("cinema")
+
+  play(edit mall, "step 600")
+  expect values(mall, "floors", "shopping") == "0 0 500"
+  expect values(mall, "floors", "way_out") == "yes yes yes"
+}
+
+test "one shopper's goal occupies a floor, wherever they are, and even with no route to it" {
+  on_floor = "arrive ground 1 cinema"
+  on_landing = "{on_floor}; step 1"
+  riding = "{on_floor}; step 3"
+  sent = "arrive ground 1 ground; send ground 1 cinema"
+  with_no_route = "direction up2 down; {on_floor}"
+  shopper = each(on_floor, on_landing, riding, sent, with_no_route)
+  expect reply("{evening}; {shopper}", "direction down2 up") == no_way_out("cinema")
+  expect reply("{evening}; {on_floor}", "direction down1 up") == no_way_out("cinema")
+}
+
+test "a floor that nobody is heading for may lose its way out, and shoppers may still go there" {
+  var mall = mall_of("{evening}; arrive ground 500 fashion; step 10; direction down2 up")
+  expect ask(edit mall, "arrive ground 5 cinema") == "ok"
+
+  play(edit mall, "step 60")
+  expect ask(edit mall, "send fashion 5 cinema") == "ok"
 }
 
 // This is as far as rule 3 goes. NOTES.md asks the owner whether a jammed way out should count.

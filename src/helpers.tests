@@ -49,3 +49,8 @@ pub const tower = "floor f0 0 exit; floor f1 1; floor f2 2; floor f3 3;"
 // Two floors, with an escalator each way between the same two landings.
 pub const pair = "floor f0 0 exit; floor f1 1; landing l0 f0 12 4; landing l1 f1 12 4;"
   + "escalator east l0 l1 20; escalator west l1 l0 20"
+
+const evening_lines: Str = embed "../examples/evening.txt"
+
+// The mall of README.md's first rehearsal.
+pub const evening = evening_lines.lines().filter(line => not protocol.is_comment(line)).join(";")
