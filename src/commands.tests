@@ -104,6 +104,10 @@ fn would_trap_someone(mall: Mall, name: Str) -> Bool {
     if each.riders.size > 0 { occupied.push(Int(each.to) % floor_count) }
   }
 
+  for floor, shoppers in census(mall)[..floor_count] {
+    if shoppers > 0 { occupied.push(floor) }
+  }
+
   working = mall.escalators.filter(
     each => each.name == name
       or (each.closed_since is none and each.motion is not :emergency_stopped(_))

@@ -45,7 +45,7 @@ fn cut_off_among(mall: Mall, usable: Usable, reversed: EscalatorId) -> FloorId? 
 
 // Riders can't turn back, so they count as being on the floor ahead.
 fn is_occupied(mall: Mall, id: FloorId) -> Bool {
-  claim result == way_out.has_someone(mall, Int(id))
+  claim result == way_out.is_occupied(mall, Int(id))
 
   mall.floors[id].headcount() > 0
     or mall.landings.any(landing => landing.floor == id and not landing.crowd.is_empty())

@@ -3,7 +3,7 @@
 part proofs/way_out
 
 import ./escalator { Escalator }
-import ./floor { Floor }
+import ./floor { Floor, Goal }
 import ./landing { Landing }
 import ./mall { EscalatorId, LandingId, Mall }
 
@@ -53,14 +53,23 @@ pub spec fn has_way_out(mall: Mall, floor: Int, usable: Usable) -> Bool {
   leads_out(mall.floors, links_of(mall.landings, mall.escalators, usable), floor)
 }
 
-// Someone is on the floor, on one of its landings, or riding toward one.
-pub spec fn has_someone(mall: Mall, floor: Int) -> Bool {
+// Someone is on the floor, on one of its landings or riding toward one, or has it as their goal.
+pub spec fn is_occupied(mall: Mall, floor: Int) -> Bool {
   (0 <= floor < mall.floors.size and mall.floors[floor].groups.size > 0)
     or (any landing in mall.landings { Int(landing.floor) == floor and landing.crowd.size > 0 })
     or (any each in mall.escalators {
       floor_of(mall.landings, each.to) == floor and each.riders.size > 0
     })
+    or is_a_goal(mall, floor)
 }
+
+spec fn is_a_goal(mall: Mall, floor: Int) -> Bool {
+  (any each in mall.floors { any group in each.groups { is_floor(group.goal, floor) } })
+    or (any each in mall.landings { any goal in each.crowd { is_floor(goal, floor) } })
+    or (any each in mall.escalators { any rider in each.riders { is_floor(rider.goal, floor) } })
+}
+
+spec fn is_floor(goal: Goal, floor: Int) -> Bool { goal is :floor(id) and Int(id) == floor }
 
 // ## The harm
 
@@ -69,7 +78,7 @@ pub spec fn has_someone(mall: Mall, floor: Int) -> Bool {
 pub spec fn keeps_ways_out(was: Mall, now: Mall) -> Bool {
   every usable: Usable {
     every floor in 0..was.floors.size {
-      if has_someone(was, floor) and has_way_out(was, floor, usable) {
+      if is_occupied(was, floor) and has_way_out(was, floor, usable) {
         has_way_out(now, floor, usable)
       }
     }
@@ -88,7 +97,7 @@ pub spec fn depends_on(mall: Mall, floor: Int, id: EscalatorId, usable: Usable) 
   if Int(id) >= mall.escalators.size { return false }
   now = link_of(mall.landings, mall.escalators[id])
   others = other_links(mall, id, usable)
-  has_someone(mall, floor)
+  is_occupied(mall, floor)
     and leads_out(mall.floors, others + [now], floor)
     and not leads_out(mall.floors, others + [Link { from: now.to, to: now.from }], floor)
 }

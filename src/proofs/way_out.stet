@@ -113,7 +113,7 @@ proof fn split_links(mall: Mall, id: EscalatorId, usable: Usable) {
 proof fn reversal_keeps(was: Mall, now: Mall, id: EscalatorId, usable: Usable, floor: Int) {
   require is_reversal(was, now, id), 0 <= floor < was.floors.size
   require not depends_on(was, floor, id, usable),
-    has_someone(was, floor),
+    is_occupied(was, floor),
     has_way_out(was, floor, usable)
   claim has_way_out(now, floor, usable)
 
@@ -140,7 +140,7 @@ pub proof fn allowed_reversal_is_safe(was: Mall, now: Mall, id: EscalatorId) {
 
   prove every usable: Usable {
     every floor in 0..was.floors.size {
-      if has_someone(was, floor) and has_way_out(was, floor, usable) {
+      if is_occupied(was, floor) and has_way_out(was, floor, usable) {
         has_way_out(now, floor, usable)
       }
     }
