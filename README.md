@@ -54,6 +54,9 @@ A request is one line of up to 256 bytes. The reply is `ok` with any `key=value`
 
 A mall may have 32 floors, 512 landings and 256 escalators. At that size, `step 600` takes about a third of a second, while other callers wait. The error codes are in src/refusal.stet.
 
+## Ways out
+A floor is *occupied* while anyone is on it, on one of its landings or riding toward one, or has it as their goal, with or without a route to it. A reversal is refused with `no_way_out` if it takes away an occupied floor's last way to an exit. `arrive` and `send` are never refused for lack of a way out, so a floor that has none can still fill up.
+
 ## Holds and their causes
 Each second, the server predicts every landing's crowd five seconds ahead. If it would pass the capacity, the escalators that feed it are *held*, busiest first, until it wouldn't. A held escalator no longer drains the landing behind it, so holds spread upstream. One restarts by itself once it's empty and the landing ahead is at most half full.
 

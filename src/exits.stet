@@ -1,5 +1,6 @@
 // Which floors have a way to an exit, and whether a reversal would take one away.
 import ./escalator { Escalator }
+import ./floor { Goal }
 import ./mall { EscalatorId, FloorId, Mall }
 import ./way_out { Link, Usable }
 
@@ -52,6 +53,14 @@ fn is_occupied(mall: Mall, id: FloorId) -> Bool {
     or mall.escalators.any(
       each => mall.landings[each.to].floor == id and not each.riders.is_empty()
     )
+    or is_a_goal(mall, id)
+}
+
+fn is_a_goal(mall: Mall, id: FloorId) -> Bool {
+  goal = Goal.floor(id)
+  mall.floors.any(floor => floor.groups.any(group => group.goal == goal))
+    or mall.landings.any(landing => landing.crowd.has(goal))
+    or mall.escalators.any(each => each.riders.any(rider => rider.goal == goal))
 }
 
 fn links(mall: Mall, escalators: [Escalator], usable: Usable) -> List<Link> {

@@ -68,7 +68,7 @@ test "one shopper's goal occupies a floor, wherever they are, and even with no r
   on_landing = "{on_floor}; step 1"
   riding = "{on_floor}; step 3"
   sent = "arrive ground 1 ground; send ground 1 cinema"
-  with_no_route = "direction up2 down; {on_floor}"
+  with_no_route = "direction up1 down; {on_floor}"
   shopper = each(on_floor, on_landing, riding, sent, with_no_route)
   expect reply("{evening}; {shopper}", "direction down2 up") == no_way_out("cinema")
   expect reply("{evening}; {on_floor}", "direction down1 up") == no_way_out("cinema")

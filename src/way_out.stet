@@ -64,9 +64,15 @@ pub spec fn is_occupied(mall: Mall, floor: Int) -> Bool {
 }
 
 spec fn is_a_goal(mall: Mall, floor: Int) -> Bool {
-  (any each in mall.floors { any group in each.groups { is_floor(group.goal, floor) } })
-    or (any each in mall.landings { any goal in each.crowd { is_floor(goal, floor) } })
-    or (any each in mall.escalators { any rider in each.riders { is_floor(rider.goal, floor) } })
+  (any each in mall.floors {
+    any group in each.groups { is_floor(group.goal, floor) }
+  })
+    or (any each in mall.landings {
+      any goal in each.crowd { is_floor(goal, floor) }
+    })
+    or (any each in mall.escalators {
+      any rider in each.riders { is_floor(rider.goal, floor) }
+    })
 }
 
 spec fn is_floor(goal: Goal, floor: Int) -> Bool { goal is :floor(id) and Int(id) == floor }
