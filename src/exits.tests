@@ -82,16 +82,50 @@ test "a floor that nobody is heading for may lose its way out, and shoppers may 
   expect ask(edit mall, "send fashion 5 cinema") == "ok"
 }
 
-// This is as far as rule 3 goes. NOTES.md asks the owner whether a jammed way out should count.
-test "a way out counts even while the queue for a stopped escalator blocks it" {
-  var mall = mall_of(
-    "{tower}; landing side f1 12 4; escalator jammed l1 l0 20; escalator clear side l0 20;"
-      + "stop up2; arrive f0 50 f2; step 100; arrive f1 100 exit"
-  )
-  play(edit mall, "direction clear up; step 600")
-  expect values(mall, "floors", "way_out") == "yes yes no no"
-  expect mall.departed == 0
+// `main` leaves the landing where shoppers queue for up2, and `spare` has a landing of its own.
+const jam = "floor f0 0 exit; floor f1 1; floor f2 2;"
+  + "landing l0 f0 12 4; landing l1 f1 12 4; landing l2 f2 12 4; landing side f1 12 4;"
+  + "escalator up1 l0 l1 20; escalator up2 l1 l2 20;"
+  + "escalator main l1 l0 20; escalator spare side l0 20"
 
-  play(edit mall, "start up2; step 600")
+fn jam_with_queue(shoppers: Int) -> Text {
+  "{jam}; stop up2; arrive f0 {shoppers} f2; step 100; arrive f1 100 exit"
+}
+
+test "the last clear way out can't be reversed, though a jammed one would be left" {
+  var mall = mall_of(jam_with_queue(50))
+  expect ask(edit mall, "direction spare up") == no_way_out("f1")
+
+  play(edit mall, "step 600")
+  expect ask(edit mall, "count")
+    == "ok time=700 arrived=150 on_floors=34 on_landings=16 riding=0 departed=100"
+}
+
+test "a way out is jammed until its queue's escalator is back in service" {
+  var mall = mall_of("{jam_with_queue(50)}; close spare")
+  expect values(mall, "floors", "way_out") == "yes jammed no"
+  expect ask(edit mall, "direction spare up") == no_way_out("f1")
+
+  play(edit mall, "start up2")
+  expect values(mall, "floors", "way_out") == "yes yes no"
+  play(edit mall, "direction spare up; step 600")
   expect mall.departed == 100
+}
+
+test "blocked shoppers jam an escalator once they fill half of the landing that it leaves" {
+  landing = "l1 f1 {each(12, 13)}"
+  mall = mall_of("{jam_with_queue(5).replace("l1 f1 12", landing)}; direction spare up; step 600")
+  expect mall.departed == 100
+  expect reply(jam_with_queue(6).replace("l1 f1 12", landing), "direction spare up")
+    == no_way_out("f1")
+}
+
+test "they jam it once they fill more than half of the landing that it leads to" {
+  (shoppers, state, answer) = each((6, "yes", "ok"), (7, "jammed", no_way_out("f2")))
+  var mall = mall_of(
+    "{jam_with_queue(shoppers).replace("l1 f1 12", "l1 f1 {each(12, 13)}")};"
+      + "escalator down2 l2 l1 20; escalator express l2 l0 20; close express"
+  )
+  expect values(mall, "floors", "way_out") == "yes yes {state}"
+  expect ask(edit mall, "direction express up") == answer
 }
