@@ -4,6 +4,7 @@ import ./floor { Goal }
 import ./mall { EscalatorId, Mall }
 import ./names { Name }
 import ./protocol { Command, NamedGoal }
+import ./routes
 import ./simulation
 import ./way_out
 
@@ -46,7 +47,9 @@ pub fn run(edit mall: Mall, command: Command) -> Text {
     }
   }
 
-  claim if command is :set_direction(_, _) { way_out.keeps_ways_out(old mall, mall) }
+  claim if command is :set_direction(_, _) {
+    way_out.keeps_ways_out(old mall, mall, routes.blocked_counts(old mall))
+  }
 
   // It reaches the escalator that it names, and is refused only for riders or for a way out.
   claim every id: EscalatorId {
@@ -57,7 +60,7 @@ pub fn run(edit mall: Mall, command: Command) -> Text {
           mall.escalators[id].direction == direction
         } else {
           not (old mall.escalators[id].riders).is_empty() or any floor in 0..old mall.floors.size {
-            way_out.would_be_cut_off(old mall, floor, id)
+            way_out.would_be_cut_off(old mall, floor, id, routes.blocked_counts(old mall))
           }
         }
       }

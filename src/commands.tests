@@ -1,6 +1,7 @@
 // Random rehearsals in random malls, held to the rules in NOTES.md after every command.
 import ./escalator { Escalator }
-import ./helpers { ask, play, total }
+import ./helpers { ask, play, total, values }
+import ./plain_routes { PlainRoutes }
 import ./rehearsals { floor_count, rehearse }
 
 fn heading_for(mall: Mall, goal: Goal) -> Int {
@@ -94,7 +95,21 @@ fn floors_with_way_out(mall: Mall, escalators: [Escalator], turned: Str) -> Set<
   safe
 }
 
-fn would_trap_someone(mall: Mall, name: Str) -> Bool {
+fn is_working(escalator: Escalator) -> Bool {
+  escalator.closed_since is none and escalator.motion is not :emergency_stopped(_)
+}
+
+fn clear_escalators(mall: Mall) -> List<Escalator> {
+  plain = PlainRoutes(mall)
+  blocked = mall.landings.map(each => each.crowd.count(goal => plain.is_blocked(goal, each.floor)))
+  mall.escalators.filter(
+    each => is_working(each)
+      and blocked[Int(each.from)] < mall.landings[each.from].capacity / 2
+      and blocked[Int(each.to)] <= mall.landings[each.to].capacity / 2
+  )
+}
+
+fn would_trap_someone(mall: Mall, clear: [Escalator], reversed: Escalator) -> Bool {
   var occupied = List.filled_by(floor_count, i => i).filter(i => mall.floors[i].groups.size > 0)
   for at, landing in mall.landings {
     if landing.crowd.size > 0 { occupied.push(at % floor_count) }
@@ -108,26 +123,57 @@ fn would_trap_someone(mall: Mall, name: Str) -> Bool {
     if shoppers > 0 { occupied.push(floor) }
   }
 
-  working = mall.escalators.filter(
-    each => each.name == name
-      or (each.closed_since is none and each.motion is not :emergency_stopped(_))
-  )
-  [working, mall.escalators].any(usable => {
-    lost = floors_with_way_out(mall, usable, "").difference(floors_with_way_out(mall, usable, name))
-    occupied.any(floor => lost.has(floor))
+  working = mall.escalators.filter(is_working)
+  [clear + [reversed], working + [reversed], mall.escalators].any(usable => {
+    kept = floors_with_way_out(mall, usable, reversed.name)
+    floors_with_way_out(mall, usable, "").difference(kept).any(floor => occupied.has(floor))
   })
+}
+
+fn check_ways_out(mall: Mall) {
+  clear = clear_escalators(mall)
+  for escalator in mall.escalators {
+    var trial = copy mall
+    opposite = if escalator.direction is :up { "down" } else { "up" }
+    is_allowed = escalator.riders.is_empty() and not would_trap_someone(mall, clear, escalator)
+    expect (ask(edit trial, "direction {escalator.name} {opposite}") == "ok") == is_allowed
+  }
+
+  has_clear = floors_with_way_out(mall, clear, "")
+  has_working = floors_with_way_out(mall, mall.escalators.filter(is_working), "")
+  states = List.filled_by(floor_count, floor => {
+    if has_clear.has(floor) { "yes" } else if has_working.has(floor) { "jammed" } else { "no" }
+  })
+
+  expect values(mall, "floors", "way_out") == states.join(" ")
 }
 
 test "a reversal is refused exactly when it has riders or would trap someone" (seed: u64) {
   _ = rehearse(seed, (_, command, mall) => {
-    if command == "step 1" and mall.time % 10 != 0 { return }
-    for escalator in mall.escalators {
-      var trial = copy mall
-      opposite = if escalator.direction is :up { "down" } else { "up" }
-      is_allowed = escalator.riders.is_empty() and not would_trap_someone(mall, escalator.name)
-      expect (ask(edit trial, "direction {escalator.name} {opposite}") == "ok") == is_allowed
-    }
+    if command != "step 1" or mall.time % 10 == 0 { check_ways_out(mall) }
   })
+}
+
+// Ordinary rehearsals seldom have a jam.
+test "reversals and floors also go by the jams that form behind each stop" (seed: u64) {
+  var start = rehearse(seed, (_, _, _) => {})
+  for at in 0..start.escalators.size {
+    _ = ask(edit start, "start e{at}")
+    play(edit start, "open e{at}")
+  }
+
+  for stopped in start.escalators {
+    var mall = copy start
+    for from in 0..floor_count {
+      play(edit mall, "arrive f{from} 60 f{Int(stopped.to) % floor_count}")
+    }
+
+    play(edit mall, "step 2; stop {stopped.name}")
+    for seconds in [1, 2, 4, 30] {
+      play(edit mall, "step {seconds}")
+      check_ways_out(mall)
+    }
+  }
 }
 
 test "however long a crowd lasts, nobody is stranded on a stopped escalator" (seed: u64) {

@@ -2,6 +2,7 @@
 import ./escalator { Escalator }
 import ./floor { Goal }
 import ./mall { EscalatorId, FloorId, Mall }
+import ./routes
 import ./way_out { Link, Usable }
 
 // A flag for each floor, which is set if the escalators that are in service lead from it to an
@@ -17,9 +18,10 @@ pub fn working_ways_out(mall: Mall) -> List<Bool> {
 // Returns an occupied floor that would lose its last working way out, or else its last way out
 // even if every escalator were put back in service.
 pub fn cut_off_by_reversing(mall: Mall, id: EscalatorId) -> FloorId? {
-  claim if result is some(floor) { way_out.would_be_cut_off(mall, Int(floor), id) }
+  spec blocked = routes.blocked_counts(mall)
+  claim if result is some(floor) { way_out.would_be_cut_off(mall, Int(floor), id, blocked) }
   claim if result is none {
-    every floor in 0..mall.floors.size { not way_out.would_be_cut_off(mall, floor, id) }
+    every floor in 0..mall.floors.size { not way_out.would_be_cut_off(mall, floor, id, blocked) }
   }
 
   cut_off_among(mall, :in_service, id) else cut_off_among(mall, :all, id)

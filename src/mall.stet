@@ -6,6 +6,7 @@ import ./journal { Journal }
 import ./landing { Capacity, Doorway, Landing }
 import ./names { Name }
 import ./refusal { Refusal }
+import ./routes
 import ./way_out
 
 pub const max_floors = 32
@@ -163,15 +164,16 @@ pub fn Mall.control(edit self, id: EscalatorId, control: Control) {
 
 // Callers name the direction that they want, so two who ask at once don't undo each other.
 pub fn Mall.set_direction(edit self, id: EscalatorId, direction: Direction) {
-  // A reversal never takes away an occupied floor's way to an exit.
-  claim way_out.keeps_ways_out(old self, self)
+  // A reversal never takes away an occupied floor's last way out, or its last clear one.
+  spec blocked = routes.blocked_counts(old self)
+  claim way_out.keeps_ways_out(old self, self, blocked)
 
   // It's refused only for that, or because it has riders, and then nothing changes.
   spec was = old @escalators[id]
   claim fails
     == (was.direction != direction
       and (not was.riders.is_empty()
-        or any floor in 0..@floors.size { way_out.would_be_cut_off(old self, floor, id) }))
+        or any floor in 0..@floors.size { way_out.would_be_cut_off(old self, floor, id, blocked) }))
   claim if fails { identical(self, old self) } else { @escalators[id].direction == direction }
 
   if @escalators[id].direction == direction { return }
@@ -184,7 +186,7 @@ pub fn Mall.set_direction(edit self, id: EscalatorId, direction: Direction) {
 
   // Any hold was for the landing that's now behind it.
   @release(id)
-  proof way_out.allowed_reversal_is_safe(old self, self, id)
+  proof way_out.allowed_reversal_is_safe(old self, self, id, blocked)
 }
 
 pub fn Mall.hold(edit self, id: EscalatorId, hold: Hold) {

@@ -83,6 +83,10 @@ pub fn PlainRoutes.has_route(self, goal: Goal, floor: FloorId) -> Bool {
   @least.has((goal, :floor(Int(floor))))
 }
 
+pub fn PlainRoutes.is_blocked(self, goal: Goal, floor: FloorId) -> Bool {
+  @least.get((goal, :floor(Int(floor)))) is some(best) and best.out_of_service > 0
+}
+
 pub fn PlainRoutes.enters(self, goal: Goal, floor: FloorId, landing: LandingId) -> Bool {
   @is_best(goal, :floor(Int(floor)), :landing(Int(landing)), doorway)
 }

@@ -3,6 +3,7 @@
 import graph
 import ./escalator { Escalator }
 import ./floor { Goal }
+import ./landing { Landing }
 import ./mall { FloorId, LandingId, Mall }
 
 // Each cost is more than a whole route can gather of the one above it.
@@ -63,6 +64,21 @@ fn Routes.is_on_the_way(self, goal: Goal, from: Size, to: Size, cost: Int) -> Bo
 
 pub fn Routes.has_route(self, goal: Goal, floor: FloorId) -> Bool {
   @distance(goal, Int(floor)) is not none
+}
+
+// Whether the shopper has a route, but none without an escalator that's out of service.
+fn Routes.is_blocked(self, goal: Goal, floor: FloorId) -> Bool {
+  @distance(goal, Int(floor)) is some(cost) and cost >= out_of_service_cost
+}
+
+pub fn Routes.blocked_on(self, landing: Landing) -> Int {
+  landing.crowd.count(goal => @is_blocked(goal, landing.floor))
+}
+
+// How many blocked shoppers are on each landing.
+pub fn blocked_counts(mall: Mall) -> List<Int> {
+  routes = Routes(mall)
+  mall.landings.map(landing => routes.blocked_on(landing))
 }
 
 pub fn Routes.leads_onto_landing(self, goal: Goal, floor: FloorId, landing: LandingId) -> Bool {

@@ -63,6 +63,13 @@ test "shoppers take the longest way that a mall can have to avoid a stopped esca
   expect wanted.words().has("long1") and not wanted.words().has("short1")
 }
 
+test "the longest way around a stopped escalator is enough for a shopper not to be blocked" {
+  script = "{two_ends}; {way("long", 31, true)}; {way("short", 1, false)};"
+    + "arrive street 1 roof; step 1; stop short1"
+  expect blocked_counts(mall_of(script))[0] == 0
+  expect blocked_counts(mall_of("{script}; close long31"))[0] == 1
+}
+
 test "the routes agree with a plain version" (seed: u64) {
   _ = rehearse(seed, (_, command, mall) => {
     if command == "step 1" { return }
@@ -71,6 +78,7 @@ test "the routes agree with a plain version" (seed: u64) {
       for id: LandingId, landing in mall.landings {
         floor = landing.floor
         expect routes.has_route(goal, floor) == plain.has_route(goal, floor)
+        expect routes.is_blocked(goal, floor) == plain.is_blocked(goal, floor)
         expect routes.leads_onto_landing(goal, floor, id) == plain.enters(goal, floor, id)
         expect routes.leads_onto_floor(goal, id, floor) == plain.leaves(goal, id, floor)
       }

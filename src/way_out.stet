@@ -10,8 +10,9 @@ import ./mall { EscalatorId, LandingId, Mall }
 // An escalator, by the floors that it goes from and to.
 pub data Link { from: Int, to: Int }
 
-// Which escalators a way out may use.
-pub type Usable = in_service | all
+// Which escalators a way out may use. The clear ones are those in service that aren't jammed, given
+// how many blocked shoppers are on each landing.
+pub type Usable = clear(blocked: List<Int>) | in_service | all
 
 // ## Ways out
 
@@ -40,13 +41,30 @@ spec fn link_of(landings: [Landing], escalator: Escalator) -> Link {
   Link { from: floor_of(landings, escalator.from), to: floor_of(landings, escalator.to) }
 }
 
-spec fn may_use(escalator: Escalator, usable: Usable) -> Bool {
-  usable is :all
-    or (escalator.closed_since is none and escalator.motion is not :emergency_stopped(_))
+spec fn may_use(landings: [Landing], escalator: Escalator, usable: Usable) -> Bool {
+  match usable {
+    :clear(blocked) => is_in_service(escalator) and not is_jammed(landings, escalator, blocked)
+    :in_service => is_in_service(escalator)
+    :all => true
+  }
+}
+
+spec fn is_in_service(escalator: Escalator) -> Bool {
+  escalator.closed_since is none and escalator.motion is not :emergency_stopped(_)
+}
+
+spec fn is_jammed(landings: [Landing], escalator: Escalator, blocked: [Int]) -> Bool {
+  blocked_over_half(landings, escalator.from, blocked) >= 0
+    or blocked_over_half(landings, escalator.to, blocked) > 0
+}
+
+spec fn blocked_over_half(landings: [Landing], id: LandingId, blocked: [Int]) -> Int {
+  if Int(id) >= landings.size or Int(id) >= blocked.size { return -1 }
+  blocked[Int(id)] - landings[Int(id)].capacity / 2
 }
 
 pub spec fn links_of(landings: [Landing], escalators: [Escalator], usable: Usable) -> [Link] {
-  escalators.filter(each => may_use(each, usable)).map(each => link_of(landings, each))
+  escalators.filter(each => may_use(landings, each, usable)).map(each => link_of(landings, each))
 }
 
 pub spec fn has_way_out(mall: Mall, floor: Int, usable: Usable) -> Bool {
@@ -80,21 +98,27 @@ spec fn is_floor(goal: Goal, floor: Int) -> Bool { goal is :floor(id) and Int(id
 // ## The harm
 
 // Every occupied floor that had a way out still has one. That goes for the escalators that are in
-// service, and also for all of them.
-pub spec fn keeps_ways_out(was: Mall, now: Mall) -> Bool {
-  every usable: Usable {
-    every floor in 0..was.floors.size {
-      if is_occupied(was, floor) and has_way_out(was, floor, usable) {
-        has_way_out(now, floor, usable)
-      }
+// service, for all of them, and for the clear ones, with the same shoppers counted as blocked.
+pub spec fn keeps_ways_out(was: Mall, now: Mall, blocked: List<Int>) -> Bool {
+  keeps_ways_out_among(was, now, :in_service)
+    and keeps_ways_out_among(was, now, :all)
+    and keeps_ways_out_among(was, now, :clear(blocked))
+}
+
+spec fn keeps_ways_out_among(was: Mall, now: Mall, usable: Usable) -> Bool {
+  every floor in 0..was.floors.size {
+    if is_occupied(was, floor) and has_way_out(was, floor, usable) {
+      has_way_out(now, floor, usable)
     }
   }
 }
 
 // ## The rule
 
-pub spec fn would_be_cut_off(mall: Mall, floor: Int, reversed: EscalatorId) -> Bool {
-  depends_on(mall, floor, reversed, :in_service) or depends_on(mall, floor, reversed, :all)
+pub spec fn would_be_cut_off(mall: Mall, floor: Int, id: EscalatorId, blocked: List<Int>) -> Bool {
+  depends_on(mall, floor, id, :in_service)
+    or depends_on(mall, floor, id, :all)
+    or depends_on(mall, floor, id, :clear(blocked))
 }
 
 // Beside the other usable escalators, this one gives an occupied floor a way out as it runs now,

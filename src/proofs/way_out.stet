@@ -89,7 +89,7 @@ spec fn is_reversal(was: Mall, now: Mall, id: EscalatorId) -> Bool {
     and now.escalators[Int(id) + 1..] == was.escalators[Int(id) + 1..]
     and now.escalators[id].from == was.escalators[id].to
     and now.escalators[id].to == was.escalators[id].from
-    and may_use(now.escalators[id], :in_service) == may_use(was.escalators[id], :in_service)
+    and is_in_service(now.escalators[id]) == is_in_service(was.escalators[id])
 }
 
 // The usable links are the others, and this escalator's own if it may be used.
@@ -100,7 +100,7 @@ proof fn split_links(mall: Mall, id: EscalatorId, usable: Usable) {
   spec others = other_links(mall, id, usable)
   spec own = link_of(mall.landings, mall.escalators[id])
   claim every link: Link {
-    whole.has(link) == (others.has(link) or (may_use(mall.escalators[id], usable) and link == own))
+    whole.has(link) == (others.has(link) or (may_use(mall.landings, mall.escalators[id], usable) and link == own))
   }
 
   (ahead, behind) = (mall.escalators[..Int(id)], mall.escalators[Int(id) + 1..])
@@ -123,7 +123,7 @@ proof fn reversal_keeps(was: Mall, now: Mall, id: EscalatorId, usable: Usable, f
   own = link_of(was.landings, was.escalators[id])
   split_links(was, id, usable)
   split_links(now, id, usable)
-  if may_use(was.escalators[id], usable) {
+  if may_use(was.landings, was.escalators[id], usable) {
     more_links(was.floors, before, others + [own])
     more_links(was.floors, others + [Link { from: own.to, to: own.from }], after)
   } else {
@@ -133,14 +133,14 @@ proof fn reversal_keeps(was: Mall, now: Mall, id: EscalatorId, usable: Usable, f
 }
 
 // Following the rule prevents the harm.
-pub proof fn allowed_reversal_is_safe(was: Mall, now: Mall, id: EscalatorId) {
+pub proof fn allowed_reversal_is_safe(was: Mall, now: Mall, id: EscalatorId, blocked: List<Int>) {
   require is_reversal(was, now, id)
-  require every floor in 0..was.floors.size { not would_be_cut_off(was, floor, id) }
-  claim keeps_ways_out(was, now)
+  require every floor in 0..was.floors.size { not would_be_cut_off(was, floor, id, blocked) }
+  claim keeps_ways_out(was, now, blocked)
 
   prove every usable: Usable {
     every floor in 0..was.floors.size {
-      if is_occupied(was, floor) and has_way_out(was, floor, usable) {
+      if is_occupied(was, floor) and has_way_out(was, floor, usable) and not depends_on(was, floor, id, usable) {
         has_way_out(now, floor, usable)
       }
     }
