@@ -1,7 +1,6 @@
 # Notes
 
 ## Open questions
-- **Is a jammed way out still a way out?** Here it is. A reversal is allowed even if the way that's left crosses a landing that's full of shoppers waiting for a stopped or closed escalator. Then nobody gets out until staff restore that one, though `floors` says `way_out=yes`. The alternatives are to refuse such a reversal, or to have that queue step aside onto the floor.
 - **How far should a cause follow a diverted crowd?** Here a stop or closure is blamed only at its own landing, and up the chain of holds from there. If it sends shoppers another way and they crowd some other landing, that landing's bottleneck is blamed, as it is after a reversal. Blaming the stop would mean recording why each shopper came that way.
 - **Does a floor that's already cut off block every reversal?** Here it doesn't: a reversal is refused only if it *takes away* an occupied floor's way out. Otherwise a mall that needs two reversals to mend could never be mended.
 - **Is a stopped escalator a way out?** Here one that staff have stopped or closed can't be relied on, so the last working way out can't be reversed. Nor can the last way out that restarting would bring back.
@@ -11,7 +10,7 @@
 ## Rules that must always hold
 1. No landing ever holds more shoppers than its safe capacity.
 2. An escalator never starts or reverses with anyone on it.
-3. A reversal never takes away the last way out from a floor that shoppers are on or are heading for.
+3. A reversal never takes away the last way out, or the last clear one, from a floor that shoppers are on or are heading for.
 4. Every shopper is counted in exactly one place.
 5. Every stop is explained by its original cause.
 6. An emergency stop always works, and only staff can undo it.

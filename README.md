@@ -55,7 +55,18 @@ A request is one line of up to 256 bytes. The reply is `ok` with any `key=value`
 A mall may have 32 floors, 512 landings and 256 escalators. At that size, `step 600` takes about a third of a second, while other callers wait. The error codes are in src/refusal.stet.
 
 ## Ways out
-A floor is *occupied* while anyone is on it, on one of its landings or riding toward one, or has it as their goal, with or without a route to it. A reversal is refused with `no_way_out` if it takes away an occupied floor's last way to an exit. `arrive` and `send` are never refused for lack of a way out, so a floor that has none can still fill up.
+A floor is *occupied* while anyone is on it, on one of its landings or riding toward one, or has it as their goal, with or without a route to it.
+
+- A shopper is *blocked* if they have a route to their goal, but every route uses an escalator that staff have stopped or closed.
+- An escalator is *jammed* while blocked shoppers fill at least half of the landing that it leaves, or more than half of the one that it leads to. Half is half the capacity, rounded down.
+- A way out is *clear* if all of its escalators are in service and not jammed.
+
+`floors` says `way_out=yes` if a floor has a clear way out, `jammed` if it has some in service but none is clear, and otherwise `no`.
+
+A reversal is refused with `no_way_out` if it takes away an occupied floor's last way out, its last one in service, or its last clear one. The escalator that's being reversed counts as in service and not jammed. That has limits:
+- Jams are judged as the mall stands at the request. One that forms later isn't foreseen, even if it's the reversal that leaves those shoppers blocked.
+- Shoppers don't go around a jam. If the clear way out is longer than a jammed one, they wait for the jammed one, unless staff close it.
+- `arrive` and `send` are never refused for lack of a way out, so a floor that has none can still fill up.
 
 ## Holds and their causes
 Each second, the server predicts every landing's crowd five seconds ahead. If it would pass the capacity, the escalators that feed it are *held*, busiest first, until it wouldn't. A held escalator no longer drains the landing behind it, so holds spread upstream. One restarts by itself once it's empty and the landing ahead is at most half full.

@@ -5,18 +5,17 @@ import ./mall { EscalatorId, FloorId, Mall }
 import ./routes
 import ./way_out { Link, Usable }
 
-// A flag for each floor, which is set if the escalators that are in service lead from it to an
-// exit.
-pub fn working_ways_out(mall: Mall) -> List<Bool> {
+// A flag for each floor, which is set if the usable escalators lead from it to an exit.
+pub fn ways_out_among(mall: Mall, usable: Usable) -> List<Bool> {
   claim every floor in 0..mall.floors.size {
-    result[floor] == way_out.has_way_out(mall, floor, :in_service)
+    result[floor] == way_out.has_way_out(mall, floor, usable)
   }
 
-  ways_out(mall, links(mall, mall.escalators, :in_service))
+  ways_out(mall, links(mall, mall.escalators, usable))
 }
 
 // Returns an occupied floor that would lose its last working way out, or else its last way out
-// even if every escalator were put back in service.
+// even if every escalator were put back in service, or else its last clear one.
 pub fn cut_off_by_reversing(mall: Mall, id: EscalatorId) -> FloorId? {
   spec blocked = routes.blocked_counts(mall)
   claim if result is some(floor) { way_out.would_be_cut_off(mall, Int(floor), id, blocked) }
@@ -24,7 +23,9 @@ pub fn cut_off_by_reversing(mall: Mall, id: EscalatorId) -> FloorId? {
     every floor in 0..mall.floors.size { not way_out.would_be_cut_off(mall, floor, id, blocked) }
   }
 
-  cut_off_among(mall, :in_service, id) else cut_off_among(mall, :all, id)
+  cut_off_among(mall, :in_service, id)
+    else cut_off_among(mall, :all, id)
+    else cut_off_among(mall, :clear(routes.blocked_counts(mall)), id)
 }
 
 // The reversed escalator always counts as usable, since staff close it to empty it first.
@@ -68,7 +69,22 @@ fn is_a_goal(mall: Mall, id: FloorId) -> Bool {
 fn links(mall: Mall, escalators: [Escalator], usable: Usable) -> List<Link> {
   claim result == way_out.links_of(mall.landings, escalators, usable)
 
-  escalators.filter(each => usable is :all or each.is_in_service()).map(each => link(mall, each))
+  escalators.filter(each => is_usable(mall, each, usable)).map(each => link(mall, each))
+}
+
+fn is_usable(mall: Mall, escalator: Escalator, usable: Usable) -> Bool {
+  match usable {
+    :clear(blocked) => escalator.is_in_service() and not is_jammed(mall, escalator, blocked)
+    :in_service => escalator.is_in_service()
+    :all => true
+  }
+}
+
+// Nobody steps from the floor onto a landing that's half full, and a hold lasts while blocked
+// shoppers keep the landing ahead over half full.
+fn is_jammed(mall: Mall, escalator: Escalator, blocked: [Int]) -> Bool {
+  blocked[Int(escalator.from)] >= mall.landings[escalator.from].half_capacity()
+    or blocked[Int(escalator.to)] > mall.landings[escalator.to].half_capacity()
 }
 
 fn link(mall: Mall, escalator: Escalator) -> Link {

@@ -129,3 +129,41 @@ test "they jam it once they fill more than half of the landing that it leads to"
   expect values(mall, "floors", "way_out") == "yes yes {state}"
   expect ask(edit mall, "direction express up") == answer
 }
+
+test "a crowd jams nothing if it has a way around the stop" {
+  mall = mall_of("{jam_with_queue(50)}; close spare; escalator around side l2 20")
+  expect values(mall, "floors", "way_out") == "yes yes no"
+}
+
+test "the escalator that's being reversed counts as clear, even if it's jammed" {
+  script = jam_with_queue(50).replace("spare side", "spare l1")
+  expect values(mall_of(script), "floors", "way_out") == "yes jammed no"
+  expect reply(script, "direction spare up") == no_way_out("f1")
+  expect reply(script, "direction up1 down") == "ok"
+}
+
+// README.md gives these limits.
+test "a jam that forms after a reversal isn't foreseen" {
+  var mall = mall_of("{jam}; stop up2; arrive f0 50 f2; arrive f1 1 f1; direction spare up")
+  expect values(mall, "floors", "way_out") == "yes yes no"
+  play(edit mall, "step 100")
+  expect values(mall, "floors", "way_out") == "yes jammed no"
+}
+
+test "nor is a jam of shoppers who are blocked only by the reversal" {
+  var mall = mall_of("{jam_with_queue(50)}; close spare; escalator around side l2 20")
+  play(edit mall, "direction around down")
+  expect values(mall, "floors", "way_out") == "yes jammed jammed"
+}
+
+test "shoppers wait for a jammed way out if the clear one is longer" {
+  var mall = mall_of(
+    "{jam_with_queue(50)}; floor wing 3; landing wing wing 12 4; escalator over side wing 20;"
+      + "escalator back wing l0 20; direction spare up; step 600"
+  )
+  expect values(mall, "floors", "way_out") == "yes yes no yes"
+  expect mall.departed == 0
+
+  play(edit mall, "close main; step 600")
+  expect mall.departed == 100
+}

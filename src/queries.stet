@@ -50,14 +50,24 @@ fn count(mall: Mall) -> Text {
 
 fn floor_lines(mall: Mall) -> List<Text> {
   routes = Routes(mall)
-  ways_out = exits.working_ways_out(mall)
+  blocked = mall.landings.map(landing => routes.blocked_on(landing))
+  has_clear = exits.ways_out_among(mall, :clear(blocked))
+  has_working = exits.ways_out_among(mall, :in_service)
   var lines = List<Text>()
   for id: FloorId, floor in mall.floors {
     lost = floor.groups.filter(group => not routes.has_route(group.goal, id))
+    way_out = if has_clear[Int(id)] {
+      "yes"
+    } else if has_working[Int(id)] {
+      "jammed"
+    } else {
+      "no"
+    }
+
     lines.push(
       "floor={floor.name} level={floor.level} exit={yes_or_no(floor.has_exit)}"
         + " shoppers={floor.headcount()} shopping={floor.heading_for(:floor(id))}"
-        + " no_route={lost.sum(group => group.shoppers)} way_out={yes_or_no(ways_out[Int(id)])}"
+        + " no_route={lost.sum(group => group.shoppers)} way_out={way_out}"
     )
   }
 

@@ -80,6 +80,44 @@ proof fn more_links_within(floors: [Floor], few: [Link], many: [Link], rides: In
   if rides > 0 { more_links_within(floors, few, many, rides - 1) }
 }
 
+// A link adds no way out, unless it leads from a floor that has none to a floor that has one.
+proof fn useless_link(floors: [Floor], links: [Link], extra: Link, floor: Int) {
+  require leads_out(floors, links, extra.from) or not leads_out(floors, links, extra.to)
+  claim if leads_out(floors, links + [extra], floor) { leads_out(floors, links, floor) }
+
+  prove every rides: Rides {
+    if leads_out_within(floors, links + [extra], floor, rides.count) {
+      leads_out(floors, links, floor)
+    }
+  } by {
+    useless_link_within(floors, links, extra, rides.count)
+  }
+}
+
+proof fn useless_link_within(floors: [Floor], links: [Link], extra: Link, rides: Int) {
+  require leads_out(floors, links, extra.from) or not leads_out(floors, links, extra.to)
+  claim every floor in 0..floors.size {
+    if leads_out_within(floors, links + [extra], floor, rides) { leads_out(floors, links, floor) }
+  }
+
+  decreases rides
+
+  if rides > 0 { useless_link_within(floors, links, extra, rides - 1) }
+  prove every floor in 0..floors.size {
+    if floors[floor].has_exit {
+      leads_out_within(floors, links, floor, Rides { count: 0 }.count)
+    }
+  }
+
+  prove every link in links {
+    if 0 <= link.from < floors.size and leads_out(floors, links, link.to) {
+      leads_out(floors, links, link.from)
+    }
+  } by {
+    one_ride_further(floors, links, link)
+  }
+}
+
 spec fn is_reversal(was: Mall, now: Mall, id: EscalatorId) -> Bool {
   now.floors == was.floors
     and now.landings == was.landings
@@ -100,7 +138,8 @@ proof fn split_links(mall: Mall, id: EscalatorId, usable: Usable) {
   spec others = other_links(mall, id, usable)
   spec own = link_of(mall.landings, mall.escalators[id])
   claim every link: Link {
-    whole.has(link) == (others.has(link) or (may_use(mall.landings, mall.escalators[id], usable) and link == own))
+    whole.has(link)
+      == (others.has(link) or (may_use(mall.landings, mall.escalators[id], usable) and link == own))
   }
 
   (ahead, behind) = (mall.escalators[..Int(id)], mall.escalators[Int(id) + 1..])
@@ -123,13 +162,17 @@ proof fn reversal_keeps(was: Mall, now: Mall, id: EscalatorId, usable: Usable, f
   own = link_of(was.landings, was.escalators[id])
   split_links(was, id, usable)
   split_links(now, id, usable)
-  if may_use(was.landings, was.escalators[id], usable) {
-    more_links(was.floors, before, others + [own])
-    more_links(was.floors, others + [Link { from: own.to, to: own.from }], after)
+
+  // The floor has a way out that doesn't use this escalator, which may be jammed once it's
+  // reversed.
+  more_links(was.floors, before, others + [own])
+  if leads_out(was.floors, others, own.from) {
+    useless_link(was.floors, others, own, floor)
   } else {
-    // No way out used this escalator, so reversing it takes none away.
-    more_links(was.floors, before, after)
+    useless_link(was.floors, others, Link { from: own.to, to: own.from }, floor)
   }
+
+  more_links(was.floors, others, after)
 }
 
 // Following the rule prevents the harm.
@@ -140,7 +183,9 @@ pub proof fn allowed_reversal_is_safe(was: Mall, now: Mall, id: EscalatorId, blo
 
   prove every usable: Usable {
     every floor in 0..was.floors.size {
-      if is_occupied(was, floor) and has_way_out(was, floor, usable) and not depends_on(was, floor, id, usable) {
+      if is_occupied(was, floor)
+          and has_way_out(was, floor, usable)
+          and not depends_on(was, floor, id, usable) {
         has_way_out(now, floor, usable)
       }
     }
