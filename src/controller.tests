@@ -1,4 +1,4 @@
-import ./helpers { mall_of, pair, play, tower, values }
+import ./helpers { ask, evening, mall_of, merge, pair, play, tower, values }
 
 // Each different list of the escalators' states over the next two minutes.
 fn changes_of_state(edit mall: Mall) -> List<Text> {
@@ -76,26 +76,38 @@ test "a hold ends when the landing ahead is down to half, and no sooner" {
   }
 }
 
-// This is as far as rule 7 goes. NOTES.md asks the owner whether feeders should take turns.
-test "a held escalator may wait for as long as a crowd lasts, and then its shoppers get through" {
-  var mall = mall_of(
-    "floor a 0 exit; floor b -1; floor middle 1; floor top 2;"
-      + "landing a a 12 4; landing b b 12 4; landing middle middle 8 6; landing top top 12 4;"
-      + "escalator A a middle 20; escalator B b middle 30; escalator U middle top 20;"
-      + "speed B 1; speed U 1; arrive a 5000 top; arrive b 5000 top; arrive middle 5000 top; step 600"
-  )
-  expect values(mall, "events 2", "time") == "11"
-  expect values(mall, "escalators", "state") == "held running running"
-  expect mall.escalators[0].riders.is_empty()
+test "a feeder gets its turn once it has been held and empty for 30 seconds" {
+  var mall = mall_of("{merge}; step 60")
+  expect values(mall, "why A", "state") == "held"
 
-  // Those on the middle floor wait too, since its landing stays over half full.
-  waiting = mall.floors[2].headcount()
-  play(edit mall, "step 600")
-  expect mall.floors[2].headcount() == waiting
+  play(edit mall, "step 1")
+  expect ask(edit mall, "why A") == "ok state=running"
+  expect ask(edit mall, "events 3") == "ok lines=1\nevent=4 time=61 escalator=A change=running"
 
-  // U carries one a second, and is hardly ever short of riders.
-  for _ in 0..24 { play(edit mall, "step 600") }
+  play(edit mall, "step 57")
+  expect values(mall, "events 4", "escalator") == "B A A B"
+  expect values(mall, "events 4", "change") == "held held running running"
+  expect values(mall, "events 4", "time") == "68 71 118 118"
+}
+
+test "a forecast takes turns into account" {
+  mall = mall_of("{merge}; step 60")
+  expect values(mall, "forecast 60", "escalator") == "B A"
+  expect values(mall, "forecast 60", "time") == "68 71"
+}
+
+test "everyone gets through a landing whose feeders take turns" {
+  var mall = mall_of(merge)
+  for _ in 0..26 { play(edit mall, "step 600") }
   expect values(mall, "floors", "shopping") == "0 0 0 15000"
+}
+
+test "a hold behind an emergency stop gets no turn, and keeps its explanation" {
+  var mall = mall_of("{evening}; arrive ground 500 cinema; step 60; stop up2; step 600")
+  expect values(mall, "events", "change") == "emergency_stopped held"
+  expect ask(edit mall, "why up1")
+    == "ok state=held landing=turn capacity=12 predicted=14"
+      + " cause=emergency_stop source=up2 since=60 chain=up1"
 }
 
 test "an escalator that nobody waits for isn't released with the ring beside it" {
