@@ -1,4 +1,7 @@
+import random { Rng }
 import ./helpers { ask, evening, mall_of, merge, pair, play, tower, values }
+import ./plain_routes { PlainRoutes }
+import ./rehearsals { floor_count, rehearse }
 
 // Each different list of the escalators' states over the next two minutes.
 fn changes_of_state(edit mall: Mall) -> List<Text> {
@@ -117,4 +120,62 @@ test "an escalator that nobody waits for isn't released with the ring beside it"
 
   play(edit mall, "close twin; start down2; step 1")
   expect values(mall, "escalators", "state") == "held running running held held held"
+}
+
+// Steps a mall with a stopwatch on each escalator that's held and empty, and expects none to be
+// passed over. Another escalator is seen to deliver if it ran with a rider within reach of its end.
+fn watch_turns(take mall: Mall) {
+  plain = PlainRoutes(mall)
+  var waits = List.filled(mall.escalators.size, 0)
+  for _ in 0..200 {
+    before = copy mall.escalators
+    play(edit mall, "step 1")
+    var fed = Set<LandingId>()
+    for at, was in before {
+      is_due = was.riders.any(rider => rider.steps_left <= was.speed)
+      if is_due and mall.escalators[at].motion is :running { fed.add(was.to) }
+    }
+
+    for at, was in before {
+      is_waiting =
+        was.motion is :held(_) and was.riders.is_empty() and mall.escalators[at].motion is :held(_)
+      waits[at] = if is_waiting { waits[at] + 1 } else { 0 }
+      if waits[at] >= 30 and fed.has(was.to) {
+        ahead = mall.landings[was.to]
+        expect 2 * ahead.crowd.count(goal => plain.is_blocked(goal, ahead.floor)) > ahead.capacity
+      }
+    }
+  }
+}
+
+// Several feeders bring lasting crowds to `hub`, and `onward` takes them away. A few shoppers may
+// be left on the hub, waiting for `shut`.
+fn random_merge(edit rng: Rng) -> Mall {
+  capacity = 4 + rng.below(12)
+  var mall = mall_of(
+    "floor hub 0; floor top 1; floor roof 2; landing hub hub {capacity} {1 + rng.below(6)};"
+      + "landing top top 100 20; landing roof roof 100 20; escalator shut hub roof 4; stop shut;"
+      + "escalator onward hub top 4; speed onward {1 + rng.below(2)}"
+  )
+  for i in 0..2 + rng.below(3) {
+    play(edit mall, "floor f{i} -1; landing l{i} f{i} 12 4; arrive f{i} 9999 top")
+    play(edit mall, "escalator e{i} l{i} hub {4 + rng.below(30)}; speed e{i} {1 + rng.below(3)}")
+  }
+
+  if rng.below(2) == 0 {
+    play(edit mall, "arrive f0 {capacity / 2 + rng.below(3) - 1} roof")
+  }
+
+  mall
+}
+
+test "no feeder of a merge is passed over" (seed: u64) {
+  var rng = random.new(seed)
+  for _ in 0..5 { watch_turns(random_merge(edit rng)) }
+}
+
+test "nor is any escalator of a crowded mall" (seed: u64) {
+  var mall = rehearse(seed, (_, _, _) => {})
+  for from in 0..floor_count { play(edit mall, "arrive f{from} 999 f{seed % floor_count}") }
+  watch_turns(mall)
 }
