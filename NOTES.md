@@ -4,7 +4,6 @@
 - **How far should a cause follow a diverted crowd?** Here a stop or closure is blamed only at its own landing, and up the chain of holds from there. If it sends shoppers another way and they crowd some other landing, that landing's bottleneck is blamed, as it is after a reversal. Blaming the stop would mean recording why each shopper came that way.
 - **Does a floor that's already cut off block every reversal?** Here it doesn't: a reversal is refused only if it *takes away* an occupied floor's way out. Otherwise a mall that needs two reversals to mend could never be mended.
 - **Is a stopped escalator a way out?** Here one that staff have stopped or closed can't be relied on, so the last working way out can't be reversed. Nor can the last way out that restarting would bring back.
-- **Should the escalators that feed a landing take turns?** Here they don't. A slow feeder can keep the landing over half full, so that a held one beside it waits, empty, for as long as the crowd lasts. Rule 7 still holds, since every crowd runs out, but the wait has no limit. Taking turns would mean holding an escalator whose riders would have fitted.
 - **Who may call, and must a rehearsal outlive the server?** The spec names no accounts and no storage. Here every caller may do everything to one shared rehearsal, which is kept in memory.
 
 ## Rules that must always hold
@@ -15,6 +14,8 @@
 5. Every stop is explained by its original cause.
 6. An emergency stop always works, and only staff can undo it.
 7. Nobody is stuck for good: riders always get off a stopped escalator, and while every escalator is in service, every shopper who has a route gets there.
+8. An escalator that has been held and empty for 30 seconds isn't passed over while others carry riders onto its landing, unless blocked shoppers fill more than half of it.
+9. Taking turns never overfills a landing, starts an escalator with anyone on it, or ends an emergency stop.
 
 ## Other rules
 - Shoppers take the fewest rides, and then the fewest doorways. Length, speed and holds don't change their route.

@@ -80,7 +80,9 @@ An explanation gives the `landing` at risk and the crowd that was `predicted`, t
 | `narrow_doorway` | A landing whose doorway does |
 | `small_landing` | A landing that can't hold even one second's riders |
 
-A held escalator isn't promised a turn. While other feeders keep the landing ahead over half full, it stays held even though it's empty, and shoppers on that landing's floor can't step onto it either. That can last as long as the crowd does. So "nobody is stuck for good" means that everyone gets through once the crowd ahead of them has, and sets no limit on the wait.
+Feeders take turns. Once an escalator has been held and empty for 30 seconds, it also restarts at the end of any second in which another, running escalator carried a rider onto the landing ahead. Riders who walk off don't count, and it gets no such turn while blocked shoppers fill more than half of that landing. The busiest feeder is still the next to be held, even if it has only just restarted.
+
+Shoppers on the floor get no turn: they step onto a landing only if that leaves it at most half full. So "nobody is stuck for good" means that everyone gets through once the crowd ahead of them has, and sets no limit on the wait.
 
 ## What's proved and what's tested
 Proved, for every mall and every order of commands:

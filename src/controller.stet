@@ -1,11 +1,14 @@
-// Holds escalators before they overfill a landing, and releases them once it has cleared. A held
-// escalator stops emptying the landing behind it, which is how the holds spread upstream.
+// Holds escalators before they overfill a landing, and releases them once it has cleared or it's
+// their turn. A held escalator stops emptying the landing behind it, which is how the holds spread
+// upstream.
 import graph
 import ./cause
 import ./crowding
 import ./escalator { Escalator, Hold }
 import ./mall { LandingId, Mall }
 import ./routes { Routes }
+
+const seconds_before_turn = 30
 
 // Holds the escalators that feed a landing, busiest first, until it's predicted to stay safe.
 pub fn protect(edit mall: Mall, routes: Routes, landing: LandingId, walkers: Size) {
@@ -26,7 +29,8 @@ pub fn protect(edit mall: Mall, routes: Routes, landing: LandingId, walkers: Siz
   }
 }
 
-pub fn release_holds(edit mall: Mall, routes: Routes) {
+// `was_fed` says of each landing whether an escalator carried a rider onto it in this second.
+pub fn release_holds(edit mall: Mall, routes: Routes, was_fed: [Bool]) {
   claim mall.keeps_settings_of(old mall) and mall.keeps_goals_of(old mall)
 
   ready = mall.escalators_where(escalator => escalator.can_be_released())
@@ -39,8 +43,16 @@ pub fn release_holds(edit mall: Mall, routes: Routes) {
     has_cleared = ahead.crowd.size <= ahead.half_capacity()
     is_gridlocked = is_awaited(mall, routes, escalator)
       and rings.labels[Int(escalator.from)] == rings.labels[Int(escalator.to)]
-    if has_cleared or is_gridlocked { mall.release(id) }
+    has_turn = was_fed[Int(escalator.to)] and is_owed_a_turn(mall, routes, escalator)
+    if has_cleared or is_gridlocked or has_turn { mall.release(id) }
   }
+}
+
+// An escalator is only ever held with riders on it, so it emptied during this hold.
+fn is_owed_a_turn(mall: Mall, routes: Routes, escalator: Escalator) -> Bool {
+  ahead = mall.landings[escalator.to]
+  mall.time - escalator.emptied_at >= seconds_before_turn
+    and routes.blocked_on(ahead) <= ahead.half_capacity()
 }
 
 // Held escalators can wait for each other in a ring, each for a landing that only the next one can

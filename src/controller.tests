@@ -1,6 +1,7 @@
 import random { Rng }
 import ./helpers { ask, evening, mall_of, merge, pair, play, tower, values }
 import ./plain_routes { PlainRoutes }
+import ./plain_second { World }
 import ./rehearsals { floor_count, rehearse }
 
 // Each different list of the escalators' states over the next two minutes.
@@ -99,6 +100,11 @@ test "a forecast takes turns into account" {
   expect values(mall, "forecast 60", "time") == "68 71"
 }
 
+test "a turn never ends an emergency stop" {
+  mall = mall_of("{merge}; step 60; stop A; step 600")
+  expect values(mall, "escalators", "state") == "emergency_stopped running running"
+}
+
 test "everyone gets through a landing whose feeders take turns" {
   var mall = mall_of(merge)
   for _ in 0..26 { play(edit mall, "step 600") }
@@ -178,4 +184,15 @@ test "nor is any escalator of a crowded mall" (seed: u64) {
   var mall = rehearse(seed, (_, _, _) => {})
   for from in 0..floor_count { play(edit mall, "arrive f{from} 999 f{seed % floor_count}") }
   watch_turns(mall)
+}
+
+// This also catches a turn that comes too soon.
+test "the turns at a merge agree with the plain version" (seed: u64) {
+  var rng = random.new(seed)
+  var mall = random_merge(edit rng)
+  for _ in 0..150 {
+    expected = plain_second.after_a_second(mall)
+    play(edit mall, "step 1")
+    expect World.of(mall) == expected
+  }
 }

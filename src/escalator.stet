@@ -35,6 +35,7 @@ pub type Escalator {
   pub readonly speed: Speed = 2,
   pub readonly motion: Motion = :running,
   pub readonly halted_at: Int = 0,         // When it last went from running to stopped or held.
+  pub readonly emptied_at: Int = 0,        // When riders last left it empty by walking off.
   pub readonly closed_since: Int? = none,  // A barrier keeps new riders off, but it may still run.
   pub readonly riders: List<Rider> = [],   // The one nearest the end is first.
 }
@@ -222,9 +223,10 @@ pub fn Escalator.has_walker_at_end(self) -> Bool {
 
 // On a stopped escalator, riders walk forward a step a second, and queue at the end. Returns the
 // one who steps off.
-pub fn Escalator.walk(edit self, has_room: Bool) -> Goal? {
+pub fn Escalator.walk(edit self, has_room: Bool, now: Int) -> Goal? {
   if @is_running() { return none }
   goal: Goal? = if has_room and @has_walker_at_end() { @riders.remove(0).goal } else { none }
   for ahead, edit rider in @riders { rider.steps_left = max(rider.steps_left - 1, ahead + 1) }
+  if goal is not none and @riders.is_empty() { @emptied_at = now }
   goal
 }

@@ -292,7 +292,7 @@ pub fn Mall.carry_riders_to(edit self, id: LandingId) {
 // Gives those on a stopped escalator a second to walk. Returns whether one stepped off.
 pub fn Mall.walk_riders(edit self, id: EscalatorId) -> Bool {
   to = @escalators[id].to
-  goal = @escalators[id].walk(@landings[to].room() > 0) else return false
+  goal = @escalators[id].walk(@landings[to].room() > 0, @time) else return false
   @landings[to].admit([goal])
   true
 }

@@ -14,6 +14,7 @@ pub data World {
   crowds: List<List<Goal>>,         // Each landing's shoppers, in the order that they came.
   steps: List<List<Goal?>>,         // Who is on each step of each escalator, from its end back.
   motions: List<Motion>,
+  waits: List<Int?>,  // How long each escalator has been held and empty, if it is.
 }
 
 pub fn World.of(mall: Mall) -> World {
@@ -29,6 +30,11 @@ pub fn World.of(mall: Mall) -> World {
       )
     ),
     motions: mall.escalators.map(each => copy each.motion),
+    waits: mall.escalators.map(each => if each.motion is :held(_) and each.riders.is_empty() {
+      mall.time - each.emptied_at
+    } else {
+      none
+    }),
   }
 }
 
@@ -53,13 +59,15 @@ pub fn after_a_second(mall: Mall) -> World {
 
   for id: LandingId, _ in mall.landings { world.drain(setting, id) }
   walkers = world.walk(setting)
+  var fed = Set<LandingId>()
   for id in Set.of(mall.escalators.map(each => each.to)) {
     world.hold_feeders(setting, id, walkers.count(landing => landing == id))
+    if setting.feeders(id).any(at => world.is_about_to_deliver(setting, at)) { fed.add(id) }
     world.carry(setting, id)
   }
 
   for id in Set.of(mall.escalators.map(each => each.from)) { world.fill(setting, id) }
-  world.release(setting)
+  world.release(setting, fed)
   world
 }
 
@@ -139,6 +147,11 @@ fn World.walk(edit self, setting: Setting) -> List<LandingId> {
   }
 
   walkers
+}
+
+fn World.is_about_to_deliver(self, setting: Setting, at: Int) -> Bool {
+  @motions[at] is :running
+    and @steps[at][..setting.mall.escalators[at].speed].any(rider => rider is not none)
 }
 
 fn World.carry(edit self, setting: Setting, id: LandingId) {
@@ -298,12 +311,20 @@ fn World.is_in_ring(self, setting: Setting, first: Int) -> Bool {
   waits_for.has(first)
 }
 
-fn World.release(edit self, setting: Setting) {
+fn World.release(edit self, setting: Setting, fed: Set<LandingId>) {
   was = copy self
   for at, escalator in setting.mall.escalators {
     if was.motions[at] is not :held(_) or was.steps[at].any(rider => rider is not none) { continue }
-    is_clear =
-      2 * was.crowds[Int(escalator.to)].size <= setting.mall.landings[escalator.to].capacity
-    if is_clear or was.is_in_ring(setting, at) { @motions[at] = :running }
+    waited = if was.waits[at] is some(seconds) { seconds + 1 } else { 0 }
+    (ahead, crowd) = (setting.mall.landings[escalator.to], was.crowds[Int(escalator.to)])
+    blocked = crowd.count(goal => setting.routes.is_blocked(goal, ahead.floor))
+    has_turn = waited >= 30 and fed.has(escalator.to) and 2 * blocked <= ahead.capacity
+    is_clear = 2 * crowd.size <= ahead.capacity
+    if is_clear or has_turn or was.is_in_ring(setting, at) {
+      @motions[at] = :running
+      @waits[at] = none
+    } else {
+      @waits[at] = waited
+    }
   }
 }

@@ -37,16 +37,19 @@ pub fn run_second(edit mall: Mall, routes: Routes) {
   for landing in mall.landing_ids() { leave_by_doorway(edit mall, routes, landing) }
   walkers = walk_off_stopped_escalators(edit mall)
 
+  var was_fed = List.filled(mall.landings.size, false)
   for landing in Set.of(mall.escalators.map(escalator => escalator.to)) {
     controller.protect(edit mall, routes, landing, walkers[Int(landing)])
+    shoppers = mall.landings[landing].crowd.size
     mall.carry_riders_to(landing)
+    was_fed[Int(landing)] = mall.landings[landing].crowd.size > shoppers
   }
 
   for landing in Set.of(mall.escalators.map(escalator => escalator.from)) {
     enter_by_doorway(edit mall, routes, landing)
   }
 
-  controller.release_holds(edit mall, routes)
+  controller.release_holds(edit mall, routes, was_fed)
 }
 
 fn board(edit mall: Mall, routes: Routes, id: EscalatorId) {
