@@ -1,10 +1,7 @@
 # Notes
 
 ## Open questions
-- **How far should a cause follow a diverted crowd?** Here a stop or closure is blamed only at its own landing, and up the chain of holds from there. If it sends shoppers another way and they crowd some other landing, that landing's bottleneck is blamed, as it is after a reversal. Blaming the stop would mean recording why each shopper came that way.
-- **Does a floor that's already cut off block every reversal?** Here it doesn't: a reversal is refused only if it *takes away* an occupied floor's way out. Otherwise a mall that needs two reversals to mend could never be mended.
-- **Is a stopped escalator a way out?** Here one that staff have stopped or closed can't be relied on, so the last working way out can't be reversed. Nor can the last way out that restarting would bring back.
-- **Who may call, and must a rehearsal outlive the server?** The spec names no accounts and no storage. Here every caller may do everything to one shared rehearsal, which is kept in memory.
+None.
 
 ## Rules that must always hold
 1. No landing ever holds more shoppers than its safe capacity.
@@ -25,6 +22,9 @@
 - Held escalators that wait for each other's landings in a ring restart as soon as they're empty, since those landings would never clear.
 - Staff may `start` an empty held escalator, and reversing one also ends its hold. A reversal leaves an emergency stop or a barrier in place.
 - Speed may change with riders aboard. Stopping or closing is never refused, even for a floor's last way out.
+- A floor that's already cut off doesn't block reversals, and a stopped or closed escalator is no way out.
+- Shoppers who are waiting for a stopped or closed escalator count as blocked even when that's the one being reversed.
+- A refused reversal names the first floor that would lose its last way out in service, or else its last of all, or else its last clear one.
 - Asking for what's already so replies `ok` and records no event.
 - A hold blames the way off its landing that most shoppers would be waiting for. The explanation is fixed at that moment, even if its cause later ends.
 - In a tie, an escalator is blamed ahead of the doorway, and the one with the latest stop or hold (or closure, if it's running) is blamed ahead of the others.

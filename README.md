@@ -44,7 +44,7 @@ A request is one line of up to 256 bytes. The reply is `ok` with any `key=value`
 | `stop ESCALATOR`, `start ESCALATOR` | Presses the emergency stop, or starts a stopped escalator once its riders have walked off. |
 | `close ESCALATOR`, `open ESCALATOR` | Puts up or takes down a barrier. A closed escalator runs on until it's empty, ready to be reversed. |
 | `speed ESCALATOR SPEED` | Sets 1, 2 or 3 steps a second. It begins at 2, and a step holds one rider. |
-| `direction ESCALATOR up\|down` | Reverses it, unless it has riders or an occupied floor would lose its way out. |
+| `direction ESCALATOR up\|down` | Reverses it, unless it has riders or an occupied floor would lose its last way out, or its last clear one. |
 | `step SECONDS` | Runs 1 to 600 seconds. Nothing else moves time. |
 | `forecast SECONDS` | Predicts each landing's peak over 1 to 600 seconds, and then lists each escalator's first hold. |
 | `why ESCALATOR` | Explains why it's stopped. |
@@ -80,6 +80,8 @@ An explanation gives the `landing` at risk and the crowd that was `predicted`, t
 | `narrow_doorway` | A landing whose doorway does |
 | `small_landing` | A landing that can't hold even one second's riders |
 
+A stop or closure is blamed only at its own landing, and up the chain of holds from there. If it diverts a crowd to some other landing, the holds there blame that landing's bottleneck.
+
 Feeders take turns. Once an escalator has been held and empty for 30 seconds, it also restarts at the end of any second in which another, running escalator carried a rider onto the landing ahead. Riders who walk off don't count, and it gets no such turn while blocked shoppers fill more than half of that landing. The busiest feeder is still the next to be held, even if it has only just restarted.
 
 Shoppers on the floor get no turn: they step onto a landing only if that leaves it at most half full. So "nobody is stuck for good" means that everyone gets through once the crowd ahead of them has, and sets no limit on the wait.
@@ -88,8 +90,8 @@ Shoppers on the floor get no turn: they step onto a landing only if that leaves 
 Proved, for every mall and every order of commands:
 - No landing ever holds more than its capacity. Escalators are always held in time for the riders of those still running to fit.
 - An escalator never starts or reverses with anyone on it, and staff can always start an empty one. Only `direction` reverses one.
-- After a reversal, every occupied floor that had a way to an exit still has one. That holds for the escalators that are in service, and also for all of them. Stopping or closing one may still take a way out away. A way out is a route, and needn't be moving: it may use a held escalator, or a landing that a queue is blocking.
-- A reversal is refused only if the escalator has riders, or an occupied floor depends on it for a way out, counting that escalator as in service. Then nothing changes. Otherwise the escalator that was named has the direction that was asked for.
+- After a reversal, every floor that shoppers are on or are heading for still has a way to an exit, if it had one. That holds for the escalators that are in service, for all of them, and for the clear ones, going by who was blocked at the request. Stopping or closing one may still take a way out away, and so may a later jam. A way out is a route, and needn't be moving: even a clear one may use a held escalator.
+- A reversal is refused only if the escalator has riders, or an occupied floor depends on it for a way out or a clear one, counting that escalator as in service and not jammed. Then nothing changes. Otherwise the escalator that was named has the direction that was asked for.
 - The shoppers on floors, on landings and on escalators, with those who have departed, add up to exactly those whom `arrive` has let in since the last reset. Time never changes how many have each goal. Shoppers depart only from a floor that has an exit, and only if they want to.
 - `stop NAME` is always read as that escalator's emergency stop, is never refused if it exists, and stops it. The stop lasts until `start NAME` or `reset`. No other request ends it, and nor does time.
 - Apart from `reset`, no request changes the speed, direction, barrier or emergency stop of an escalator that it doesn't name.
@@ -97,10 +99,13 @@ Proved, for every mall and every order of commands:
 Where the proofs stop:
 - They're about requests that finish, and don't rule out a panic or an endless loop. A command runs on a draft of the mall, so a panic ends that caller's connection and changes nothing.
 - They begin at a line's words and end at the mall. Reading lines, skipping comments, sharing the mall among callers and printing replies are only tested. So is the parsing of every request but `stop`, except that no other line is taken for `start` or `reset`.
-- What "occupied" and "a way to an exit" mean is defined in src/way_out.stet, which is worth reading as part of those claims.
+- What "occupied", "jammed" and "a way to an exit" mean is defined in src/way_out.stet, which is worth reading as part of those claims.
+- The claims about reversals take the number of blocked shoppers on each landing from the routes. Counting them is only tested.
 
 Only tested, on examples and on random rehearsals in malls of four floors:
-- Each second's moves, holds and releases, and each hold's cause, time and chain, match a plain version of these pages (src/plain_second.tests). So do the routes (src/plain_routes.tests). A mistake in the rules themselves would be in both, so other tests check that a doorway that can empty its landing every second is never called narrow, and that a landing with room for all that its escalators can bring in a second is never called small.
+- Each second's moves, holds, releases and turns, and each hold's cause, time and chain, match a plain version of these pages (src/plain_second.tests). So do the routes, and who is blocked (src/plain_routes.tests). A mistake in the rules themselves would be in both, so other tests check that a doorway that can empty its landing every second is never called narrow, and that a landing with room for all that its escalators can bring in a second is never called small.
+- `way_out` in `floors`, and which reversals are refused, match a plain model that finds the jams for itself.
+- An escalator that has been held and empty for 30 seconds isn't passed over while others carry riders onto its landing, unless blocked shoppers fill more than half of it. That's also tested on random merges of two to four feeders.
 - Working the controls of a stopped escalator doesn't delay the riders who are walking off it.
 - A forecast says what stepping for as long would show, and a long step does what as many short ones do.
 - Every stop and restart is in the events, and `count` agrees with the listings.
