@@ -103,11 +103,6 @@ proof fn useless_link_within(floors: [Floor], links: [Link], extra: Link, rides:
   decreases rides
 
   if rides > 0 { useless_link_within(floors, links, extra, rides - 1) }
-  prove every floor in 0..floors.size {
-    if floors[floor].has_exit {
-      leads_out_within(floors, links, floor, Rides { count: 0 }.count)
-    }
-  }
 
   prove every link in links {
     if 0 <= link.from < floors.size and leads_out(floors, links, link.to) {
@@ -166,6 +161,8 @@ proof fn reversal_keeps(was: Mall, now: Mall, id: EscalatorId, usable: Usable, f
   // The floor has a way out that doesn't use this escalator, which may be jammed once it's
   // reversed.
   more_links(was.floors, before, others + [own])
+
+  // That's because it has one whichever way this escalator runs, and only one of those can help.
   if leads_out(was.floors, others, own.from) {
     useless_link(was.floors, others, own, floor)
   } else {
