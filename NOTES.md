@@ -13,6 +13,9 @@ None.
 7. Nobody is stuck for good: riders always get off a stopped escalator, and while every escalator is in service, every shopper who has a route gets there.
 8. An escalator that has been held and empty for 30 seconds isn't passed over while others carry riders onto its landing, unless blocked shoppers fill more than half of it.
 9. Taking turns never overfills a landing, starts an escalator with anyone on it, or ends an emergency stop.
+10. A timetable leaves the shoppers and escalators exactly as typing its requests at those times would, however time is divided into steps.
+11. No changeover or entry reverses an escalator with anyone on it, or so that an occupied floor loses its last way out or its last clear one.
+12. No changeover or entry ends an emergency stop, or changes the speed, direction or barrier of an escalator that it doesn't name.
 
 ## Other rules
 - Shoppers take the fewest rides, and then the fewest doorways. Length, speed and holds don't change their route.
@@ -25,6 +28,12 @@ None.
 - A floor that's already cut off doesn't block reversals, and a stopped or closed escalator is no way out.
 - Shoppers who are waiting for a stopped or closed escalator count as blocked even when that's the one being reversed.
 - A refused reversal names the first floor that would lose its last way out in service, or else its last of all, or else its last clear one.
+- A changeover is judged again with its escalator closed, even when it finishes at once. So it can reply `ok` and fail straight away, if those who wait for that escalator jam the other way out.
+- Repeating a waiting changeover replies `ok` even if a new one would be refused. `direction` never calls one off.
+- Of changeovers that finish in the same second, each is reversed and opened before the next is judged.
+- `at` and `every` check the form, then how the numbers and names are written, then the times, then that the names exist, and last that there's room. One that's refused uses up no number.
+- `timetable` shows LAST as it was given, even if no run falls on it.
+- `cancel` replies `not_found` for any whole number that isn't a waiting entry's, and `bad_number` for any other word.
 - Asking for what's already so replies `ok` and records no event.
 - A hold blames the way off its landing that most shoppers would be waiting for. The explanation is fixed at that moment, even if its cause later ends.
 - In a tie, an escalator is blamed ahead of the doorway, and the one with the latest stop or hold (or closure, if it's running) is blamed ahead of the others.
