@@ -1,9 +1,8 @@
 // Carries out the requests that change the mall.
+import ./actions
 import ./escalator { Direction }
-import ./floor { Goal }
 import ./mall { EscalatorId, Mall }
-import ./names { Name }
-import ./protocol { Command, NamedGoal }
+import ./protocol { Command }
 import ./routes
 import ./simulation
 import ./way_out
@@ -12,7 +11,7 @@ import ./way_out
 pub fn run(edit mall: Mall, command: Command) -> Text {
   // A stop is never refused, and reaches the escalator that it names.
   claim every at, was in old mall.escalators {
-    if command == :control(was.name, :stop) {
+    if command == :act(:control(was.name, :stop)) {
       succeeds and result == "ok" and mall.escalators[at].motion is :emergency_stopped(_)
     }
   }
@@ -21,33 +20,33 @@ pub fn run(edit mall: Mall, command: Command) -> Text {
   claim every at, was in old mall.escalators {
     if was.motion is :emergency_stopped(_)
         and command is not :reset
-        and command != :control(was.name, :start) {
+        and command != :act(:control(was.name, :start)) {
       mall.escalators[at].motion == was.motion
     }
   }
 
   // A start always works on an empty escalator.
   claim every at, was in old mall.escalators {
-    if command == :control(was.name, :start) and was.riders.is_empty() {
+    if command == :act(:control(was.name, :start)) and was.riders.is_empty() {
       succeeds and mall.escalators[at].motion is :running
     }
   }
 
   // No command changes the settings of an escalator that it doesn't name.
   claim every at, was in old mall.escalators {
-    if command is not :reset and not is_about(command, was.name) {
+    if command is not :reset and not (command is :act(action) and action.is_about(was.name)) {
       mall.escalators[at].is_set_like(was)
     }
   }
 
   // Only `direction` reverses an escalator, and it leaves every occupied floor its way out.
   claim every at, was in old mall.escalators {
-    if command is not (:reset | :set_direction(_, _)) {
+    if command is not (:reset | :act(:set_direction(_, _))) {
       mall.escalators[at].from == was.from and mall.escalators[at].to == was.to
     }
   }
 
-  claim if command is :set_direction(_, _) {
+  claim if command is :act(:set_direction(_, _)) {
     way_out.keeps_ways_out(old mall, mall, routes.blocked_counts(old mall))
   }
 
@@ -55,7 +54,7 @@ pub fn run(edit mall: Mall, command: Command) -> Text {
   claim every id: EscalatorId {
     every direction: Direction {
       if Int(id) < old mall.escalators.size
-          and command == :set_direction(old mall.escalators[id].name, direction) {
+          and command == :act(:set_direction(old mall.escalators[id].name, direction)) {
         if succeeds {
           mall.escalators[id].direction == direction
         } else {
@@ -70,7 +69,8 @@ pub fn run(edit mall: Mall, command: Command) -> Text {
   // Those who have arrived are exactly those whom callers asked for.
   claim if command is not :reset {
     mall.arrived
-      == old mall.arrived + if succeeds and command is :arrive(_, party, _) { party } else { 0 }
+      == old mall.arrived
+        + if succeeds and command is :act(:arrive(_, party, _)) { party } else { 0 }
   }
 
   // A reset leaves nothing behind.
@@ -82,28 +82,13 @@ pub fn run(edit mall: Mall, command: Command) -> Text {
       mall.add_landing(name, mall.find_floor(floor), capacity, doorway)
     :add_escalator(name, from, to, steps) =>
       mall.add_escalator(name, mall.find_landing(from), mall.find_landing(to), steps)
-    :arrive(floor, party, goal) => mall.arrive(mall.find_floor(floor), party, find_goal(mall, goal))
-    :send(floor, party, goal) => mall.send(mall.find_floor(floor), party, find_goal(mall, goal))
-    :control(escalator, control) => mall.control(mall.find_escalator(escalator), control)
+    :act(action) => actions.perform(edit mall, action)
     :step(seconds) => {
       simulation.advance(edit mall, seconds)
       return "ok time={mall.time}"
     }
-    :set_direction(escalator, direction) =>
-      mall.set_direction(mall.find_escalator(escalator), direction)
     :reset => mall = Mall()
   }
 
   "ok"
-}
-
-spec fn is_about(command: Command, escalator: Name) -> Bool {
-  command is :control(name, _) | :set_direction(name, _) and name == escalator
-}
-
-fn find_goal(mall: Mall, goal: NamedGoal) -> Goal {
-  match goal {
-    :exit => :exit
-    :floor(name) => :floor(mall.find_floor(name))
-  }
 }

@@ -1,5 +1,6 @@
 // Random rehearsals in random malls, held to the rules in NOTES.md after every command.
 import ./escalator { Escalator }
+import ./floor { Goal }
 import ./helpers { ask, play, total, values }
 import ./plain_routes { PlainRoutes }
 import ./rehearsals { floor_count, rehearse }

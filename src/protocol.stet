@@ -1,5 +1,6 @@
 // Parses a line into a request, and checks each name and number as it comes in.
-import ./escalator { Control, Direction, Steps, max_speed, max_steps, min_steps }
+import ./actions { Action, NamedGoal }
+import ./escalator { Direction, Steps, max_speed, max_steps, min_steps }
 import ./floor { Level, max_level }
 import ./landing { Capacity, Doorway, max_capacity, max_doorway, min_capacity }
 import ./mall { Party, max_party }
@@ -9,17 +10,12 @@ import ./simulation { Seconds, max_seconds }
 
 pub type Request = command(Command) | query(Query)
 
-pub type NamedGoal = exit | floor(Name)
-
 pub type Command =
   | add_floor(Name, Level, has_exit: Bool)
   | add_landing(Name, floor: Name, Capacity, Doorway)
   | add_escalator(Name, from: Name, to: Name, Steps)
-  | arrive(floor: Name, Party, NamedGoal)
-  | send(floor: Name, Party, NamedGoal)
-  | control(escalator: Name, Control)
+  | act(Action)
   | step(Seconds)
-  | set_direction(escalator: Name, Direction)
   | reset
 
 pub type Query =
@@ -63,12 +59,12 @@ pub fn parse(line: Str) -> Request {
   // "stop NAME" is always read as that escalator's emergency stop.
   claim every escalator: Name {
     if line.word_list() == ["stop", escalator] {
-      succeeds and result == :command(:control(escalator, :stop))
+      succeeds and result == :command(:act(:control(escalator, :stop)))
     }
   }
 
   // No other line is taken for one of the two requests that end an emergency stop.
-  claim if succeeds and result is :command(:control(escalator, :start)) {
+  claim if succeeds and result is :command(:act(:control(escalator, :start))) {
     line.word_list() == ["start", escalator]
   }
 
@@ -93,16 +89,7 @@ pub fn parse(line: Str) -> Request {
         number(steps, "STEPS", min_steps, max_steps),
       )
     )
-    ["arrive", floor, count, to] => :command(:arrive(name(floor), party(count), goal(to)))
-    ["send", floor, count, to] => :command(:send(name(floor), party(count), goal(to)))
-    ["stop", escalator] => control(escalator, :stop)
-    ["start", escalator] => control(escalator, :start)
-    ["close", escalator] => control(escalator, :close)
-    ["open", escalator] => control(escalator, :open)
-    ["speed", escalator, speed] => control(escalator, :speed(number(speed, "SPEED", 1, max_speed)))
     ["step", count] => :command(:step(seconds(count)))
-    ["direction", escalator, way] if Direction.from_name(way) is some(direction) =>
-      :command(:set_direction(name(escalator), direction))
     ["reset"] => :command(:reset)
     ["floors"] => :query(:floors)
     ["landings"] => :query(:landings)
@@ -113,6 +100,24 @@ pub fn parse(line: Str) -> Request {
     ["events", after] => :query(:events(number(after, "AFTER", 0, Int.max_value())))
     ["forecast", count] => :query(:forecast(seconds(count)))
     ["help"] => :query(:help)
+    words => :command(:act(action(words)))
+  }
+}
+
+fn action(words: [Str]) -> Action {
+  match words {
+    ["arrive", floor, count, to] => :arrive(name(floor), party(count), goal(to))
+    ["send", floor, count, to] => :send(name(floor), party(count), goal(to))
+    ["stop", escalator] => :control(name(escalator), :stop)
+    ["start", escalator] => :control(name(escalator), :start)
+    ["close", escalator] => :control(name(escalator), :close)
+    ["open", escalator] => :control(name(escalator), :open)
+    ["speed", escalator, word] => {
+      speed = number(word, "SPEED", 1, max_speed)
+      :control(name(escalator), :speed(speed))
+    }
+    ["direction", escalator, way] if Direction.from_name(way) is some(direction) =>
+      :set_direction(name(escalator), direction)
     [verb, ..] => fail misuse_of(verb)
     [] => fail Refusal.unknown_command
   }
@@ -121,10 +126,6 @@ pub fn parse(line: Str) -> Request {
 fn misuse_of(verb: Str) -> Refusal {
   form = forms.first_where(each => each.cut(' ').0 == verb) else return :unknown_command
   :usage(form)
-}
-
-fn control(escalator: Str, action: Control) -> Request {
-  :command(:control(name(escalator), action))
 }
 
 fn name(word: Str) -> Name { Name.of(word) else fail Refusal.bad_name }

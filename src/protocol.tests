@@ -45,7 +45,7 @@ test "each range takes both of its ends, and nothing beyond them" {
 
 test "a name may have up to 32 letters, digits, hyphens and underscores" {
   word: Name = each("a", "Exit", "azAZ09-_", "abcdefghijklmnopqrstuvwxyz012345")
-  expect parse("stop {word}") == :command(:control(word, :stop))
+  expect parse("stop {word}") == :command(:act(:control(word, :stop)))
 }
 
 // A caller who adds a remark to a stop is told of the mistake, and isn't met with silence.
