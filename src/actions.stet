@@ -1,4 +1,5 @@
 // What staff can do to shoppers and escalators at one moment.
+import ./changeovers
 import ./escalator { Control, Direction }
 import ./floor { Goal }
 import ./mall { Mall, Party }
@@ -11,9 +12,10 @@ pub type Action =
   | send(floor: Name, Party, NamedGoal)
   | control(escalator: Name, Control)
   | set_direction(escalator: Name, Direction)
+  | changeover(escalator: Name, Direction)
 
 pub spec fn Action.is_about(self, escalator: Name) -> Bool {
-  self is :control(name, _) | :set_direction(name, _) and name == escalator
+  self is :control(name, _) | :set_direction(name, _) | :changeover(name, _) and name == escalator
 }
 
 pub fn perform(edit mall: Mall, action: Action) {
@@ -23,6 +25,8 @@ pub fn perform(edit mall: Mall, action: Action) {
     :control(escalator, control) => mall.control(mall.find_escalator(escalator), control)
     :set_direction(escalator, direction) =>
       mall.set_direction(mall.find_escalator(escalator), direction)
+    :changeover(escalator, direction) =>
+      changeovers.request(edit mall, mall.find_escalator(escalator), direction)
   }
 }
 

@@ -32,20 +32,25 @@ pub fn run(edit mall: Mall, command: Command) -> Text {
     }
   }
 
-  // No command changes the settings of an escalator that it doesn't name.
+  // No command changes the settings of an escalator that it doesn't name, but a step may finish a
+  // changeover.
   claim every at, was in old mall.escalators {
-    if command is not :reset and not (command is :act(action) and action.is_about(was.name)) {
+    if command is not :reset
+        and not (command is :act(action) and action.is_about(was.name))
+        and not (command is :step(_) and was.changeover is not none) {
       mall.escalators[at].is_set_like(was)
     }
   }
 
-  // Only `direction` reverses an escalator, and it leaves every occupied floor its way out.
+  // Only `direction` and a changeover reverse an escalator.
   claim every at, was in old mall.escalators {
-    if command is not (:reset | :act(:set_direction(_, _))) {
+    if command is not (:reset | :act(:set_direction(_, _) | :changeover(_, _)))
+        and not (command is :step(_) and was.changeover is not none) {
       mall.escalators[at].from == was.from and mall.escalators[at].to == was.to
     }
   }
 
+  // `direction` leaves every occupied floor its way out.
   claim if command is :act(:set_direction(_, _)) {
     way_out.keeps_ways_out(old mall, mall, routes.blocked_counts(old mall))
   }

@@ -23,6 +23,9 @@ pub data Hold { since: Int, landing: LandingId, predicted: Int, cause: Cause }
 // What staff can do to an escalator.
 pub type Control = stop | start | close | open | speed(Speed)
 
+// A reversal that's waiting for the escalator to empty, and how the barrier stood before it.
+pub data Changeover { direction: Direction, was_closed: Bool }
+
 // A step holds one rider.
 pub data Rider { goal: Goal, steps_left: Int }
 
@@ -38,7 +41,10 @@ pub type Escalator {
   pub readonly emptied_at: Int = 0,        // When riders last left it empty by walking off.
   pub readonly closed_since: Int? = none,  // A barrier keeps new riders off, but it may still run.
   pub readonly riders: List<Rider> = [],   // The one nearest the end is first.
+  pub readonly changeover: Changeover? = none,
 }
+  // Nobody boards while a changeover waits.
+  claim if @changeover is not none { @closed_since is not none }
   // An escalator never starts or reverses with anyone on it.
   claim every method {
     if not (old @riders).is_empty() {
@@ -93,6 +99,7 @@ pub spec fn Escalator.is_set_like(self, was: Escalator) -> Bool {
     and @direction == was.direction
     and @speed == was.speed
     and @closed_since == was.closed_since
+    and @changeover == was.changeover
     and (@motion == was.motion
       or (@motion is not :emergency_stopped(_) and was.motion is not :emergency_stopped(_)))
 }
@@ -127,11 +134,13 @@ pub fn Escalator.control(edit self, control: Control, now: Int) -> Change? {
       :motion(:running)
     }
     :close => {
+      @changeover = none
       if @is_closed() { return none }
       @closed_since = now
       :closed
     }
     :open => {
+      @changeover = none
       if not @is_closed() { return none }
       @closed_since = none
       :opened
@@ -142,6 +151,14 @@ pub fn Escalator.control(edit self, control: Control, now: Int) -> Change? {
       :speed(speed)
     }
   }
+}
+
+// Closes it, and returns what that changed.
+pub fn Escalator.begin_changeover(edit self, direction: Direction, now: Int) -> Change? {
+  was_closed = @is_closed()
+  if not was_closed { @closed_since = now }
+  @changeover = Changeover { direction, was_closed }
+  if was_closed { none } else { :closed }
 }
 
 pub fn Escalator.reverse(edit self) {

@@ -11,6 +11,7 @@ pub fn event(mall: Mall, happened: Event) -> Text {
     :opened => "opened"
     :speed(speed) => "speed speed={speed}"
     :reversed(direction) => "reversed direction={direction.name}"
+    :changeover_failed(floor) => "changeover_failed floor={floor}"
   }
 
   "time={happened.time} escalator={mall.escalators[happened.escalator].name} change={change}"

@@ -13,12 +13,12 @@ pub data Forecast {
 }
 
 pub fn of(take mall: Mall, seconds: Seconds) -> Forecast {
-  routes = Routes(mall)
+  var routes = Routes(mall)
   var peaks = mall.landings.map(landing => Peak { shoppers: landing.crowd.size, time: mall.time })
   var first_holds = Map<EscalatorId, Event>()
   for _ in 0..seconds {
     seen = mall.journal.last_number
-    simulation.run_second(edit mall, routes)
+    simulation.run_second(edit mall, edit routes)
     for at, landing in mall.landings {
       if landing.crowd.size > peaks[at].shoppers {
         peaks[at] = Peak { shoppers: landing.crowd.size, time: mall.time }

@@ -60,3 +60,8 @@ pub const merge = "floor a 0 exit; floor b -1; floor middle 1; floor top 2;"
   + "landing a a 12 4; landing b b 12 4; landing middle middle 8 6; landing top top 12 4;"
   + "escalator A a middle 20; escalator B b middle 30; escalator U middle top 20;"
   + "speed B 1; speed U 1; arrive a 5000 top; arrive b 5000 top; arrive middle 5000 top"
+
+// The lines of a listing, without the line that counts them.
+pub fn listed(take mall: Mall, request: Str) -> List<Text> {
+  ask(edit mall, request).lines()[1..].map(line => copy line)
+}

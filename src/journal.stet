@@ -1,10 +1,17 @@
 // The latest changes to the escalators, so that a stop can still be explained after it has ended.
 import ./escalator { Direction, Motion, Speed }
 import ./mall { EscalatorId }
+import ./names { Name }
 
 const max_events = 1000
 
-pub type Change = motion(Motion) | closed | opened | speed(Speed) | reversed(Direction)
+pub type Change =
+  | motion(Motion)
+  | closed
+  | opened
+  | speed(Speed)
+  | reversed(Direction)
+  | changeover_failed(floor: Name)
 
 pub data Event { number: Int, time: Int, escalator: EscalatorId, change: Change }
 

@@ -57,7 +57,9 @@ pub type Mall {
     every first in 0..second { @escalators[first].name != @escalators[second].name }
   }
   // Only staff change an escalator's settings.
-  claim every method except [control, set_direction] { @keeps_settings_of(old self) }
+  claim every method except [control, set_direction, begin_changeover] {
+    @keeps_settings_of(old self)
+  }
 
 // How many shoppers have this goal, counting those who have departed as bound for the exit.
 spec fn Mall.bound_for(self, goal: Goal) -> Int {
@@ -187,6 +189,15 @@ pub fn Mall.set_direction(edit self, id: EscalatorId, direction: Direction) {
   // Any hold was for the landing that's now behind it.
   @release(id)
   proof way_out.allowed_reversal_is_safe(old self, self, id, blocked)
+}
+
+pub fn Mall.begin_changeover(edit self, id: EscalatorId, direction: Direction) {
+  change = @escalators[id].begin_changeover(direction, @time) else return
+  @journal.record(@time, id, change)
+}
+
+pub fn Mall.record_failed_changeover(edit self, id: EscalatorId, floor: Name) {
+  @journal.record(@time, id, :changeover_failed(floor))
 }
 
 pub fn Mall.hold(edit self, id: EscalatorId, hold: Hold) {

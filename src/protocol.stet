@@ -42,6 +42,7 @@ pub const forms: List<Text> = [
   "speed ESCALATOR SPEED",
   "step SECONDS",
   "direction ESCALATOR up|down",
+  "changeover ESCALATOR up|down",
   "reset",
   "floors",
   "landings",
@@ -118,6 +119,8 @@ fn action(words: [Str]) -> Action {
     }
     ["direction", escalator, way] if Direction.from_name(way) is some(direction) =>
       :set_direction(name(escalator), direction)
+    ["changeover", escalator, way] if Direction.from_name(way) is some(direction) =>
+      :changeover(name(escalator), direction)
     [verb, ..] => fail misuse_of(verb)
     [] => fail Refusal.unknown_command
   }

@@ -1,6 +1,7 @@
 expect parse("  floor  ground 0\texit") == :command(:add_floor("ground", 0, true))
 expect parse("floor ground") fails :usage("floor NAME LEVEL [exit]")
 expect parse("direction east sideways") fails :usage("direction ESCALATOR up|down")
+expect parse("changeover east over") fails :usage("changeover ESCALATOR up|down")
 expect parse("dance") fails :unknown_command
 
 test "a name can't be mistaken for another part of a reply" {

@@ -85,6 +85,11 @@ fn escalator_line(mall: Mall, escalator: Escalator) -> Text {
     + " steps={escalator.steps} speed={escalator.speed}"
     + " state={explain.state_word(escalator.motion)}"
     + " closed={yes_or_no(escalator.is_closed())} riders={escalator.riders.size}"
+    + if escalator.changeover is some(waiting) {
+      " changeover={waiting.direction.name}"
+    } else {
+      ""
+    }
 }
 
 fn forecast_lines(mall: Mall, ahead: Forecast) -> List<Text> {

@@ -11,7 +11,8 @@ const doorway_cost: u32 = 1
 const ride_cost: u32 = 100
 const out_of_service_cost: u32 = 10_000
 
-// Only staff change what this depends on, so it stays right while time passes.
+// This stays right until the mall's description changes, or an escalator's direction, barrier or
+// emergency stop.
 pub type Routes {
   floor_count: Size,  // The graph's nodes are the floors, and then the landings.
   to_floors: List<graph.ShortestPaths>,

@@ -1,4 +1,5 @@
 // Moves the mall forward, a second at a time. Nothing here is random.
+import ./changeovers
 import ./controller
 import ./escalator { Escalator }
 import ./floor { Goal }
@@ -11,20 +12,33 @@ pub const max_seconds = 600
 pub type Seconds = Int where 1 <= it <= max_seconds
 
 pub fn advance(edit mall: Mall, seconds: Seconds) {
-  // The passing of time never works staff's controls, so it can't end an emergency stop.
-  claim Escalator.control never called
-
-  // Nor does it change a setting in any other way, so the routes stay right.
-  claim mall.keeps_settings_of(old mall)
+  // The passing of time changes no setting, except by a changeover.
+  claim every at, was in old mall.escalators {
+    if was.changeover is none { mall.escalators[at].is_set_like(was) }
+  }
 
   // It loses nobody, adds nobody, and changes nobody's goal.
   claim mall.keeps_goals_of(old mall)
 
-  routes = Routes(mall)
-  for _ in 0..seconds { run_second(edit mall, routes) }
+  var routes = Routes(mall)
+  for _ in 0..seconds { run_second(edit mall, edit routes) }
 }
 
-pub fn run_second(edit mall: Mall, routes: Routes) {
+// Keeps `routes` up to date for the next second.
+pub fn run_second(edit mall: Mall, edit routes: Routes) {
+  move_shoppers(edit mall, routes)
+
+  // Routes are slow to find, and whatever changes them is recorded as an event.
+  seen = mall.journal.last_number
+  changeovers.finish_emptied(edit mall)
+  if mall.journal.last_number != seen { routes = Routes(mall) }
+}
+
+fn move_shoppers(edit mall: Mall, routes: Routes) {
+  // This never works staff's controls, so it can't end an emergency stop.
+  claim Escalator.control never called
+
+  // Nor does it change a setting in any other way, so the routes stay right.
   claim mall.keeps_settings_of(old mall) and mall.keeps_goals_of(old mall)
 
   mall.tick()
