@@ -58,3 +58,31 @@ pub fn rehearse(seed: u64, check: fn(Mall, Str, Mall)) -> Mall {
 
   mall
 }
+
+// ## Evenings, which also have changeovers and long steps
+
+fn random_changeover(edit rng: Rng, mall: Mall) -> Text {
+  "changeover e{rng.below(mall.escalators.size)} {if rng.below(2) == 0 { "up" } else { "down" }}"
+}
+
+fn random_evening_command(edit rng: Rng, mall: Mall) -> Text {
+  match rng.below(10) {
+    0..=2 => random_changeover(edit rng, mall)
+    3 => "step {2 + rng.below(20)}"
+    else => random_command(edit rng, mall)
+  }
+}
+
+// Returns a mall, and the requests of an evening there.
+pub fn random_evening(seed: u64) -> (Mall, List<Text>) {
+  var rng = random.new(seed)
+  start = random_mall(edit rng)
+  var mall = copy start, requests = List<Text>()
+  for _ in 0..150 {
+    request = random_evening_command(edit rng, mall)
+    _ = ask(edit mall, request)
+    requests.push(request)
+  }
+
+  (start, requests)
+}

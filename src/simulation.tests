@@ -1,6 +1,8 @@
-import ./helpers { ask, mall_of, pair, play, tower, values }
+import ./explain
+import ./helpers { ask, listed, mall_of, pair, play, tower, values }
 import ./plain_second { World }
-import ./rehearsals { floor_count, rehearse }
+import ./plain_staff { PlainStaff, outcome }
+import ./rehearsals { floor_count, random_evening, rehearse }
 
 test "a shopper crosses a landing, rides step by step, and leaves the mall" {
   var mall = mall_of("{pair}; arrive f1 1 exit")
@@ -117,5 +119,25 @@ test "working the controls of a stopped escalator never delays its riders" (seed
         expect trial.escalators[at].riders.size == left_alone.escalators[at].riders.size
       }
     }
+  }
+}
+
+test "an evening goes as it would if staff did it all by hand, a second at a time" (seed: u64) {
+  (start, requests) = random_evening(seed)
+  var mall = copy start, staff = PlainStaff { mall: start }
+  for request in requests {
+    seen = mall.journal.last_number
+    expect outcome(ask(edit mall, request)) == staff.handle(request)
+    expect mall.journal.after(seen).map(event => explain.event(mall, event)) == staff.events[seen..]
+    expect World.of(mall) == World.of(staff.mall)
+
+    var lines = listed(staff.mall, "escalators")
+    for at, escalator in start.escalators {
+      if staff.changeovers.get(escalator.name) is some(waiting) {
+        lines[at].add(" changeover={waiting.direction}")
+      }
+    }
+
+    expect listed(mall, "escalators") == lines
   }
 }
