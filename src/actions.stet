@@ -1,4 +1,4 @@
-// What staff can do to shoppers and escalators at one moment.
+// What staff can do to shoppers and escalators at one moment, by typing it or by planning it.
 import ./changeovers
 import ./escalator { Control, Direction }
 import ./floor { Goal }
@@ -16,6 +16,16 @@ pub type Action =
 
 pub spec fn Action.is_about(self, escalator: Name) -> Bool {
   self is :control(name, _) | :set_direction(name, _) | :changeover(name, _) and name == escalator
+}
+
+// Fails as `perform` would, if the mall lacks something that it names.
+pub fn Action.check_names(self, mall: Mall) {
+  match self {
+    :arrive(floor, _, goal) | :send(floor, _, goal) =>
+      _ = (mall.find_floor(floor), find_goal(mall, goal))
+    :control(escalator, _) | :set_direction(escalator, _) | :changeover(escalator, _) =>
+      _ = mall.find_escalator(escalator)
+  }
 }
 
 pub fn perform(edit mall: Mall, action: Action) {

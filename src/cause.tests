@@ -72,7 +72,7 @@ test "riders who walk off count among a second's arrivals, and not as a queue" {
 test "a doorway that could empty its landing every second is never blamed" (seed: u64) {
   _ = rehearse(seed, (before, _, after) => {
     for event in after.journal.after(before.journal.last_number) {
-      :motion(:held(hold)) = event.change else continue
+      :changed(_, :motion(:held(hold))) = event.what else continue
       if hold.cause.origin is :narrow_doorway(id) {
         expect after.landings[id].doorway < after.landings[id].capacity
       }

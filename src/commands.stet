@@ -32,12 +32,12 @@ pub fn run(edit mall: Mall, command: Command) -> Text {
     }
   }
 
-  // No command changes the settings of an escalator that it doesn't name, but a step may finish a
-  // changeover.
+  // No command changes the settings of an escalator that it doesn't name, but a step carries out
+  // what was planned.
   claim every at, was in old mall.escalators {
     if command is not :reset
         and not (command is :act(action) and action.is_about(was.name))
-        and not (command is :step(_) and was.changeover is not none) {
+        and not (command is :step(_) and (old mall).has_plans_for(was)) {
       mall.escalators[at].is_set_like(was)
     }
   }
@@ -45,7 +45,7 @@ pub fn run(edit mall: Mall, command: Command) -> Text {
   // Only `direction` and a changeover reverse an escalator.
   claim every at, was in old mall.escalators {
     if command is not (:reset | :act(:set_direction(_, _) | :changeover(_, _)))
-        and not (command is :step(_) and was.changeover is not none) {
+        and not (command is :step(_) and (old mall).has_plans_for(was)) {
       mall.escalators[at].from == was.from and mall.escalators[at].to == was.to
     }
   }
@@ -72,7 +72,8 @@ pub fn run(edit mall: Mall, command: Command) -> Text {
   }
 
   // Those who have arrived are exactly those whom callers asked for.
-  claim if command is not :reset {
+  claim if command is not :reset
+      and not (command is :step(_) and (old mall).has_plans_for_shoppers()) {
     mall.arrived
       == old mall.arrived
         + if succeeds and command is :act(:arrive(_, party, _)) { party } else { 0 }
@@ -88,6 +89,8 @@ pub fn run(edit mall: Mall, command: Command) -> Text {
     :add_escalator(name, from, to, steps) =>
       mall.add_escalator(name, mall.find_landing(from), mall.find_landing(to), steps)
     :act(action) => actions.perform(edit mall, action)
+    :plan(plan) => return "ok entry={mall.plan(plan)}"
+    :cancel(entry) => mall.cancel(entry)
     :step(seconds) => {
       simulation.advance(edit mall, seconds)
       return "ok time={mall.time}"

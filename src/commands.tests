@@ -51,16 +51,16 @@ test "escalators start and reverse only when empty, and emergency stops stay" (s
 test "a hold's cause is at its landing, or is that of the next escalator" (seed: u64) {
   _ = rehearse(seed, (before, _, after) => {
     for event in after.journal.after(before.journal.last_number) {
-      :motion(:held(hold)) = event.change else continue
-      expect hold.landing == after.escalators[event.escalator].to
+      :changed(held, :motion(:held(hold))) = event.what else continue
+      expect hold.landing == after.escalators[held].to
       expect hold.predicted > after.landings[hold.landing].capacity
-      expect hold.cause.chain.last() == event.escalator
+      expect hold.cause.chain.last() == held
 
       outlets = after.escalators_from(hold.landing)
       is_inherited = after.journal.after(0).any(
         earlier => earlier.number < event.number
-          and outlets.has(earlier.escalator)
-          and earlier.change is :motion(:held(next))
+          and earlier.what is :changed(outlet, :motion(:held(next)))
+          and outlets.has(outlet)
           and (next.cause.origin, next.cause.since) == (hold.cause.origin, hold.cause.since)
       )
       landing = after.landings[hold.landing]

@@ -1,20 +1,28 @@
-// Words what happened to an escalator, and why.
+// Words what happened to an escalator or an entry, and why.
 import ./cause { Cause }
 import ./escalator { Hold, Motion }
-import ./journal { Event }
+import ./journal { Change, Event }
 import ./mall { EscalatorId, Mall }
+import ./refusal
 
 pub fn event(mall: Mall, happened: Event) -> Text {
-  change = match happened.change {
-    :motion(state) => motion(mall, happened.escalator, state)
+  what = match happened.what {
+    :changed(id, how) => "escalator={mall.escalators[id].name} change={change(mall, id, how)}"
+    :refused(entry, reason) => "entry={entry} refused={refusal.code(reason)}"
+  }
+
+  "time={happened.time} {what}"
+}
+
+fn change(mall: Mall, id: EscalatorId, how: Change) -> Text {
+  match how {
+    :motion(state) => motion(mall, id, state)
     :closed => "closed"
     :opened => "opened"
     :speed(speed) => "speed speed={speed}"
     :reversed(direction) => "reversed direction={direction.name}"
     :changeover_failed(floor) => "changeover_failed floor={floor}"
   }
-
-  "time={happened.time} escalator={mall.escalators[happened.escalator].name} change={change}"
 }
 
 // An escalator's state, followed by its reason if it's stopped.

@@ -26,8 +26,8 @@ pub fn of(take mall: Mall, seconds: Seconds) -> Forecast {
     }
 
     for event in mall.journal.after(seen) {
-      if event.change is :motion(:held(_)) and not first_holds.has(event.escalator) {
-        first_holds[event.escalator] = event
+      if event.what is :changed(id, :motion(:held(_))) and not first_holds.has(id) {
+        first_holds[id] = event
       }
     }
   }

@@ -1,7 +1,9 @@
-// The latest changes to the escalators, so that a stop can still be explained after it has ended.
+// The latest changes to the escalators, so that a stop can still be explained after it has ended,
+// and the timetable's refusals, which no caller was there to see.
 import ./escalator { Direction, Motion, Speed }
 import ./mall { EscalatorId }
 import ./names { Name }
+import ./refusal { Refusal }
 
 const max_events = 1000
 
@@ -13,15 +15,17 @@ pub type Change =
   | reversed(Direction)
   | changeover_failed(floor: Name)
 
-pub data Event { number: Int, time: Int, escalator: EscalatorId, change: Change }
+pub type Happening = changed(EscalatorId, Change) | refused(entry: Int, Refusal)
+
+pub data Event { number: Int, time: Int, what: Happening }
 
 pub type Journal { events: Deque<Event> = Deque(), pub readonly last_number: Int = 0 }
 
 pub fn Journal.new() -> Journal { Journal {} }
 
-pub fn Journal.record(edit self, time: Int, escalator: EscalatorId, take change: Change) {
+pub fn Journal.record(edit self, time: Int, take what: Happening) {
   @last_number += 1
-  @events.push_back(Event { number: @last_number, time, escalator, change })
+  @events.push_back(Event { number: @last_number, time, what })
   if @events.size > max_events { _ = @events.pop_front() }
 }
 

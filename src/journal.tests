@@ -36,7 +36,7 @@ test "every stop and restart is recorded, with its reason" (seed: u64) {
     var motions = before.escalators.map(escalator => copy escalator.motion)
     for event in after.journal.after(before.journal.last_number) {
       expect event.time == after.time
-      if event.change is :motion(motion) { motions[Int(event.escalator)] = motion }
+      if event.what is :changed(id, :motion(motion)) { motions[Int(id)] = motion }
     }
 
     expect motions == after.escalators.map(escalator => copy escalator.motion)

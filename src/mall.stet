@@ -7,6 +7,7 @@ import ./landing { Capacity, Doorway, Landing }
 import ./names { Name }
 import ./refusal { Refusal }
 import ./routes
+import ./timetable { Entry, Plan, Timetable }
 import ./way_out
 
 pub const max_floors = 32
@@ -29,6 +30,7 @@ pub type Mall {
   pub readonly departed: Int = 0,
   pub readonly time: Int = 0,  // Simulated seconds since the rehearsal began.
   pub readonly journal: Journal = Journal(),
+  pub readonly timetable: Timetable = Timetable(),
 }
   // Every shopper who has arrived is counted in exactly one place.
   claim @arrived
@@ -161,7 +163,7 @@ pub fn Mall.add_escalator(edit self, name: Name, from: LandingId, to: LandingId,
 
 pub fn Mall.control(edit self, id: EscalatorId, control: Control) {
   change = @escalators[id].control(control, @time) else return
-  @journal.record(@time, id, change)
+  @journal.record(@time, :changed(id, change))
 }
 
 // Callers name the direction that they want, so two who ask at once don't undo each other.
@@ -184,7 +186,7 @@ pub fn Mall.set_direction(edit self, id: EscalatorId, direction: Direction) {
   }
 
   @escalators[id].reverse()
-  @journal.record(@time, id, :reversed(direction))
+  @journal.record(@time, :changed(id, :reversed(direction)))
 
   // Any hold was for the landing that's now behind it.
   @release(id)
@@ -193,20 +195,46 @@ pub fn Mall.set_direction(edit self, id: EscalatorId, direction: Direction) {
 
 pub fn Mall.begin_changeover(edit self, id: EscalatorId, direction: Direction) {
   change = @escalators[id].begin_changeover(direction, @time) else return
-  @journal.record(@time, id, change)
+  @journal.record(@time, :changed(id, change))
 }
 
 pub fn Mall.record_failed_changeover(edit self, id: EscalatorId, floor: Name) {
-  @journal.record(@time, id, :changeover_failed(floor))
+  @journal.record(@time, :changed(id, :changeover_failed(floor)))
 }
 
 pub fn Mall.hold(edit self, id: EscalatorId, hold: Hold) {
   @escalators[id].hold(hold)
-  @journal.record(@time, id, :motion(:held(hold)))
+  @journal.record(@time, :changed(id, :motion(:held(hold))))
 }
 
 pub fn Mall.release(edit self, id: EscalatorId) {
-  if @escalators[id].release() { @journal.record(@time, id, :motion(:running)) }
+  if @escalators[id].release() { @journal.record(@time, :changed(id, :motion(:running))) }
+}
+
+// ## The timetable
+
+pub spec fn Mall.has_plans_for(self, escalator: Escalator) -> Bool {
+  escalator.changeover is not none
+    or any entry in @timetable.entries { entry.plan.action.is_about(escalator.name) }
+}
+
+pub spec fn Mall.has_plans_for_shoppers(self) -> Bool {
+  any entry in @timetable.entries { entry.plan.action is :arrive(_, _, _) | :send(_, _, _) }
+}
+
+// Returns the entry's number.
+pub fn Mall.plan(edit self, take plan: Plan) -> Int {
+  plan.check_times(@time)
+  plan.action.check_names(self)
+  @timetable.add(plan)
+}
+
+pub fn Mall.cancel(edit self, entry: Int) { @timetable.cancel(entry) }
+
+pub fn Mall.take_due_entries(edit self) -> List<Entry> { @timetable.take_due(@time) }
+
+pub fn Mall.record_refusal(edit self, entry: Entry, take refusal: Refusal) {
+  @journal.record(@time, :refused(entry.number, refusal))
 }
 
 // ## Shoppers

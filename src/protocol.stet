@@ -7,6 +7,7 @@ import ./mall { Party, max_party }
 import ./names { Name }
 import ./refusal { Refusal }
 import ./simulation { Seconds, max_seconds }
+import ./timetable { Plan }
 
 pub type Request = command(Command) | query(Query)
 
@@ -15,6 +16,8 @@ pub type Command =
   | add_landing(Name, floor: Name, Capacity, Doorway)
   | add_escalator(Name, from: Name, to: Name, Steps)
   | act(Action)
+  | plan(Plan)
+  | cancel(entry: Int)
   | step(Seconds)
   | reset
 
@@ -26,6 +29,7 @@ pub type Query =
   | why(escalator: Name)
   | events(after: Int)
   | forecast(Seconds)
+  | timetable
   | help
 
 // How each request is written, for `help` and for a caller who gets one wrong.
@@ -43,6 +47,9 @@ pub const forms: List<Text> = [
   "step SECONDS",
   "direction ESCALATOR up|down",
   "changeover ESCALATOR up|down",
+  "at TIME REQUEST",
+  "timetable",
+  "cancel N",
   "reset",
   "floors",
   "landings",
@@ -52,6 +59,10 @@ pub const forms: List<Text> = [
   "events [AFTER]",
   "forecast SECONDS",
   "help",
+]
+
+const plannable: List<Text> = [
+  "arrive", "send", "stop", "close", "open", "speed", "direction", "changeover",
 ]
 
 pub fn is_comment(line: Str) -> Bool { line.is_blank() or line.trim_start().starts_with("#") }
@@ -71,7 +82,8 @@ pub fn parse(line: Str) -> Request {
 
   claim if succeeds and result is :command(:reset) { line.word_list() == ["reset"] }
 
-  match line.words().list() {
+  words = line.words().list()
+  match words {
     ["floor", floor, level] => :command(:add_floor(name(floor), level_of(level), false))
     ["floor", floor, level, "exit"] => :command(:add_floor(name(floor), level_of(level), true))
     ["landing", landing, floor, capacity, doorway] => :command(
@@ -91,6 +103,11 @@ pub fn parse(line: Str) -> Request {
       )
     )
     ["step", count] => :command(:step(seconds(count)))
+    ["at", time, ..] => {
+      planned = action_among(plannable, words[2..])
+      :command(:plan(Plan { next: whole(time, "TIME"), action: planned }))
+    }
+    ["cancel", entry] => :command(:cancel(whole(entry, "N")))
     ["reset"] => :command(:reset)
     ["floors"] => :query(:floors)
     ["landings"] => :query(:landings)
@@ -100,8 +117,9 @@ pub fn parse(line: Str) -> Request {
     ["events"] => :query(:events(0))
     ["events", after] => :query(:events(number(after, "AFTER", 0, Int.max_value())))
     ["forecast", count] => :query(:forecast(seconds(count)))
+    ["timetable"] => :query(:timetable)
     ["help"] => :query(:help)
-    words => :command(:act(action(words)))
+    else => :command(:act(action(words)))
   }
 }
 
@@ -123,6 +141,33 @@ fn action(words: [Str]) -> Action {
       :changeover(name(escalator), direction)
     [verb, ..] => fail misuse_of(verb)
     [] => fail Refusal.unknown_command
+  }
+}
+
+fn action_among(verbs: [Text], words: [Str]) -> Action {
+  if words.first() is some(verb) and verbs.has(verb) { return action(words) }
+  fail Refusal.usage("REQUEST must begin with {verbs.join("|")}")
+}
+
+// The words of a request for this action.
+pub fn words_of(planned: Action) -> List<Text> {
+  match planned {
+    :arrive(floor, count, to) => ["arrive", floor, "{count}", goal_word(to)]
+    :send(floor, count, to) => ["send", floor, "{count}", goal_word(to)]
+    :control(escalator, :stop) => ["stop", escalator]
+    :control(escalator, :start) => ["start", escalator]
+    :control(escalator, :close) => ["close", escalator]
+    :control(escalator, :open) => ["open", escalator]
+    :control(escalator, :speed(speed)) => ["speed", escalator, "{speed}"]
+    :set_direction(escalator, direction) => ["direction", escalator, direction.name]
+    :changeover(escalator, direction) => ["changeover", escalator, direction.name]
+  }
+}
+
+fn goal_word(to: NamedGoal) -> Text {
+  match to {
+    :exit => "exit"
+    :floor(floor) => floor
   }
 }
 
@@ -149,3 +194,6 @@ fn number(word: Str, what: Str, low: Int, high: Int) -> Int {
   if word.to_int() is some(value) and low <= value <= high { return value }
   fail Refusal.bad_number(what, low, high)
 }
+
+// For a number whose range depends on the mall.
+fn whole(word: Str, what: Str) -> Int { word.to_int() else fail Refusal.not_whole(what) }

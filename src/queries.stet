@@ -7,6 +7,7 @@ import ./landing { Landing }
 import ./mall { FloorId, Mall }
 import ./protocol { Query }
 import ./routes { Routes }
+import ./timetable { Entry }
 
 const events_per_reply = 100
 
@@ -26,6 +27,7 @@ pub fn answer(mall: Mall, query: Query) -> Text {
       listing(page.map(event => "event={event.number} {explain.event(mall, event)}"))
     }
     :forecast(seconds) => listing(forecast_lines(mall, forecast.of(mall, seconds)))
+    :timetable => listing(mall.timetable.entries.map(entry_line))
     :help => listing(protocol.forms)
   }
 }
@@ -90,6 +92,11 @@ fn escalator_line(mall: Mall, escalator: Escalator) -> Text {
     } else {
       ""
     }
+}
+
+fn entry_line(entry: Entry) -> Text {
+  request = protocol.words_of(entry.plan.action).join(",")
+  "entry={entry.number} next={entry.plan.next} request={request}"
 }
 
 fn forecast_lines(mall: Mall, ahead: Forecast) -> List<Text> {

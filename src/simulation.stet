@@ -1,4 +1,5 @@
 // Moves the mall forward, a second at a time. Nothing here is random.
+import ./actions
 import ./changeovers
 import ./controller
 import ./escalator { Escalator }
@@ -12,13 +13,13 @@ pub const max_seconds = 600
 pub type Seconds = Int where 1 <= it <= max_seconds
 
 pub fn advance(edit mall: Mall, seconds: Seconds) {
-  // The passing of time changes no setting, except by a changeover.
+  // The passing of time changes no setting, except by a changeover or an entry that names it.
   claim every at, was in old mall.escalators {
-    if was.changeover is none { mall.escalators[at].is_set_like(was) }
+    if not (old mall).has_plans_for(was) { mall.escalators[at].is_set_like(was) }
   }
 
-  // It loses nobody, adds nobody, and changes nobody's goal.
-  claim mall.keeps_goals_of(old mall)
+  // It loses nobody, and only an entry adds anybody or changes their goal.
+  claim if not (old mall).has_plans_for_shoppers() { mall.keeps_goals_of(old mall) }
 
   var routes = Routes(mall)
   for _ in 0..seconds { run_second(edit mall, edit routes) }
@@ -31,7 +32,16 @@ pub fn run_second(edit mall: Mall, edit routes: Routes) {
   // Routes are slow to find, and whatever changes them is recorded as an event.
   seen = mall.journal.last_number
   changeovers.finish_emptied(edit mall)
+  run_due_entries(edit mall)
   if mall.journal.last_number != seen { routes = Routes(mall) }
+}
+
+fn run_due_entries(edit mall: Mall) {
+  for entry in mall.take_due_entries() {
+    actions.perform(edit mall, entry.plan.action) catch refusal {
+      mall.record_refusal(entry, refusal)
+    }
+  }
 }
 
 fn move_shoppers(edit mall: Mall, routes: Routes) {

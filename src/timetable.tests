@@ -1,0 +1,104 @@
+import ./helpers { ask, evening, listed, mall_of, play, values }
+
+test "an entry runs at the end of the second that brings the clock to its time" {
+  var mall = mall_of("{evening}; step 10")
+  expect ask(edit mall, "at 86410 stop up1") == "ok entry=1"
+  expect ask(edit mall, "cancel 1") == "ok"
+  expect ask(edit mall, "cancel 1") == "error not_found there is no entry 1"
+  expect ask(edit mall, "at 20 stop up1") == "ok entry=2"
+
+  play(edit mall, "step 9")
+  expect ask(edit mall, "why up1") == "ok state=running"
+  play(edit mall, "step 1")
+  expect ask(edit mall, "why up1")
+    == "ok state=emergency_stopped cause=emergency_stop source=up1 since=20"
+  expect ask(edit mall, "timetable") == "ok lines=0"
+}
+
+test "an entry that makes no sense is refused, and uses up no number" {
+  (request, code) = each(
+    ("at 10 stop up1", "bad_number"),
+    ("at 86411 stop up1", "bad_number"),
+    ("at soon stop up1", "bad_number"),
+    ("at 20 speed up1 4", "bad_number"),
+    ("at 20 arrive ground 0 cinema", "bad_number"),
+    ("at 20 start up1", "usage"),
+    ("at 20 step 5", "usage"),
+    ("at 20 dance", "usage"),
+    ("at 20 at 30 stop up1", "usage"),
+    ("at 20 stop", "usage"),
+    ("at 20", "usage"),
+    ("at", "usage"),
+    ("at soon step 999", "usage"),
+    ("at 10 stop a=b", "bad_name"),
+    ("at 10 stop nope", "bad_number"),
+    ("at 20 stop nope", "not_found"),
+    ("at 20 changeover nope up", "not_found"),
+    ("at 20 arrive roof 1 exit", "not_found"),
+    ("at 20 send ground 1 roof", "not_found"),
+    ("cancel 0", "not_found"),
+    ("cancel all", "bad_number"),
+  )
+  var mall = mall_of("{evening}; step 10")
+  expect ask(edit mall, request).starts_with("error {code} ")
+  expect mall == mall_of("{evening}; step 10")
+}
+
+test "each kind of entry is listed in the words that planned it" {
+  request = each(
+    "arrive ground 2 cinema",
+    "send cinema 40 exit",
+    "stop up1",
+    "close up1",
+    "open up1",
+    "speed up1 3",
+    "direction up1 down",
+    "changeover down1 up",
+  )
+  expect listed(mall_of("{evening}; at 9 stop up2; at 5 {request}"), "timetable")
+    == ["entry=1 next=9 request=stop,up2", "entry=2 next=5 request={request.replace(" ", ",")}"]
+}
+
+test "256 entries may wait, and a reset clears them and restarts the numbering" {
+  var mall = mall_of(evening)
+  for time in 1..=256 { play(edit mall, "at {time} open up1") }
+  expect ask(edit mall, "at 9 open up1") == "error too_many a timetable may have 256 entries"
+
+  play(edit mall, "step 1")
+  expect ask(edit mall, "at 9 open up1") == "ok entry=257"
+
+  play(edit mall, "reset; {evening}")
+  expect ask(edit mall, "timetable") == "ok lines=0"
+  expect ask(edit mall, "at 9 open up1") == "ok entry=1"
+}
+
+test "entries run after that second's changeovers, in order, and a refusal stops none of them" {
+  mall = mall_of(
+    "{evening}; arrive fashion 100 cinema; at 34 speed up2 1; at 34 direction down2 up;"
+      + "at 34 direction up1 down; at 20 changeover up2 down; at 20 direction up2 down; step 60"
+  )
+  expect listed(mall, "events") == [
+    "event=1 time=20 escalator=up2 change=closed",
+    "event=2 time=20 entry=5 refused=occupied",
+    "event=3 time=34 escalator=up2 change=reversed direction=down",
+    "event=4 time=34 escalator=up2 change=opened",
+    "event=5 time=34 escalator=up2 change=speed speed=1",
+    "event=6 time=34 escalator=down2 change=reversed direction=up",
+    "event=7 time=34 escalator=up1 change=reversed direction=down",
+  ]
+}
+
+test "canceling an entry that has run leaves its changeover waiting" {
+  var mall = mall_of("{evening}; arrive fashion 100 cinema; at 20 changeover up2 down; step 21")
+  expect ask(edit mall, "cancel 1").starts_with("error not_found ")
+  expect values(mall, "escalators", "changeover") == "down"
+}
+
+// README.md gives this limit.
+test "planned shoppers aren't counted, and don't keep a floor's way out" {
+  var mall = mall_of("{evening}; at 5 arrive cinema 10 exit")
+  expect values(mall, "count", "arrived") == "0"
+
+  play(edit mall, "direction down2 up; step 60")
+  expect values(mall, "floors", "no_route") == "0 0 10"
+}
