@@ -233,7 +233,10 @@ pub fn Mall.cancel(edit self, entry: Int) { @timetable.cancel(entry) }
 
 pub fn Mall.take_due_entries(edit self) -> List<Entry> { @timetable.take_due(@time) }
 
+// Only an entry's first is recorded, so that its repeats don't crowd out the other events.
 pub fn Mall.record_refusal(edit self, entry: Entry, take refusal: Refusal) {
+  if entry.was_refused { return }
+  @timetable.mark_refused(entry.number)
   @journal.record(@time, :refused(entry.number, refusal))
 }
 

@@ -7,7 +7,7 @@ import ./mall { Party, max_party }
 import ./names { Name }
 import ./refusal { Refusal }
 import ./simulation { Seconds, max_seconds }
-import ./timetable { Plan }
+import ./timetable { Plan, Repeat, max_seconds_ahead }
 
 pub type Request = command(Command) | query(Query)
 
@@ -48,6 +48,7 @@ pub const forms: List<Text> = [
   "direction ESCALATOR up|down",
   "changeover ESCALATOR up|down",
   "at TIME REQUEST",
+  "every SECONDS FIRST LAST REQUEST",
   "timetable",
   "cancel N",
   "reset",
@@ -64,6 +65,8 @@ pub const forms: List<Text> = [
 const plannable: List<Text> = [
   "arrive", "send", "stop", "close", "open", "speed", "direction", "changeover",
 ]
+
+const repeatable: List<Text> = ["arrive", "send"]
 
 pub fn is_comment(line: Str) -> Bool { line.is_blank() or line.trim_start().starts_with("#") }
 
@@ -106,6 +109,15 @@ pub fn parse(line: Str) -> Request {
     ["at", time, ..] => {
       planned = action_among(plannable, words[2..])
       :command(:plan(Plan { next: whole(time, "TIME"), action: planned }))
+    }
+    ["every", interval, first, last, ..] => {
+      planned = action_among(repeatable, words[4..])
+      repeat = Repeat {
+        seconds: number(interval, "SECONDS", 1, max_seconds_ahead),
+        last: whole(last, "LAST"),
+      }
+
+      :command(:plan(Plan { next: whole(first, "FIRST"), repeat, action: planned }))
     }
     ["cancel", entry] => :command(:cancel(whole(entry, "N")))
     ["reset"] => :command(:reset)

@@ -39,6 +39,7 @@ test "each range takes both of its ends, and nothing beyond them" {
     ("speed a N", 1, 3),
     ("step N", 1, 600),
     ("forecast N", 1, 600),
+    ("every N 1 1 arrive a 1 exit", 1, 86_400),
   )
   expect parse(form.replace("N", "{each(low, high)}")) succeeds
   expect parse(form.replace("N", "{each(low - 1, high + 1)}")) fails :bad_number(_, _, _)

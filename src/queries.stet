@@ -96,7 +96,13 @@ fn escalator_line(mall: Mall, escalator: Escalator) -> Text {
 
 fn entry_line(entry: Entry) -> Text {
   request = protocol.words_of(entry.plan.action).join(",")
-  "entry={entry.number} next={entry.plan.next} request={request}"
+  repeats = if entry.plan.repeat is some(repeat) {
+    " every={repeat.seconds} last={repeat.last}"
+  } else {
+    ""
+  }
+
+  "entry={entry.number} next={entry.plan.next}{repeats} request={request}"
 }
 
 fn forecast_lines(mall: Mall, ahead: Forecast) -> List<Text> {

@@ -3,14 +3,18 @@ import ./actions { Action }
 import ./refusal { Refusal }
 
 const max_entries = 256
-const max_seconds_ahead = 86_400
+pub const max_seconds_ahead = 86_400
+
+pub type Interval = Int where 1 <= it <= max_seconds_ahead
 
 // Only a person can judge that it's safe to end an emergency stop.
 pub type Plannable = Action where it is not :control(_, :start)
 
-pub data Plan { next: Int, action: Plannable }
+pub data Repeat { seconds: Interval, last: Int }
 
-pub data Entry { number: Int, plan: Plan }
+pub data Plan { next: Int, repeat: Repeat? = none, action: Plannable }
+
+pub data Entry { number: Int, plan: Plan, was_refused: Bool = false }
 
 pub type Timetable {
   pub readonly entries: List<Entry> = [],  // In order of number.
@@ -18,7 +22,9 @@ pub type Timetable {
 }
 
 pub fn Plan.check_times(self, now: Int) {
-  check_time("TIME", @next, now + 1, now + max_seconds_ahead)
+  latest = now + max_seconds_ahead
+  check_time(if @repeat is none { "TIME" } else { "FIRST" }, @next, now + 1, latest)
+  if @repeat is some(repeat) { check_time("LAST", repeat.last, @next, latest) }
 }
 
 fn check_time(what: Str, time: Int, earliest: Int, latest: Int) {
@@ -40,9 +46,24 @@ pub fn Timetable.cancel(edit self, number: Int) {
   _ = @entries.remove(at)
 }
 
-// Removes the entries that run at this time, and returns them.
+// Returns the entries that run at this time. Each is put off until its next run, or else removed.
 pub fn Timetable.take_due(edit self, now: Int) -> List<Entry> {
   due = @entries.filter(entry => entry.plan.next == now)
+  for edit entry in @entries {
+    if entry.plan.next == now
+        and entry.plan.repeat is some(repeat)
+        and repeat.seconds <= repeat.last - now {
+      entry.plan.next += repeat.seconds
+    }
+  }
+
   @entries.retain(entry => entry.plan.next != now)
   due
+}
+
+// The entry has gone, if that was its last run.
+pub fn Timetable.mark_refused(edit self, number: Int) {
+  if @entries.find_where(entry => entry.number == number) is some(at) {
+    @entries[at].was_refused = true
+  }
 }

@@ -36,6 +36,14 @@ test "an entry that makes no sense is refused, and uses up no number" {
     ("at 20 changeover nope up", "not_found"),
     ("at 20 arrive roof 1 exit", "not_found"),
     ("at 20 send ground 1 roof", "not_found"),
+    ("every 5 20 19 arrive ground 1 cinema", "bad_number"),
+    ("every 5 10 30 arrive ground 1 cinema", "bad_number"),
+    ("every 5 20 86411 arrive ground 1 cinema", "bad_number"),
+    ("every 5 20 never arrive ground 1 cinema", "bad_number"),
+    ("every 5 20 30 stop up1", "usage"),
+    ("every 5 20 arrive ground 1 cinema", "usage"),
+    ("every 5 20 30", "usage"),
+    ("every 5 20 30 send roof 1 exit", "not_found"),
     ("cancel 0", "not_found"),
     ("cancel all", "bad_number"),
   )
@@ -101,4 +109,67 @@ test "planned shoppers aren't counted, and don't keep a floor's way out" {
 
   play(edit mall, "direction down2 up; step 60")
   expect values(mall, "floors", "no_route") == "0 0 10"
+}
+
+const film = "{evening}; every 1 1 200 arrive ground 2 cinema; at 300 changeover up2 down;"
+  + "at 300 changeover up1 down; every 10 310 400 send cinema 40 exit; step 100"
+
+test "a planned evening brings a crowd in, turns the escalators around and takes it home" {
+  var mall = mall_of(film)
+  expect values(mall, "count", "arrived") == "200"
+  expect ask(edit mall, "timetable").lines() == [
+    "ok lines=4",
+    "entry=1 next=101 every=1 last=200 request=arrive,ground,2,cinema",
+    "entry=2 next=300 request=changeover,up2,down",
+    "entry=3 next=300 request=changeover,up1,down",
+    "entry=4 next=310 every=10 last=400 request=send,cinema,40,exit",
+  ]
+
+  play(edit mall, "step 350")
+  expect ask(edit mall, "count")
+    == "ok time=450 arrived=400 on_floors=0 on_landings=0 riding=0 departed=400"
+  expect ask(edit mall, "timetable") == "ok lines=0"
+}
+
+test "without its changeovers, that crowd is still leaving" {
+  var mall = mall_of("{film}; cancel 2; cancel 3; step 350")
+  expect ask(edit mall, "count")
+    == "ok time=450 arrived=400 on_floors=114 on_landings=14 riding=56 departed=216"
+}
+
+test "a repeat runs up to and including LAST, and goes after its last run" {
+  (last, runs) = each((10, 1), (19, 1), (20, 2), (45, 4))
+  var mall = mall_of("{evening}; every 10 10 {last} arrive ground 1 ground; step {10 * runs - 1}")
+  expect values(mall, "timetable", "last") == "{last}"
+
+  play(edit mall, "step 1")
+  expect mall.arrived == runs
+  expect ask(edit mall, "timetable") == "ok lines=0"
+}
+
+test "a repeat may end a whole day after the present" {
+  var mall = mall_of("{evening}; step 10; every 86399 11 86410 arrive ground 1 ground")
+  for _ in 0..144 { play(edit mall, "step 600") }
+  expect mall.arrived == 2
+}
+
+const mishaps = "{evening}; at 5 arrive cinema 10 cinema; at 5 direction down2 up;"
+  + "every 10 10 45 send cinema 4 exit; at 35 arrive cinema 2 cinema"
+
+test "a refused run doesn't stop its repeats" {
+  var mall = mall_of("{mishaps}; step 100")
+  expect listed(mall, "events")
+    == ["event=1 time=5 entry=2 refused=no_way_out", "event=2 time=30 entry=3 refused=too_few"]
+  expect ask(edit mall, "count")
+    == "ok time=100 arrived=12 on_floors=0 on_landings=0 riding=0 departed=12"
+}
+
+test "only an entry's first refusal is recorded, even if it has run since" {
+  mall = mall_of(
+    "{evening}; every 1 1 9 send cinema 1 exit; at 4 arrive cinema 1 cinema; step 3;"
+      + "every 1 7 9 send cinema 1 exit; step 60"
+  )
+  expect listed(mall, "events")
+    == ["event=1 time=1 entry=1 refused=too_few", "event=2 time=7 entry=3 refused=too_few"]
+  expect mall.departed == 1
 }
