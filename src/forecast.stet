@@ -10,14 +10,15 @@ pub data Peak { shoppers: Int, time: Int }
 pub data Forecast {
   peaks: List<Peak>,         // One for each landing.
   first_holds: List<Event>,  // One for each escalator that will be held, earliest first.
+  setbacks: List<Event>,     // The refusals and failed changeovers, in order.
 }
 
 pub fn of(take mall: Mall, seconds: Seconds) -> Forecast {
   var routes = Routes(mall)
   var peaks = mall.landings.map(landing => Peak { shoppers: landing.crowd.size, time: mall.time })
-  var first_holds = Map<EscalatorId, Event>()
+  var first_holds = Map<EscalatorId, Event>(), setbacks = List<Event>()
   for _ in 0..seconds {
-    seen = mall.journal.last_number
+    mall.begin_unlimited_journal()
     simulation.run_second(edit mall, edit routes)
     for at, landing in mall.landings {
       if landing.crowd.size > peaks[at].shoppers {
@@ -25,12 +26,14 @@ pub fn of(take mall: Mall, seconds: Seconds) -> Forecast {
       }
     }
 
-    for event in mall.journal.after(seen) {
-      if event.what is :changed(id, :motion(:held(_))) and not first_holds.has(id) {
-        first_holds[id] = event
+    for event in mall.journal.after(0) {
+      match event.what {
+        :changed(id, :motion(:held(_))) if not first_holds.has(id) => first_holds[id] = event
+        :refused(_, _) | :changed(_, :changeover_failed(_)) => setbacks.push(event)
+        :changed(_, _) => {}
       }
     }
   }
 
-  Forecast { peaks, first_holds: first_holds.values() }
+  Forecast { peaks, first_holds: first_holds.values(), setbacks }
 }

@@ -1,4 +1,4 @@
-import ./helpers { ask, mall_of, play, tower, values }
+import ./helpers { ask, evening, listed, mall_of, pair, play, tower, values }
 import ./rehearsals { rehearse }
 
 test "a forecast gives each landing's peak and the holds to come, and changes nothing" {
@@ -84,4 +84,44 @@ test "the longest forecast still lists holds that the journal will have forgotte
   expect ask(edit mall, "forecast 600").lines()[1..].join("\n") == watch(mall, 600).join("\n")
   play(edit mall, "step 600")
   expect mall.journal.last_number > 1100
+}
+
+test "a forecast ends with the changeovers that will fail" {
+  mall = mall_of(
+    "{evening}; arrive cinema 100 exit; step 10; escalator down3 foyer balcony 30;"
+      + "changeover down2 up; stop down3"
+  )
+  expect listed(mall, "forecast 60").last()
+    == "time=24 escalator=down2 change=changeover_failed floor=cinema"
+}
+
+test "a forecast lists the entries that will be refused, and leaves them waiting" {
+  script = "{evening}; at 5 arrive cinema 10 cinema; at 5 direction down2 up;"
+    + "every 10 10 45 send cinema 4 exit; at 35 arrive cinema 2 cinema"
+  var mall = mall_of(script)
+  lines = ask(edit mall, "forecast 100").lines().map(line => copy line)
+  expect lines[0] == "ok lines=6"
+  expect lines[5..] == ["time=5 entry=2 refused=no_way_out", "time=30 entry=3 refused=too_few"]
+  expect mall == mall_of(script)
+}
+
+test "a forecast misses nothing in a second that has more events than the journal keeps" {
+  var mall = mall_of(
+    "{pair}; floor f2 2; landing l2 f2 12 4; escalator main l2 l0 4; escalator spare l2 l0 4;"
+      + "arrive f2 99 exit; arrive f0 99999 f1"
+  )
+  for i in 0..250 {
+    play(edit mall, "landing a{i} f0 12 4; landing b{i} f1 12 4; escalator e{i} a{i} b{i} 4")
+  }
+
+  // In the next second main's changeover fails, and then each of the others is reversed twice.
+  play(edit mall, "step 3; changeover main up; close spare")
+  for i in 0..250 {
+    play(edit mall, "changeover e{i} down; at 4 changeover e{i} up")
+  }
+
+  expect listed(mall, "forecast 1").last()
+    == "time=4 escalator=main change=changeover_failed floor=f2"
+  play(edit mall, "step 1")
+  expect not mall.journal.after(0).any(event => event.what is :changed(_, :changeover_failed(_)))
 }

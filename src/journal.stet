@@ -19,14 +19,20 @@ pub type Happening = changed(EscalatorId, Change) | refused(entry: Int, Refusal)
 
 pub data Event { number: Int, time: Int, what: Happening }
 
-pub type Journal { events: Deque<Event> = Deque(), pub readonly last_number: Int = 0 }
+pub type Journal {
+  events: Deque<Event> = Deque(),
+  pub readonly last_number: Int = 0,
+  keeps_all: Bool = false,
+}
 
 pub fn Journal.new() -> Journal { Journal {} }
+
+pub fn Journal.unlimited() -> Journal { Journal { keeps_all: true } }
 
 pub fn Journal.record(edit self, time: Int, take what: Happening) {
   @last_number += 1
   @events.push_back(Event { number: @last_number, time, what })
-  if @events.size > max_events { _ = @events.pop_front() }
+  if @events.size > max_events and not @keeps_all { _ = @events.pop_front() }
 }
 
 pub fn Journal.after(self, number: Int) -> List<Event> {

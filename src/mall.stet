@@ -88,6 +88,9 @@ pub fn Mall.new() -> Mall { Mall {} }
 
 pub fn Mall.tick(edit self) { @time += 1 }
 
+// For a forecast's copy of the mall. One second can have more events than a journal usually keeps.
+pub fn Mall.begin_unlimited_journal(edit self) { @journal = Journal.unlimited() }
+
 // ## Finding things
 
 pub fn Mall.find_floor(self, name: Name) -> FloorId {

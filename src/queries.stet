@@ -114,5 +114,5 @@ fn forecast_lines(mall: Mall, ahead: Forecast) -> List<Text> {
     )
   }
 
-  lines + ahead.first_holds.map(event => explain.event(mall, event))
+  lines + (ahead.first_holds + ahead.setbacks).map(event => explain.event(mall, event))
 }
