@@ -1,5 +1,5 @@
 import ./helpers { ask, evening, listed, mall_of, pair, play, tower, values }
-import ./rehearsals { rehearse }
+import ./rehearsals { random_evening, rehearse }
 
 test "a forecast gives each landing's peak and the holds to come, and changes nothing" {
   script = "{tower}; stop up2; arrive f0 99 f3"
@@ -36,12 +36,16 @@ test "a forecast covers its last second, and no more" {
 fn watch(take mall: Mall, seconds: Int) -> List<Text> {
   start = copy mall
   var crowds: List<List<Int>> = mall.landings.map(landing => [landing.crowd.size])
-  var holds = List<Text>()
+  var holds = List<Text>(), setbacks = List<Text>()
   for _ in 0..seconds {
     seen = mall.journal.last_number
     play(edit mall, "step 1")
     for at, landing in mall.landings { crowds[at].push(landing.crowd.size) }
     for line in ask(edit mall, "events {seen}").lines() {
+      if line.contains(" refused=") or line.contains(" change=changeover_failed ") {
+        setbacks.push(line.cut(' ').1 else panic("it has several words"))
+      }
+
       [_, _, escalator, "change=held", ..] = line.words().list() else continue
       if not holds.any(earlier => earlier.words().has(escalator)) {
         holds.push(line.cut(' ').1 else panic("it has several words"))
@@ -59,7 +63,7 @@ fn watch(take mall: Mall, seconds: Int) -> List<Text> {
     )
   }
 
-  lines + holds
+  lines + holds + setbacks
 }
 
 test "a forecast says what stepping for as long would show" (seed: u64) {
@@ -70,6 +74,16 @@ test "a forecast says what stepping for as long would show" (seed: u64) {
     var asked = copy mall
     expect ask(edit asked, "forecast {seconds}") == "ok lines={lines.size}\n{lines.join("\n")}"
   })
+}
+
+test "so does a forecast of an evening with entries and changeovers" (seed: u64) {
+  (start, requests) = random_evening(seed)
+  var mall = copy start
+  for request in requests {
+    if request.starts_with("step") { expect listed(mall, "forecast 25") == watch(mall, 25) }
+
+    _ = ask(edit mall, request)
+  }
 }
 
 test "the longest forecast still lists holds that the journal will have forgotten" {

@@ -87,6 +87,29 @@ test "callers who inject and step at once lose no shopper and no second" with sc
   })
 }
 
+test "planning what can't be planned keeps the connection" with scenarios {
+  with_server(() => {
+    describe(pair)
+    usage = "error usage REQUEST must begin with arrive|send"
+    reply = send("a", "at 20 dance\nevery 5 20 30 stop east\nat 20 stop east\n")
+    expect reply.lines()
+      == ["{usage}|stop|close|open|speed|direction|changeover", usage, "ok entry=1"]
+  })
+}
+
+test "callers who plan, cancel and step at once each get a number of their own" with scenarios {
+  with_server(() => {
+    describe(pair)
+    expect send("setup", "at 50 arrive f0 100 f0\n") == "ok entry=1\n"
+    requests = "every 10 20 50 arrive f0 1 f0\nstep 5\ncancel 1\n"
+    replies = simulate(only: [], () => tasks.map_index(3, i => send("c{i}", requests)))
+    expect replies.map(reply => copy reply.lines()[0]).sorted()
+      == ["ok entry=2", "ok entry=3", "ok entry=4"]
+    expect replies.count(reply => reply.ends_with("\nok\n")) == 1
+    expect send("setup", "step 60\ncount\n").contains("time=75 arrived=12 ")
+  })
+}
+
 test "a caller is disconnected after 30 silent minutes, and not before" with scenarios {
   with_server(() => {
     expect send("a", "reset\n") == "ok\n"

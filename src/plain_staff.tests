@@ -1,15 +1,20 @@
-// A control room that does by hand what README.md says of changeovers. It keeps its own notes,
-// steps a second at a time, and types only the requests that act at once.
+// A control room that does by hand what README.md says of changeovers and the timetable. It keeps
+// its own notes, steps a second at a time, and types only the requests that act at once.
 import ./explain
 import ./helpers { ask }
 import ./mall { Mall }
 
 pub data Waiting { direction: Text, was_closed: Bool }
 
+// `times` has every run that is still to come.
+pub data Note { number: Int, times: List<Int>, request: Text }
+
 pub data PlainStaff {
   mall: Mall,
   events: List<Text> = [],  // Without their numbers.
   changeovers: Map<Text, Waiting> = Map(),
+  notes: List<Note> = [],
+  refused: Set<Int> = Set(),
 }
 
 // Returns "ok", or the code of the refusal.
@@ -21,15 +26,45 @@ pub fn outcome(reply: Str) -> Text {
 }
 
 pub fn PlainStaff.handle(edit self, request: Str) -> Text {
+  words = request.words().list()
+  match words {
+    ["at", time, ..] => @note(1, number(time), number(time), words[2..].join(" "))
+    ["every", seconds, first, last, ..] =>
+      @note(number(seconds), number(first), number(last), words[4..].join(" "))
+    ["cancel", entry] => {
+      at = @notes.find_where(note => note.number == number(entry) and note.times.size > 0)
+        else return "not_found"
+      @notes[at].times.clear()
+      "ok"
+    }
+    ["step", seconds] => {
+      for _ in 0..number(seconds) { @wait_a_second() }
+      "ok"
+    }
+    else => @act(request)
+  }
+}
+
+// The random evenings name only what exists, and never fill the timetable.
+fn PlainStaff.note(edit self, seconds: Int, first: Int, last: Int, request: Str) -> Text {
+  if request.starts_with("start") or request.starts_with("step") { return "usage" }
+  if first <= @mall.time or last < first { return "bad_number" }
+
+  var times = List<Int>()
+  for time in first..=last {
+    if (time - first) % seconds == 0 { times.push(time) }
+  }
+
+  @notes.push(Note { number: @notes.size + 1, times, request })
+  "ok"
+}
+
+fn PlainStaff.act(edit self, request: Str) -> Text {
   match request.words().list() {
     ["changeover", escalator, direction] => @change_over(escalator, direction)
     ["open" | "close", escalator] => {
       _ = @changeovers.swap_remove(escalator)
       outcome(@enter(request))
-    }
-    ["step", seconds] => {
-      for _ in 0..number(seconds) { @wait_a_second() }
-      "ok"
     }
     else => outcome(@enter(request))
   }
@@ -48,6 +83,16 @@ fn PlainStaff.enter(edit self, request: Str) -> Text {
 fn PlainStaff.wait_a_second(edit self) {
   _ = @enter("step 1")
   for name in @mall.escalators.map(each => copy each.name) { @poll(name) }
+
+  now = @mall.time
+  for note in @notes.filter(each => each.times.has(now)) {
+    code = @act(note.request)
+    if code != "ok" and @refused.add(note.number) {
+      @events.push("time={now} entry={note.number} refused={code}")
+    }
+  }
+
+  for edit note in @notes { note.times.retain(time => time != now) }
 }
 
 fn PlainStaff.change_over(edit self, name: Str, direction: Str) -> Text {

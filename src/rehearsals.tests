@@ -59,16 +59,28 @@ pub fn rehearse(seed: u64, check: fn(Mall, Str, Mall)) -> Mall {
   mall
 }
 
-// ## Evenings, which also have changeovers and long steps
+// ## Evenings, which also have changeovers, entries and long steps
 
 fn random_changeover(edit rng: Rng, mall: Mall) -> Text {
   "changeover e{rng.below(mall.escalators.size)} {if rng.below(2) == 0 { "up" } else { "down" }}"
 }
 
+fn random_repeat(edit rng: Rng, mall: Mall) -> Text {
+  first = mall.time + rng.below(10)
+  verb = if rng.below(2) == 0 { "arrive" } else { "send" }
+  goal = if rng.below(4) == 0 { "exit" } else { "f{rng.below(floor_count)}" }
+  "every {1 + rng.below(6)} {first} {first - 1 + rng.below(30)}"
+    + " {verb} f{rng.below(floor_count)} {1 + rng.below(4)} {goal}"
+}
+
 fn random_evening_command(edit rng: Rng, mall: Mall) -> Text {
-  match rng.below(10) {
+  match rng.below(20) {
     0..=2 => random_changeover(edit rng, mall)
-    3 => "step {2 + rng.below(20)}"
+    3 | 4 => "step {2 + rng.below(20)}"
+    5 | 6 => "at {mall.time + rng.below(15)} {random_changeover(edit rng, mall)}"
+    7..=10 => "at {mall.time + rng.below(15)} {random_command(edit rng, mall)}"
+    11 => random_repeat(edit rng, mall)
+    12 => "cancel {(mall.timetable.entries.last()?.number else 0) - rng.below(4)}"
     else => random_command(edit rng, mall)
   }
 }

@@ -127,7 +127,11 @@ test "an evening goes as it would if staff did it all by hand, a second at a tim
   var mall = copy start, staff = PlainStaff { mall: start }
   for request in requests {
     seen = mall.journal.last_number
-    expect outcome(ask(edit mall, request)) == staff.handle(request)
+    before = copy mall
+    reply = ask(edit mall, request)
+    expect outcome(reply) == staff.handle(request)
+    if reply.starts_with("error") { expect mall == before }
+    if reply.starts_with("ok entry=") { expect reply == "ok entry={staff.notes.size}" }
     expect mall.journal.after(seen).map(event => explain.event(mall, event)) == staff.events[seen..]
     expect World.of(mall) == World.of(staff.mall)
 
@@ -139,5 +143,7 @@ test "an evening goes as it would if staff did it all by hand, a second at a tim
     }
 
     expect listed(mall, "escalators") == lines
+    expect mall.timetable.entries.map(entry => (entry.number, entry.plan.next))
+      == staff.notes.filter(note => note.times.size > 0).map(note => (note.number, note.times[0]))
   }
 }
