@@ -76,6 +76,39 @@ fn step_from_many_callers(port: net.Port) {
   if times.sorted() != List.filled_by(100, i => 1201 + i) { panic("the steps overlapped") }
 }
 
+// Changes every escalator over, with a full timetable of crowds, and then with one of changeovers.
+fn run_fullest_timetables(client: net.Conn) {
+  for i in 0..256 {
+    _ = ask(client, "every 1 1301 1900 arrive f{i % 32} 1000000 f{i / 8}")
+  }
+
+  for i in 0..256 {
+    client.add("changeover e{i} {if i % 2 == 0 { "up" } else { "down" }}\n".bytes)
+    _ = read_reply(client)  // It may be refused.
+  }
+
+  forecast_and_run(client)
+  if numbers(ask(client, "count"), "arrived") != [(32 * 32 + 256 * 600) * 1_000_000] {
+    panic("some runs were missed")
+  }
+
+  for i in 0..256 {
+    _ = ask(client, "at {1901 + i} changeover e{i} {if i % 2 == 0 { "down" } else { "up" }}")
+  }
+
+  forecast_and_run(client)
+}
+
+fn forecast_and_run(client: net.Conn) {
+  if numbers(ask(client, "timetable"), "lines") != [256] { panic("the timetable isn't full") }
+  if numbers(ask(client, "forecast 600"), "peak").any(peak => peak > 100) {
+    panic("the forecast is unsafe")
+  }
+
+  _ = ask(client, "step 600")
+  if ask(client, "timetable") != "ok lines=0\n" { panic("some entries are left") }
+}
+
 fn main() {
   program = Env.get("PROGRAM") else panic("PROGRAM isn't set")
   port = settings.port("PORT") else panic("PORT isn't set")
@@ -88,6 +121,7 @@ fn main() {
   describe_largest_mall(client)
   rehearse_largest_crowd(client)
   step_from_many_callers(port)
+  run_fullest_timetables(client)
 
   // On Windows, :term is a kill.
   stopped = exec.stop(server, :term, 10s)
