@@ -4,6 +4,8 @@ import ./escalator { Control, Direction }
 import ./floor { Goal }
 import ./mall { Mall, Party }
 import ./names { Name }
+import ./routes
+import ./way_out
 
 pub type NamedGoal = exit | floor(Name)
 
@@ -18,6 +20,8 @@ pub spec fn Action.is_about(self, escalator: Name) -> Bool {
   self is :control(name, _) | :set_direction(name, _) | :changeover(name, _) and name == escalator
 }
 
+pub spec fn Action.is_reversal(self) -> Bool { self is :set_direction(_, _) | :changeover(_, _) }
+
 // Fails as `perform` would, if the mall lacks something that it names.
 pub fn Action.check_names(self, mall: Mall) {
   match self {
@@ -29,6 +33,23 @@ pub fn Action.check_names(self, mall: Mall) {
 }
 
 pub fn perform(edit mall: Mall, action: Action) {
+  // An entry has no draft to throw away, so a refusal has to come before any change.
+  claim if fails { identical(mall, old mall) }
+
+  // It changes no escalator that it doesn't name, and only a start ends an emergency stop.
+  claim every at, was in old mall.escalators {
+    (action.is_about(was.name) or mall.escalators[at] == was)
+      and (action is :control(_, :start) or mall.escalators[at].keeps_stop_of(was))
+  }
+
+  // Neither a reversal nor a changeover takes away an occupied floor's last way out.
+  claim if action.is_reversal() {
+    way_out.keeps_ways_out(old mall, mall, routes.blocked_counts(old mall))
+  }
+
+  claim mall.arrived
+    == old mall.arrived + if succeeds and action is :arrive(_, party, _) { party } else { 0 }
+
   match action {
     :arrive(floor, party, goal) => mall.arrive(mall.find_floor(floor), party, find_goal(mall, goal))
     :send(floor, party, goal) => mall.send(mall.find_floor(floor), party, find_goal(mall, goal))

@@ -3,11 +3,26 @@
 import ./escalator { Changeover, Direction }
 import ./exits
 import ./mall { EscalatorId, Mall }
+import ./plans
 import ./refusal { Refusal }
+import ./routes
+import ./way_out
 
 pub fn request(edit mall: Mall, id: EscalatorId, direction: Direction) {
+  // Even while it's closed, no occupied floor has lost its last way out, or its last clear one.
+  spec blocked = routes.blocked_counts(old mall)
+  claim way_out.keeps_ways_out(old mall, mall, blocked)
+
+  // It's refused only for that, and never for riders.
+  spec was = old mall.escalators[id]
+  claim fails
+    == (was.changeover is none and was.direction != direction and any floor in 0..mall.floors.size {
+      way_out.would_be_cut_off(old mall, floor, id, blocked)
+    })
+
   if mall.escalators[id].changeover is some(waiting) {
     if waiting.direction != direction { end(edit mall, id, waiting) }
+    proof way_out.opening_is_safe(old mall, mall, id, blocked)
     return
   }
 
@@ -18,15 +33,44 @@ pub fn request(edit mall: Mall, id: EscalatorId, direction: Direction) {
 
   mall.begin_changeover(id, direction)
   finish_if_empty(edit mall, id)
+  proof way_out.allowed_reversal_is_safe(old mall, mall, id, blocked)
 }
 
 pub fn finish_emptied(edit mall: Mall) {
+  claim plans.are_followed(old mall, mall)
+
   for id in mall.escalators_where(escalator => escalator.changeover is not none) {
+    invariant plans.are_followed(old mall, mall)
+
     finish_if_empty(edit mall, id)
   }
 }
 
 fn finish_if_empty(edit mall: Mall, id: EscalatorId) {
+  // It changes no other escalator, and ends no emergency stop.
+  spec was = old mall.escalators[id]
+  claim mall.differs_only_in(old mall, id) and mall.escalators[id].keeps_stop_of(was)
+
+  // Ways out are judged afresh, and no occupied floor loses its last one, or its last clear one.
+  spec blocked = routes.blocked_counts(old mall)
+  claim way_out.keeps_ways_out(old mall, mall, blocked)
+
+  // An empty escalator is reversed unless a floor depends on it, and its barrier is put back.
+  claim if was.changeover is some(waiting) and was.riders.is_empty() {
+    mall.escalators[id].changeover is none
+      and (mall.escalators[id].closed_since is not none) == waiting.was_closed
+      and mall.escalators[id].direction
+        == if (any floor in 0..mall.floors.size {
+          way_out.would_be_cut_off(old mall, floor, id, blocked)
+        }) {
+          was.direction
+        } else {
+          waiting.direction
+        }
+  } else {
+    identical(mall, old mall)
+  }
+
   changeover = mall.escalators[id].changeover else return
   if not mall.escalators[id].riders.is_empty() { return }
 
@@ -36,6 +80,11 @@ fn finish_if_empty(edit mall: Mall, id: EscalatorId) {
   }
 
   end(edit mall, id, changeover)
+  proof if mall.escalators[id].direction == was.direction {
+    way_out.opening_is_safe(old mall, mall, id, blocked)
+  } else {
+    way_out.allowed_reversal_is_safe(old mall, mall, id, blocked)
+  }
 }
 
 // Puts the barrier back as it was. Working it either way calls the changeover off.

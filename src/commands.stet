@@ -2,6 +2,7 @@
 import ./actions
 import ./escalator { Direction }
 import ./mall { EscalatorId, Mall }
+import ./plans
 import ./protocol { Command }
 import ./routes
 import ./simulation
@@ -37,7 +38,7 @@ pub fn run(edit mall: Mall, command: Command) -> Text {
   claim every at, was in old mall.escalators {
     if command is not :reset
         and not (command is :act(action) and action.is_about(was.name))
-        and not (command is :step(_) and (old mall).has_plans_for(was)) {
+        and not (command is :step(_) and plans.may_change(old mall, was, mall.time)) {
       mall.escalators[at].is_set_like(was)
     }
   }
@@ -45,17 +46,18 @@ pub fn run(edit mall: Mall, command: Command) -> Text {
   // Only `direction` and a changeover reverse an escalator.
   claim every at, was in old mall.escalators {
     if command is not (:reset | :act(:set_direction(_, _) | :changeover(_, _)))
-        and not (command is :step(_) and (old mall).has_plans_for(was)) {
+        and not (command is :step(_) and plans.may_reverse(old mall, was, mall.time)) {
       mall.escalators[at].from == was.from and mall.escalators[at].to == was.to
     }
   }
 
-  // `direction` leaves every occupied floor its way out.
-  claim if command is :act(:set_direction(_, _)) {
+  // They leave every occupied floor its way out.
+  claim if command is :act(:set_direction(_, _) | :changeover(_, _)) {
     way_out.keeps_ways_out(old mall, mall, routes.blocked_counts(old mall))
   }
 
-  // It reaches the escalator that it names, and is refused only for riders or for a way out.
+  // `direction` reaches the escalator that it names, and is refused only for riders or for a way
+  // out.
   claim every id: EscalatorId {
     every direction: Direction {
       if Int(id) < old mall.escalators.size
@@ -73,7 +75,7 @@ pub fn run(edit mall: Mall, command: Command) -> Text {
 
   // Those who have arrived are exactly those whom callers asked for.
   claim if command is not :reset
-      and not (command is :step(_) and (old mall).has_plans_for_shoppers()) {
+      and not (command is :step(_) and plans.may_give_goals(old mall, mall.time)) {
     mall.arrived
       == old mall.arrived
         + if succeeds and command is :act(:arrive(_, party, _)) { party } else { 0 }

@@ -104,6 +104,15 @@ pub spec fn Escalator.is_set_like(self, was: Escalator) -> Bool {
       or (@motion is not :emergency_stopped(_) and was.motion is not :emergency_stopped(_)))
 }
 
+pub spec fn Escalator.keeps_stop_of(self, was: Escalator) -> Bool {
+  if was.motion is :emergency_stopped(_) { @motion == was.motion }
+}
+
+// It runs the same way, and has begun no changeover.
+pub spec fn Escalator.is_headed_like(self, was: Escalator) -> Bool {
+  @from == was.from and @to == was.to and (@changeover is none or was.changeover is not none)
+}
+
 // ## Controls
 
 // Returns what changed, or none if it was that way already.

@@ -58,6 +58,15 @@ pub type Mall {
   claim every second in 0..@escalators.size {
     every first in 0..second { @escalators[first].name != @escalators[second].name }
   }
+  // Every reversal is made by `set_direction`, so its claims cover changeovers and entries too.
+  claim every method except [set_direction] {
+    every at, was in old @escalators {
+      at < @escalators.size
+        and @escalators[at].from == was.from
+        and @escalators[at].to == was.to
+        and @escalators[at].direction == was.direction
+    }
+  }
   // Only staff change an escalator's settings.
   claim every method except [control, set_direction, begin_changeover] {
     @keeps_settings_of(old self)
@@ -82,6 +91,13 @@ pub spec fn Mall.keeps_goals_of(self, was: Mall) -> Bool {
 pub spec fn Mall.keeps_settings_of(self, was: Mall) -> Bool {
   was.escalators.size <= @escalators.size
     and every at in 0..was.escalators.size { @escalators[at].is_set_like(was.escalators[at]) }
+}
+
+// Nothing has changed but this escalator and the journal.
+pub spec fn Mall.differs_only_in(self, was: Mall, id: EscalatorId) -> Bool {
+  identical(self, Mall { ..was, escalators: @escalators, journal: @journal })
+    and @escalators.size == was.escalators.size
+    and every at in 0..@escalators.size { at == Int(id) or @escalators[at] == was.escalators[at] }
 }
 
 pub fn Mall.new() -> Mall { Mall {} }
@@ -215,15 +231,6 @@ pub fn Mall.release(edit self, id: EscalatorId) {
 }
 
 // ## The timetable
-
-pub spec fn Mall.has_plans_for(self, escalator: Escalator) -> Bool {
-  escalator.changeover is not none
-    or any entry in @timetable.entries { entry.plan.action.is_about(escalator.name) }
-}
-
-pub spec fn Mall.has_plans_for_shoppers(self) -> Bool {
-  any entry in @timetable.entries { entry.plan.action is :arrive(_, _, _) | :send(_, _, _) }
-}
 
 // Returns the entry's number.
 pub fn Mall.plan(edit self, take plan: Plan) -> Int {

@@ -5,6 +5,7 @@ import ./controller
 import ./escalator { Escalator }
 import ./floor { Goal }
 import ./mall { EscalatorId, LandingId, Mall }
+import ./plans
 import ./routes { Routes }
 
 pub const max_seconds = 600
@@ -13,31 +14,43 @@ pub const max_seconds = 600
 pub type Seconds = Int where 1 <= it <= max_seconds
 
 pub fn advance(edit mall: Mall, seconds: Seconds) {
-  // The passing of time changes no setting, except by a changeover or an entry that names it.
-  claim every at, was in old mall.escalators {
-    if not (old mall).has_plans_for(was) { mall.escalators[at].is_set_like(was) }
-  }
-
-  // It loses nobody, and only an entry adds anybody or changes their goal.
-  claim if not (old mall).has_plans_for_shoppers() { mall.keeps_goals_of(old mall) }
+  // The passing of time ends no emergency stop. It changes no setting, adds nobody and changes
+  // nobody's goal, except as was planned.
+  claim plans.are_followed(old mall, mall)
 
   var routes = Routes(mall)
-  for _ in 0..seconds { run_second(edit mall, edit routes) }
+  for _ in 0..seconds {
+    invariant plans.are_followed(old mall, mall)
+
+    spec before = mall
+    run_second(edit mall, edit routes)
+    proof plans.followed_in_turn(old mall, before, mall)
+  }
 }
 
 // Keeps `routes` up to date for the next second.
 pub fn run_second(edit mall: Mall, edit routes: Routes) {
+  claim plans.are_followed(old mall, mall)
+
   move_shoppers(edit mall, routes)
+  spec moved = mall
 
   // Routes are slow to find, and whatever changes them is recorded as an event.
   seen = mall.journal.last_number
   changeovers.finish_emptied(edit mall)
+  proof plans.followed_in_turn(old mall, moved, mall)
+  spec finished = mall
   run_due_entries(edit mall)
+  proof plans.followed_in_turn(old mall, finished, mall)
   if mall.journal.last_number != seen { routes = Routes(mall) }
 }
 
 fn run_due_entries(edit mall: Mall) {
+  claim plans.are_followed(old mall, mall)
+
   for entry in mall.take_due_entries() {
+    invariant mall.time == old mall.time and plans.are_followed(old mall, mall)
+
     actions.perform(edit mall, entry.plan.action) catch refusal {
       mall.record_refusal(entry, refusal)
     }

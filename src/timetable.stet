@@ -31,6 +31,15 @@ fn check_time(what: Str, time: Int, earliest: Int, latest: Int) {
   if not earliest <= time <= latest { fail Refusal.bad_number(what, earliest, latest) }
 }
 
+// Entries may have gone or been put off, but none has been added or brought forward.
+pub spec fn Timetable.has_nothing_new_since(self, was: Timetable) -> Bool {
+  every entry in @entries {
+    any earlier in was.entries {
+      earlier.plan.action == entry.plan.action and earlier.plan.next <= entry.plan.next
+    }
+  }
+}
+
 pub fn Timetable.new() -> Timetable { Timetable {} }
 
 // Returns the entry's number.
@@ -48,8 +57,16 @@ pub fn Timetable.cancel(edit self, number: Int) {
 
 // Returns the entries that run at this time. Each is put off until its next run, or else removed.
 pub fn Timetable.take_due(edit self, now: Int) -> List<Entry> {
+  claim result == (old @entries).filter(entry => entry.plan.next == now)
+  claim @has_nothing_new_since(old self)
+
   due = @entries.filter(entry => entry.plan.next == now)
   for edit entry in @entries {
+    invariant @entries.size == old @entries.size and every i in 0..@entries.size {
+      @entries[i].plan.action == old @entries[i].plan.action
+        and old @entries[i].plan.next <= @entries[i].plan.next
+    }
+
     if entry.plan.next == now
         and entry.plan.repeat is some(repeat)
         and repeat.seconds <= repeat.last - now {

@@ -113,16 +113,13 @@ proof fn useless_link_within(floors: [Floor], links: [Link], extra: Link, rides:
   }
 }
 
-spec fn is_reversal(was: Mall, now: Mall, id: EscalatorId) -> Bool {
+spec fn changes_only(was: Mall, now: Mall, id: EscalatorId) -> Bool {
   now.floors == was.floors
     and now.landings == was.landings
     and Int(id) < was.escalators.size
     and now.escalators.size == was.escalators.size
     and now.escalators[..Int(id)] == was.escalators[..Int(id)]
     and now.escalators[Int(id) + 1..] == was.escalators[Int(id) + 1..]
-    and now.escalators[id].from == was.escalators[id].to
-    and now.escalators[id].to == was.escalators[id].from
-    and is_in_service(now.escalators[id]) == is_in_service(was.escalators[id])
 }
 
 // The usable links are the others, and this escalator's own if it may be used.
@@ -145,7 +142,7 @@ proof fn split_links(mall: Mall, id: EscalatorId, usable: Usable) {
 }
 
 proof fn reversal_keeps(was: Mall, now: Mall, id: EscalatorId, usable: Usable, floor: Int) {
-  require is_reversal(was, now, id), 0 <= floor < was.floors.size
+  require changes_only(was, now, id), 0 <= floor < was.floors.size
   require not depends_on(was, floor, id, usable),
     is_occupied(was, floor),
     has_way_out(was, floor, usable)
@@ -172,9 +169,9 @@ proof fn reversal_keeps(was: Mall, now: Mall, id: EscalatorId, usable: Usable, f
   more_links(was.floors, others, after)
 }
 
-// Following the rule prevents the harm.
+// Following the rule prevents the harm, whether the escalator is then reversed or closed.
 pub proof fn allowed_reversal_is_safe(was: Mall, now: Mall, id: EscalatorId, blocked: List<Int>) {
-  require is_reversal(was, now, id)
+  require changes_only(was, now, id)
   require every floor in 0..was.floors.size { not would_be_cut_off(was, floor, id, blocked) }
   claim keeps_ways_out(was, now, blocked)
 
@@ -188,5 +185,24 @@ pub proof fn allowed_reversal_is_safe(was: Mall, now: Mall, id: EscalatorId, blo
     }
   } by {
     reversal_keeps(was, now, id, usable, floor)
+  }
+}
+
+// An escalator that runs the same way, and hasn't left service, takes no way out away.
+pub proof fn opening_is_safe(was: Mall, now: Mall, id: EscalatorId, blocked: List<Int>) {
+  require changes_only(was, now, id)
+  require now.escalators[id].from == was.escalators[id].from,
+    now.escalators[id].to == was.escalators[id].to
+  require if is_in_service(was.escalators[id]) { is_in_service(now.escalators[id]) }
+  claim keeps_ways_out(was, now, blocked)
+
+  prove every usable: Usable { keeps_ways_out_among(was, now, usable) } by {
+    split_links(was, id, usable)
+    split_links(now, id, usable)
+    more_links(
+      was.floors,
+      links_of(was.landings, was.escalators, usable),
+      links_of(now.landings, now.escalators, usable),
+    )
   }
 }
