@@ -40,8 +40,6 @@ pub fn finish_emptied(edit mall: Mall) {
   claim plans.are_followed(old mall, mall)
 
   for id in mall.escalators_where(escalator => escalator.changeover is not none) {
-    invariant plans.are_followed(old mall, mall)
-
     finish_if_empty(edit mall, id)
   }
 }

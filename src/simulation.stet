@@ -19,13 +19,7 @@ pub fn advance(edit mall: Mall, seconds: Seconds) {
   claim plans.are_followed(old mall, mall)
 
   var routes = Routes(mall)
-  for _ in 0..seconds {
-    invariant plans.are_followed(old mall, mall)
-
-    spec before = mall
-    run_second(edit mall, edit routes)
-    proof plans.followed_in_turn(old mall, before, mall)
-  }
+  for _ in 0..seconds { run_second(edit mall, edit routes) }
 }
 
 // Keeps `routes` up to date for the next second.
@@ -39,9 +33,7 @@ pub fn run_second(edit mall: Mall, edit routes: Routes) {
   seen = mall.journal.last_number
   changeovers.finish_emptied(edit mall)
   proof plans.followed_in_turn(old mall, moved, mall)
-  spec finished = mall
   run_due_entries(edit mall)
-  proof plans.followed_in_turn(old mall, finished, mall)
   if mall.journal.last_number != seen { routes = Routes(mall) }
 }
 

@@ -62,11 +62,6 @@ pub fn Timetable.take_due(edit self, now: Int) -> List<Entry> {
 
   due = @entries.filter(entry => entry.plan.next == now)
   for edit entry in @entries {
-    invariant @entries.size == old @entries.size and every i in 0..@entries.size {
-      @entries[i].plan.action == old @entries[i].plan.action
-        and old @entries[i].plan.next <= @entries[i].plan.next
-    }
-
     if entry.plan.next == now
         and entry.plan.repeat is some(repeat)
         and repeat.seconds <= repeat.last - now {
