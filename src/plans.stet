@@ -42,8 +42,3 @@ spec fn keeps_escalators(was: Mall, now: Mall) -> Bool {
       and (may_reverse(was, before, now.time) or now.escalators[at].is_headed_like(before))
   }
 }
-
-pub proof fn followed_in_turn(first: Mall, second: Mall, third: Mall) {
-  require are_followed(first, second), are_followed(second, third)
-  claim are_followed(first, third)
-}
