@@ -32,8 +32,8 @@ None.
 - Repeating a waiting changeover replies `ok` even if a new one would be refused. `direction` never calls one off.
 - Of changeovers that finish in the same second, each is reversed and opened before the next is judged.
 - `at` and `every` check the form, then how the numbers and names are written, then the times, then that the names exist, and last that there's room. One that's refused uses up no number.
-- `timetable` shows LAST as it was given, even if no run falls on it.
-- `cancel` replies `not_found` for any whole number that isn't a waiting entry's, and `bad_number` for any other word.
+- `timetable` shows LAST as it was given, even if no run falls on it. It writes numbers plainly, so `+02` is shown as `2`.
+- `cancel` replies `not_found` for any whole number of 64 bits that isn't a waiting entry's, and `bad_number` for any other word.
 - Asking for what's already so replies `ok` and records no event.
 - A hold blames the way off its landing that most shoppers would be waiting for. The explanation is fixed at that moment, even if its cause later ends.
 - In a tie, an escalator is blamed ahead of the doorway, and the one with the latest stop or hold (or closure, if it's running) is blamed ahead of the others.

@@ -1,6 +1,6 @@
 # Mall Escalator Chain
 
-A TCP server on which a mall's control room rehearses with simulated shoppers. You describe the floors, landings and escalators, inject crowds and work the controls. The server carries the riders, stops the escalators upstream before a landing overfills, and traces each stop to its original cause.
+A TCP server on which a mall's control room rehearses with simulated shoppers. You describe the floors, landings and escalators, inject crowds and work the controls, at once or by a timetable. The server carries the riders, stops the escalators upstream before a landing overfills, and traces each stop to its original cause.
 
     stet build
     tmp/main --listen 127.0.0.1:9000
@@ -31,6 +31,37 @@ Type what follows each `>`.
     > count
     ok time=70 arrived=500 on_floors=439 on_landings=21 riding=40 departed=0
 
+## A planned evening
+In a fresh copy of that mall, this brings a crowd to the cinema, turns the way up into a second way down, and sends the crowd home. The forecast shows that the last `send` is one too many.
+
+    > every 1 1 200 arrive ground 2 cinema
+    ok entry=1
+    > at 300 changeover up2 down
+    ok entry=2
+    > at 300 changeover up1 down
+    ok entry=3
+    > every 10 310 410 send cinema 40 exit
+    ok entry=4
+    > step 100
+    ok time=100
+    > timetable
+    ok lines=4
+    entry=1 next=101 every=1 last=200 request=arrive,ground,2,cinema
+    entry=2 next=300 request=changeover,up2,down
+    entry=3 next=300 request=changeover,up1,down
+    entry=4 next=310 every=10 last=410 request=send,cinema,40,exit
+    > forecast 350
+    ok lines=5
+    landing=atrium capacity=20 shoppers=2 peak=4 peak_time=341
+    landing=turn capacity=12 shoppers=2 peak=2 peak_time=100
+    landing=balcony capacity=12 shoppers=0 peak=2 peak_time=326
+    landing=foyer capacity=20 shoppers=2 peak=10 peak_time=313
+    time=410 entry=4 refused=too_few
+    > step 350
+    ok time=450
+    > count
+    ok time=450 arrived=400 on_floors=0 on_landings=0 riding=0 departed=400
+
 ## The protocol
 A request is one line of up to 256 bytes. The reply is `ok` with any `key=value` pairs, or `ok lines=N` followed by N lines, or `error CODE message`. A refused request changes nothing. Blank lines, and those that begin with `#`, get no reply. An unknown command or an overlong line closes the connection.
 
@@ -45,14 +76,30 @@ A request is one line of up to 256 bytes. The reply is `ok` with any `key=value`
 | `close ESCALATOR`, `open ESCALATOR` | Puts up or takes down a barrier. A closed escalator runs on until it's empty, ready to be reversed. |
 | `speed ESCALATOR SPEED` | Sets 1, 2 or 3 steps a second. It begins at 2, and a step holds one rider. |
 | `direction ESCALATOR up\|down` | Reverses it, unless it has riders or an occupied floor would lose its last way out, or its last clear one. |
+| `changeover ESCALATOR up\|down` | Closes it, and reverses and opens it once it's empty. |
+| `at TIME REQUEST` | Plans one `arrive`, `send`, `stop`, `close`, `open`, `speed`, `direction` or `changeover`. |
+| `every SECONDS FIRST LAST REQUEST` | Plans an `arrive` or `send` at time FIRST, and every 1 to 86,400 SECONDS after that, up to and including LAST. |
+| `timetable`, `cancel N` | List the waiting entries, or remove one. That undoes nothing that has begun. |
 | `step SECONDS` | Runs 1 to 600 seconds. Nothing else moves time. |
-| `forecast SECONDS` | Predicts each landing's peak over 1 to 600 seconds, and then lists each escalator's first hold. |
+| `forecast SECONDS` | Predicts each landing's peak over 1 to 600 seconds, and then lists each escalator's first hold, and last the refusals and failed changeovers that would be recorded. |
 | `why ESCALATOR` | Explains why it's stopped. |
-| `events [AFTER]` | Lists up to 100 changes to escalators, after the event with that number. The latest 1,000 are kept. |
+| `events [AFTER]` | Lists up to 100 changes to escalators and refusals of entries, after the event with that number. The latest 1,000 are kept. |
 | `floors`, `landings`, `escalators`, `count` | Show the state, and where the shoppers are. |
 | `reset`, `help` | Clear everything, or list the requests. |
 
-A mall may have 32 floors, 512 landings and 256 escalators. At that size, `step 600` takes about a third of a second, while other callers wait. The error codes are in src/refusal.stet.
+A mall may have 32 floors, 512 landings and 256 escalators. At that size, `step 600` takes about a third of a second, or two seconds if every escalator changes over in it, while other callers wait. The error codes are in src/refusal.stet.
+
+## Changeovers
+A changeover is refused with `no_way_out` whenever `direction` would be, but never for riders. It finishes at once if the escalator is empty, or else at the end of the second that empties it. Ties go in the order that escalators were added. While it waits, the escalator's line in `escalators` ends with `changeover=up` or `changeover=down`.
+
+- Finishing reverses it as `direction` would, judging ways out afresh. If that's refused, it keeps its direction, and the event is `change=changeover_failed floor=NAME`. Either way it's then opened, unless it was closed before the changeover.
+- An emergency stop doesn't call it off, and stays in place afterward.
+- `open` or `close` calls it off, and leaves the barrier as asked. A changeover to the present direction calls it off, and restores the barrier. Repeating a waiting one does nothing.
+
+## The timetable
+`at` and `every` reply `ok entry=N`, with numbers that aren't used again until `reset`. Times must be 1 to 86,400 seconds after the present, and up to 256 entries may wait. The floors or the escalator that an entry names must already exist.
+
+Entries run at the end of the second that brings the clock to their time, after that second's changeovers finish, in order of number. Shoppers follow the changed mall from the next second. A refused run changes nothing, and doesn't stop the step, other entries or its own repeats. Only an entry's first refusal is recorded, as `event=K time=T entry=N refused=CODE`.
 
 ## Ways out
 A floor is *occupied* while anyone is on it, on one of its landings or riding toward one, or has it as their goal, with or without a route to it.
@@ -67,6 +114,7 @@ A reversal is refused with `no_way_out` if it takes away an occupied floor's las
 - Jams are judged as the mall stands at the request. One that forms later isn't foreseen, even if it's the reversal that leaves those shoppers blocked.
 - Shoppers don't go around a jam. If the clear way out is longer than a jammed one, they wait for the jammed one, unless staff close it.
 - `arrive` and `send` are never refused for lack of a way out, so a floor that has none can still fill up.
+- Planned shoppers aren't counted, and make no floor occupied, until they arrive. So a reversal may take away the way out of a floor that an entry will fill later, and a forecast doesn't warn of that.
 
 ## Holds and their causes
 Each second, the server predicts every landing's crowd five seconds ahead. If it would pass the capacity, the escalators that feed it are *held*, busiest first, until it wouldn't. A held escalator no longer drains the landing behind it, so holds spread upstream. One restarts by itself once it's empty and the landing ahead is at most half full.
@@ -89,17 +137,20 @@ Shoppers on the floor get no turn: they step onto a landing only if that leaves 
 ## What's proved and what's tested
 Proved, for every mall and every order of commands:
 - No landing ever holds more than its capacity. Escalators are always held in time for the riders of those still running to fit.
-- An escalator never starts or reverses with anyone on it, and staff can always start an empty one. Only `direction` reverses one.
-- After a reversal, every floor that shoppers are on or are heading for still has a way to an exit, if it had one. That holds for the escalators that are in service, for all of them, and for the clear ones, going by who was blocked at the request. Stopping or closing one may still take a way out away, and so may a later jam. A way out is a route, and needn't be moving: even a clear one may use a held escalator.
-- A reversal is refused only if the escalator has riders, or an occupied floor depends on it for a way out or a clear one, counting that escalator as in service and not jammed. Then nothing changes. Otherwise the escalator that was named has the direction that was asked for.
-- The shoppers on floors, on landings and on escalators, with those who have departed, add up to exactly those whom `arrive` has let in since the last reset. Time never changes how many have each goal. Shoppers depart only from a floor that has an exit, and only if they want to.
-- `stop NAME` is always read as that escalator's emergency stop, is never refused if it exists, and stops it. The stop lasts until `start NAME` or `reset`. No other request ends it, and nor does time.
-- Apart from `reset`, no request changes the speed, direction, barrier or emergency stop of an escalator that it doesn't name.
+- An escalator never starts or reverses with anyone on it, and staff can always start an empty one. Only `direction` or a changeover reverses one, whether typed or planned.
+- After a reversal, and after a changeover begins, finishes or fails, every floor that shoppers are on or are heading for still has a way to an exit, if it had one. That holds for the escalators that are in service, for all of them, and for the clear ones, going by who was blocked just before. Stopping or closing one may still take a way out away, and so may a later jam. A way out is a route, and needn't be moving: even a clear one may use a held escalator.
+- `direction` is refused only if the escalator has riders, or an occupied floor depends on it for a way out or a clear one, counting that escalator as in service and not jammed. Then nothing changes. Otherwise the escalator that was named has the direction that was asked for.
+- A changeover of an escalator that exists is refused only for such a floor, and never for riders. When one finishes, the escalator is reversed unless such a floor depends on it then, and its barrier is put back. When it finishes, and what calls it off, are only tested.
+- The shoppers on floors, on landings and on escalators, with those who have departed, add up to exactly those whom `arrive` has let in since the last reset. A step in which no `arrive` or `send` is due adds nobody, and doesn't change how many have each goal. Shoppers depart only from a floor that has an exit, and only if they want to.
+- `stop NAME` is always read as that escalator's emergency stop, is never refused if it exists, and stops it. The stop lasts until `start NAME` or `reset`. No other request ends it, and nor does time, a changeover or an entry.
+- Apart from `reset` and `step`, no request changes the speed, direction, barrier or emergency stop of an escalator that it doesn't name, and nor does an entry or a changeover. A step changes them only on an escalator whose changeover is waiting, or that's named by an entry that falls due.
+- A refused run of an entry changes no shopper and no escalator.
 
 Where the proofs stop:
 - They're about requests that finish, and don't rule out a panic or an endless loop. A command runs on a draft of the mall, so a panic ends that caller's connection and changes nothing.
 - They begin at a line's words and end at the mall. Reading lines, skipping comments, sharing the mall among callers and printing replies are only tested. So is the parsing of every request but `stop`, except that no other line is taken for `start` or `reset`.
-- What "occupied", "jammed" and "a way to an exit" mean is defined in src/way_out.stet, which is worth reading as part of those claims.
+- What "occupied", "jammed" and "a way to an exit" mean is defined in src/way_out.stet, which is worth reading as part of those claims. What a step may change is defined in src/plans.stet.
+- That an entry runs once at each of its times, and in its turn, is only tested.
 - The claims about reversals take the number of blocked shoppers on each landing from the routes. Counting them is only tested.
 
 Only tested, on examples and on random rehearsals in malls of four floors:
@@ -107,12 +158,13 @@ Only tested, on examples and on random rehearsals in malls of four floors:
 - `way_out` in `floors`, and which reversals are refused, match a plain model that finds the jams for itself.
 - An escalator that has been held and empty for 30 seconds isn't passed over while others carry riders onto its landing, unless blocked shoppers fill more than half of it. That's also tested on random merges of two to four feeders.
 - Working the controls of a stopped escalator doesn't delay the riders who are walking off it.
-- A forecast says what stepping for as long would show, and a long step does what as many short ones do.
+- An evening of entries, changeovers and long steps leaves the same shoppers, escalators and events as staff would by typing each request at its time, and doing each changeover by hand, a second at a time (src/plain_staff.tests).
+- A forecast says what stepping for as long would show, with or without plans, and a long step does what as many short ones do.
 - Every stop and restart is in the events, and `count` agrees with the listings.
 - Riders get off a stopped escalator, even while a crowd lasts. With everything in service and no more arrivals, everyone who has a route gets there in the end.
 
 Only tested, on random junctions with one feeder and up to four goals: if nothing would be held but for a stop or closure at that landing, the holds blame it.
 
-Only tested on examples: the limits on names and numbers, the wording of replies, callers who act at once, the idle timeout, and the largest mall.
+Only tested on examples: the limits on names and numbers, the wording of replies, the order of changeovers that finish together, callers who act at once, the idle timeout, and the largest mall and timetable.
 
-Checked at run time: that a name or a number is in its type's range, that an id is in its list, and that counts don't overflow.
+Checked at run time: that a name or a number is in its type's range, that no entry is a `start`, that an id is in its list, and that counts don't overflow.
