@@ -42,3 +42,10 @@ spec fn keeps_escalators(was: Mall, now: Mall) -> Bool {
       and (may_reverse(was, before, now.time) or now.escalators[at].is_headed_like(before))
   }
 }
+
+// Each part of a second follows the plans, so the whole of it does. Without this step, that takes a
+// long search.
+pub proof fn followed_in_turn(first: Mall, second: Mall, third: Mall) {
+  require are_followed(first, second), are_followed(second, third)
+  claim are_followed(first, third)
+}

@@ -27,11 +27,15 @@ pub fn run_second(edit mall: Mall, edit routes: Routes) {
   claim plans.are_followed(old mall, mall)
 
   move_shoppers(edit mall, routes)
+  spec moved = mall
 
   // Routes are slow to find, and whatever changes them is recorded as an event.
   seen = mall.journal.last_number
   changeovers.finish_emptied(edit mall)
+  proof plans.followed_in_turn(old mall, moved, mall)
+  spec finished = mall
   run_due_entries(edit mall)
+  proof plans.followed_in_turn(old mall, finished, mall)
   if mall.journal.last_number != seen { routes = Routes(mall) }
 }
 
