@@ -1,7 +1,7 @@
 # Notes
 
 ## Open questions
-None.
+- What should a `resize` do when more shoppers are on the landing than its new capacity? The ticket has every resize reply `ok`, but that would break rule 1. So just those are refused with `occupied`, and a planned one isn't tried again. It could instead wait for the landing to clear, or put the extra shoppers on the floor at once, though that's faster than the doorway allows and would hide the crush from the rehearsal.
 
 ## Rules that must always hold
 1. No landing ever holds more shoppers than its safe capacity.
@@ -13,9 +13,11 @@ None.
 7. Nobody is stuck for good: riders always get off a stopped escalator, and while every escalator is in service, every shopper who has a route gets there.
 8. An escalator that has been held and empty for 30 seconds isn't passed over while others carry riders onto its landing, unless blocked shoppers fill more than half of it.
 9. Taking turns never overfills a landing, starts an escalator with anyone on it, or ends an emergency stop.
-10. A timetable leaves the shoppers and escalators exactly as typing its requests at those times would, however time is divided into steps.
+10. A timetable leaves the shoppers, landings and escalators exactly as typing its requests at those times would, however time is divided into steps.
 11. No changeover or entry reverses an escalator with anyone on it, or so that an occupied floor loses its last way out or its last clear one.
 12. No changeover or entry ends an emergency stop, or changes the speed, direction or barrier of an escalator that it doesn't name.
+13. A landing that's resized before any shopper arrives behaves just as one that was described with those numbers.
+14. A resize changes no other landing's numbers, and no escalator's speed, direction, barrier or emergency stop.
 
 ## Other rules
 - Shoppers take the fewest rides, and then the fewest doorways. Length, speed and holds don't change their route.
@@ -34,8 +36,11 @@ None.
 - `at` and `every` check the form, then how the numbers and names are written, then the times, then that the names exist, and last that there's room. One that's refused uses up no number.
 - `timetable` shows LAST as it was given, even if no run falls on it. It writes numbers plainly, so `+02` is shown as `2`.
 - `cancel` replies `not_found` for any whole number of 64 bits that isn't a waiting entry's, and `bad_number` for any other word.
+- A resize moves nobody, and holds or restarts nothing until the next second. Riders on their way to the landing don't count against it, since their escalators are held in time.
+- A resize is never refused for a way out, even if it jams a floor's last clear one.
+- A planned resize is judged by the crowd at its time, and not when it's entered. If a landing peaks in that same second, a forecast gives the new capacity.
 - Asking for what's already so replies `ok` and records no event.
-- A hold blames the way off its landing that most shoppers would be waiting for. The explanation is fixed at that moment, even if its cause later ends.
+- A hold blames the way off its landing that most shoppers would be waiting for. The explanation is fixed at that moment, even if its cause later ends. So is its `capacity`, in `why` and in `events`, even if the landing is later resized.
 - In a tie, an escalator is blamed ahead of the doorway, and the one with the latest stop or hold (or closure, if it's running) is blamed ahead of the others.
 - For a slow escalator, a narrow doorway or a small landing, `since` is the time of the first hold in that chain.
 - The five-second prediction counts those on the landing and the riders of its running feeders. Shoppers who will come in from the floor or walk off a stopped escalator count only once they're there.
