@@ -53,6 +53,7 @@ test "a hold's cause is at its landing, or is that of the next escalator" (seed:
     for event in after.journal.after(before.journal.last_number) {
       :changed(held, :motion(:held(hold))) = event.what else continue
       expect hold.landing == after.escalators[held].to
+      expect hold.capacity == after.landings[hold.landing].capacity
       expect hold.predicted > after.landings[hold.landing].capacity
       expect hold.cause.chain.last() == held
 

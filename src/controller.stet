@@ -23,6 +23,7 @@ pub fn protect(edit mall: Mall, routes: Routes, landing: LandingId, walkers: Siz
     mall.hold(busiest, Hold {
       since: mall.time,
       landing,
+      capacity: mall.landings[landing].capacity,
       predicted: overflow.crowd.size,
       cause: reason,
     })

@@ -2,6 +2,7 @@
 import ./cause { Cause }
 import ./floor { Goal }
 import ./journal { Change }
+import ./landing { Capacity }
 import ./mall { LandingId }
 import ./names { Name }
 import ./refusal { Refusal }
@@ -17,8 +18,9 @@ pub type Direction = up | down
 // An escalator is held by the controller, which also releases it.
 pub type Motion = running | emergency_stopped(since: Int) | held(Hold)
 
-// What was known when an escalator was held: `landing` would have had `predicted` shoppers on it.
-pub data Hold { since: Int, landing: LandingId, predicted: Int, cause: Cause }
+// What was known when an escalator was held: `landing` would have had `predicted` shoppers on it,
+// which was more than its `capacity` then.
+pub data Hold { since: Int, landing: LandingId, capacity: Capacity, predicted: Int, cause: Cause }
 
 // What staff can do to an escalator.
 pub type Control = stop | start | close | open | speed(Speed)

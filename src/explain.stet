@@ -45,7 +45,7 @@ pub table state_word(state: Motion) -> Str {
 fn hold(mall: Mall, held: Hold) -> Text {
   landing = mall.landings[held.landing]
   chain = held.cause.chain.map(id => "{mall.escalators[id].name}").join(",")
-  "landing={landing.name} capacity={landing.capacity} predicted={held.predicted}"
+  "landing={landing.name} capacity={held.capacity} predicted={held.predicted}"
     + " {origin(mall, held.cause)} chain={chain}"
 }
 

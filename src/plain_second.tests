@@ -221,8 +221,9 @@ fn World.hold_feeders(edit self, setting: Setting, id: LandingId, walkers: Int) 
     held = EscalatorId.at(setting.mall.escalators, busiest)
     while cause.chain.has(held) { _ = cause.chain.pop() }
     cause.chain.push(held)
+    capacity = setting.mall.landings[id].capacity
     @motions[busiest] =
-      :held(Hold { since: @time, landing: id, predicted: danger.crowd.size, cause })
+      :held(Hold { since: @time, landing: id, capacity, predicted: danger.crowd.size, cause })
   }
 }
 
