@@ -1,7 +1,8 @@
-// What staff can do to shoppers and escalators at one moment, by typing it or by planning it.
+// What staff can do to shoppers, escalators and landings at one moment, by typing or planning it.
 import ./changeovers
 import ./escalator { Control, Direction }
 import ./floor { Goal }
+import ./landing { Capacity, Doorway }
 import ./mall { Mall, Party }
 import ./names { Name }
 import ./routes
@@ -15,6 +16,7 @@ pub type Action =
   | control(escalator: Name, Control)
   | set_direction(escalator: Name, Direction)
   | changeover(escalator: Name, Direction)
+  | resize(landing: Name, Capacity, Doorway)
 
 pub spec fn Action.is_about(self, escalator: Name) -> Bool {
   self is :control(name, _) | :set_direction(name, _) | :changeover(name, _) and name == escalator
@@ -29,6 +31,7 @@ pub fn Action.check_names(self, mall: Mall) {
       _ = (mall.find_floor(floor), find_goal(mall, goal))
     :control(escalator, _) | :set_direction(escalator, _) | :changeover(escalator, _) =>
       _ = mall.find_escalator(escalator)
+    :resize(landing, _, _) => _ = mall.find_landing(landing)
   }
 }
 
@@ -58,6 +61,8 @@ pub fn perform(edit mall: Mall, action: Action) {
       mall.set_direction(mall.find_escalator(escalator), direction)
     :changeover(escalator, direction) =>
       changeovers.request(edit mall, mall.find_escalator(escalator), direction)
+    :resize(landing, capacity, doorway) =>
+      mall.resize(mall.find_landing(landing), capacity, doorway)
   }
 }
 

@@ -200,7 +200,7 @@ pub fn Escalator.release(edit self) -> Bool {
 }
 
 fn Escalator.check_empty(self) {
-  if not @riders.is_empty() { fail Refusal.occupied(@name, @riders.size) }
+  if not @riders.is_empty() { fail Refusal.occupied(:escalator, @name, @riders.size) }
 }
 
 // ## Riders

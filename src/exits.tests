@@ -130,6 +130,16 @@ test "they jam it once they fill more than half of the landing that it leads to"
   expect ask(edit mall, "direction express up") == answer
 }
 
+test "jams go by a landing's new capacity at once" {
+  var mall = mall_of("{jam_with_queue(6)}; close spare; resize l1 14 4")
+  expect values(mall, "floors", "way_out") == "yes yes no"
+  expect reply("{jam_with_queue(6)}; resize l1 14 4", "direction spare up") == "ok"
+
+  // Like a stop, a resize isn't refused for taking the last clear way out.
+  play(edit mall, "resize l1 13 4")
+  expect values(mall, "floors", "way_out") == "yes jammed no"
+}
+
 test "a crowd jams nothing if it has a way around the stop" {
   mall = mall_of("{jam_with_queue(50)}; close spare; escalator around side l2 20")
   expect values(mall, "floors", "way_out") == "yes yes no"

@@ -1,4 +1,4 @@
-// Words what happened to an escalator or an entry, and why.
+// Words what happened to an escalator, a landing or an entry, and why.
 import ./cause { Cause }
 import ./escalator { Hold, Motion }
 import ./journal { Change, Event }
@@ -8,6 +8,8 @@ import ./refusal
 pub fn event(mall: Mall, happened: Event) -> Text {
   what = match happened.what {
     :changed(id, how) => "escalator={mall.escalators[id].name} change={change(mall, id, how)}"
+    :resized(id, capacity, doorway) =>
+      "landing={mall.landings[id].name} change=resized capacity={capacity} doorway={doorway}"
     :refused(entry, reason) => "entry={entry} refused={refusal.code(reason)}"
   }
 

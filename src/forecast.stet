@@ -30,7 +30,7 @@ pub fn of(take mall: Mall, seconds: Seconds) -> Forecast {
       match event.what {
         :changed(id, :motion(:held(_))) if not first_holds.has(id) => first_holds[id] = event
         :refused(_, _) | :changed(_, :changeover_failed(_)) => setbacks.push(event)
-        :changed(_, _) => {}
+        :changed(_, _) | :resized(_, _, _) => {}
       }
     }
   }

@@ -1,7 +1,8 @@
-// The latest changes to the escalators, so that a stop can still be explained after it has ended,
-// and the timetable's refusals, which no caller was there to see.
+// The latest changes to escalators and landings, so that a stop can still be explained after it has
+// ended, and the timetable's refusals, which no caller was there to see.
 import ./escalator { Direction, Motion, Speed }
-import ./mall { EscalatorId }
+import ./landing { Capacity, Doorway }
+import ./mall { EscalatorId, LandingId }
 import ./names { Name }
 import ./refusal { Refusal }
 
@@ -15,7 +16,10 @@ pub type Change =
   | reversed(Direction)
   | changeover_failed(floor: Name)
 
-pub type Happening = changed(EscalatorId, Change) | refused(entry: Int, Refusal)
+pub type Happening =
+  | changed(EscalatorId, Change)
+  | resized(LandingId, Capacity, Doorway)
+  | refused(entry: Int, Refusal)
 
 pub data Event { number: Int, time: Int, what: Happening }
 

@@ -3,6 +3,7 @@
 import ./floor { Goal }
 import ./mall { FloorId }
 import ./names { Name }
+import ./refusal { Refusal }
 
 pub const min_capacity = 2
 pub const max_capacity = 100
@@ -31,6 +32,15 @@ pub fn Landing.new(name: Name, floor: FloorId, capacity: Capacity, doorway: Door
 pub fn Landing.half_capacity(self) -> Int { @capacity / 2 }
 
 pub fn Landing.room(self) -> Int { @capacity - @crowd.size }
+
+// Returns whether its numbers changed.
+pub fn Landing.resize(edit self, capacity: Capacity, doorway: Doorway) -> Bool {
+  if @crowd.size > capacity { fail Refusal.occupied(:landing, @name, @crowd.size) }
+  if @capacity == capacity and @doorway == doorway { return false }
+  @capacity = capacity
+  @doorway = doorway
+  true
+}
 
 pub fn Landing.admit(edit self, shoppers: [Goal]) {
   proved require shoppers.size <= @room()

@@ -178,6 +178,12 @@ pub fn Mall.add_escalator(edit self, name: Name, from: LandingId, to: LandingId,
   @escalators.push(Escalator(name, from, to, if rise > 0 { :up } else { :down }, steps))
 }
 
+pub fn Mall.resize(edit self, id: LandingId, capacity: Capacity, doorway: Doorway) {
+  if @landings[id].resize(capacity, doorway) {
+    @journal.record(@time, :resized(id, capacity, doorway))
+  }
+}
+
 // ## Escalators
 
 pub fn Mall.control(edit self, id: EscalatorId, control: Control) {

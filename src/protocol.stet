@@ -47,6 +47,7 @@ pub const forms: List<Text> = [
   "step SECONDS",
   "direction ESCALATOR up|down",
   "changeover ESCALATOR up|down",
+  "resize LANDING CAPACITY DOORWAY",
   "at TIME REQUEST",
   "every SECONDS FIRST LAST REQUEST",
   "timetable",
@@ -89,14 +90,8 @@ pub fn parse(line: Str) -> Request {
   match words {
     ["floor", floor, level] => :command(:add_floor(name(floor), level_of(level), false))
     ["floor", floor, level, "exit"] => :command(:add_floor(name(floor), level_of(level), true))
-    ["landing", landing, floor, capacity, doorway] => :command(
-      :add_landing(
-        name(landing),
-        name(floor),
-        number(capacity, "CAPACITY", min_capacity, max_capacity),
-        number(doorway, "DOORWAY", 1, max_doorway),
-      )
-    )
+    ["landing", landing, floor, capacity, doorway] =>
+      :command(:add_landing(name(landing), name(floor), capacity_of(capacity), doorway_of(doorway)))
     ["escalator", escalator, from, to, steps] => :command(
       :add_escalator(
         name(escalator),
@@ -151,6 +146,8 @@ fn action(words: [Str]) -> Action {
       :set_direction(name(escalator), direction)
     ["changeover", escalator, way] if Direction.from_name(way) is some(direction) =>
       :changeover(name(escalator), direction)
+    ["resize", landing, capacity, doorway] =>
+      :resize(name(landing), capacity_of(capacity), doorway_of(doorway))
     [verb, ..] => fail misuse_of(verb)
     [] => fail Refusal.unknown_command
   }
@@ -173,6 +170,7 @@ pub fn words_of(planned: Action) -> List<Text> {
     :control(escalator, :speed(speed)) => ["speed", escalator, "{speed}"]
     :set_direction(escalator, direction) => ["direction", escalator, direction.name]
     :changeover(escalator, direction) => ["changeover", escalator, direction.name]
+    :resize(landing, capacity, doorway) => ["resize", landing, "{capacity}", "{doorway}"]
   }
 }
 
@@ -191,6 +189,10 @@ fn misuse_of(verb: Str) -> Refusal {
 fn name(word: Str) -> Name { Name.of(word) else fail Refusal.bad_name }
 
 fn level_of(word: Str) -> Level { number(word, "LEVEL", -max_level, max_level) }
+
+fn capacity_of(word: Str) -> Capacity { number(word, "CAPACITY", min_capacity, max_capacity) }
+
+fn doorway_of(word: Str) -> Doorway { number(word, "DOORWAY", 1, max_doorway) }
 
 fn party(word: Str) -> Party { number(word, "COUNT", 1, max_party) }
 

@@ -33,6 +33,8 @@ test "each range takes both of its ends, and nothing beyond them" {
     ("floor a N", -200, 200),
     ("landing a b N 1", 2, 100),
     ("landing a b 10 N", 1, 20),
+    ("resize a N 1", 2, 100),
+    ("resize a 10 N", 1, 20),
     ("escalator a b c N", 4, 200),
     ("arrive a N exit", 1, 1_000_000),
     ("send a N exit", 1, 1_000_000),

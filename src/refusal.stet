@@ -16,7 +16,7 @@ pub type Refusal =
   | timetable_full(limit: Int)
   | same_level
   | too_few(floor: Name, shopping: Int)
-  | occupied(escalator: Name, riders: Int)
+  | occupied(Kind, Name, shoppers: Int)
   | no_way_out(floor: Name)
 
 // The word after "error" is for programs, and the rest is for people.
@@ -32,7 +32,7 @@ pub table code(refusal: Refusal) -> Str {
   :too_many(_, _) or :timetable_full(_) => "too_many"
   :same_level                           => "same_level"
   :too_few(_, _)                        => "too_few"
-  :occupied(_, _)                       => "occupied"
+  :occupied(_, _, _)                    => "occupied"
   :no_way_out(_)                        => "no_way_out"
 }
 
@@ -50,7 +50,7 @@ fn Refusal.message(self) -> Text {
     :timetable_full(limit) => "a timetable may have {limit} entries"
     :same_level => "an escalator has to join two different levels"
     :too_few(floor, shopping) => "floor {floor} has {shopping} shopping"
-    :occupied(escalator, riders) => "escalator {escalator} has {riders} on it"
+    :occupied(kind, name, shoppers) => "{kind.name} {name} has {shoppers} on it"
     :no_way_out(floor) => "floor {floor} would have no way to an exit"
   }
 }

@@ -1,0 +1,94 @@
+import ./helpers { ask, evening, listed, mall_of, play, values }
+
+test "a resize shows at once, and is recorded only if it changes something" {
+  var mall = mall_of(evening)
+  var lines = listed(mall, "landings")
+  lines[1] = "landing=turn floor=fashion capacity=6 doorway=2 shoppers=0"
+  for _ in 0..2 {
+    expect ask(edit mall, "resize turn 6 2") == "ok"
+    expect listed(mall, "landings") == lines
+    expect listed(mall, "events")
+      == ["event=1 time=0 landing=turn change=resized capacity=6 doorway=2"]
+  }
+
+  play(edit mall, "step 5; resize turn 6 3; resize turn 7 3")
+  expect listed(mall, "events 1") == [
+    "event=2 time=5 landing=turn change=resized capacity=6 doorway=3",
+    "event=3 time=5 landing=turn change=resized capacity=7 doorway=3",
+  ]
+}
+
+test "a resize that makes no sense is refused, and changes nothing" {
+  (request, code) = each(
+    ("resize turn 1 4", "bad_number"),
+    ("resize turn 101 4", "bad_number"),
+    ("resize turn 12 0", "bad_number"),
+    ("resize turn 12 21", "bad_number"),
+    ("resize nope 1 4", "bad_number"),
+    ("resize a=b 12 4", "bad_name"),
+    ("resize nope 12 4", "not_found"),
+    ("resize up1 12 4", "not_found"),
+    ("resize turn 12", "usage"),
+    ("resize turn 12 4 4", "usage"),
+  )
+  var mall = mall_of(evening)
+  expect ask(edit mall, request).starts_with("error {code} ")
+  expect mall == mall_of(evening)
+}
+
+expect listed(mall_of(evening), "help").has("resize LANDING CAPACITY DOORWAY")
+
+const stopped_crowd = "arrive ground 500 cinema; step 60; stop up2; step 10"
+
+test "holds go by a smaller capacity" {
+  var mall = mall_of("{evening}; resize turn 6 4; {stopped_crowd}")
+  expect ask(edit mall, "why up1")
+    == "ok state=held landing=turn capacity=6 predicted=8"
+      + " cause=emergency_stop source=up2 since=60 chain=up1"
+  expect ask(edit mall, "count")
+    == "ok time=70 arrived=500 on_floors=446 on_landings=15 riding=39 departed=0"
+}
+
+test "widening a doorway that was blamed lets the crowd through" {
+  mall = mall_of("{evening}; resize foyer 20 1; arrive ground 500 cinema; step 60")
+  var narrow = copy mall, wide = copy mall
+  expect ask(edit narrow, "why up2").contains(" cause=narrow_doorway source=foyer since=46 ")
+
+  play(edit narrow, "step 240")
+  play(edit wide, "resize foyer 20 6; step 240")
+  expect values(narrow, "floors", "shopping") == "0 0 249"
+  expect values(wide, "floors", "shopping") == "0 0 474"
+}
+
+test "a larger landing restarts its feeder, and leaves an emergency stop in place" {
+  mall = mall_of("{evening}; {stopped_crowd}; resize turn 80 4; step 40")
+  expect listed(mall, "landings")[1].ends_with(" capacity=80 doorway=4 shoppers=42")
+  expect values(mall, "escalators", "state") == "running emergency_stopped running running"
+  expect mall.escalators[0].riders.size == 28
+}
+
+test "a hold is still explained by the capacity that it was made for" {
+  var mall = mall_of("{evening}; {stopped_crowd}")
+  (why, events) = (ask(edit mall, "why up1"), listed(mall, "events"))
+  expect why.contains(" capacity=12 predicted=14 ")
+
+  play(edit mall, "resize turn 80 4")
+  expect ask(edit mall, "why up1") == why
+  expect listed(mall, "events")[..events.size] == events
+}
+
+test "a landing shrinks as far as the crowd that's on it, and no further" {
+  script = "{evening}; {stopped_crowd}; resize turn 80 4; step 40"
+  var mall = mall_of(script)
+  expect ask(edit mall, "resize turn 41 20") == "error occupied landing turn has 42 on it"
+  expect mall == mall_of(script)
+
+  // The 28 who are riding toward it don't count, since up1 is held before the next one is set down.
+  play(edit mall, "resize turn 42 4; step 1")
+  expect values(mall, "why up1", "capacity") == "42"
+  expect values(mall, "why up1", "cause") == "emergency_stop"
+
+  play(edit mall, "step 60")
+  expect mall.landings[1].crowd.size == 42
+  expect mall.escalators[0].riders.is_empty()
+}
