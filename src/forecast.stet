@@ -1,11 +1,16 @@
 // Looks ahead by running a copy of the mall, so it's exact until a caller changes something.
 import ./journal { Event }
+import ./landing { Capacity, Landing }
 import ./mall { EscalatorId, Mall }
 import ./routes { Routes }
 import ./simulation { Seconds }
 
-// A landing's largest crowd, and when it's first reached.
-pub data Peak { shoppers: Int, time: Int }
+// A landing's largest crowd, when it's first reached, and the landing's capacity at that time.
+pub data Peak { shoppers: Int, time: Int, capacity: Capacity }
+
+fn Peak.of(landing: Landing, time: Int) -> Peak {
+  Peak { shoppers: landing.crowd.size, time, capacity: landing.capacity }
+}
 
 pub data Forecast {
   peaks: List<Peak>,         // One for each landing.
@@ -15,15 +20,13 @@ pub data Forecast {
 
 pub fn of(take mall: Mall, seconds: Seconds) -> Forecast {
   var routes = Routes(mall)
-  var peaks = mall.landings.map(landing => Peak { shoppers: landing.crowd.size, time: mall.time })
+  var peaks = mall.landings.map(landing => Peak.of(landing, mall.time))
   var first_holds = Map<EscalatorId, Event>(), setbacks = List<Event>()
   for _ in 0..seconds {
     mall.begin_unlimited_journal()
     simulation.run_second(edit mall, edit routes)
     for at, landing in mall.landings {
-      if landing.crowd.size > peaks[at].shoppers {
-        peaks[at] = Peak { shoppers: landing.crowd.size, time: mall.time }
-      }
+      if landing.crowd.size > peaks[at].shoppers { peaks[at] = Peak.of(landing, mall.time) }
     }
 
     for event in mall.journal.after(0) {

@@ -36,11 +36,16 @@ test "a forecast covers its last second, and no more" {
 fn watch(take mall: Mall, seconds: Int) -> List<Text> {
   start = copy mall
   var crowds: List<List<Int>> = mall.landings.map(landing => [landing.crowd.size])
+  var capacities: List<List<Int>> = mall.landings.map(landing => [landing.capacity])
   var holds = List<Text>(), setbacks = List<Text>()
   for _ in 0..seconds {
     seen = mall.journal.last_number
     play(edit mall, "step 1")
-    for at, landing in mall.landings { crowds[at].push(landing.crowd.size) }
+    for at, landing in mall.landings {
+      crowds[at].push(landing.crowd.size)
+      capacities[at].push(landing.capacity)
+    }
+
     for line in ask(edit mall, "events {seen}").lines() {
       if line.contains(" refused=") or line.contains(" change=changeover_failed ") {
         setbacks.push(line.cut(' ').1 else panic("it has several words"))
@@ -58,7 +63,7 @@ fn watch(take mall: Mall, seconds: Int) -> List<Text> {
     peak = crowds[at].max() else panic("it has the first second")
     delay = crowds[at].find(peak) else panic("it has its largest item")
     lines.push(
-      "landing={landing.name} capacity={landing.capacity} shoppers={landing.crowd.size}"
+      "landing={landing.name} capacity={capacities[at][delay]} shoppers={landing.crowd.size}"
         + " peak={peak} peak_time={start.time + delay}"
     )
   }
@@ -138,4 +143,31 @@ test "a forecast misses nothing in a second that has more events than the journa
     == "time=4 escalator=main change=changeover_failed floor=f2"
   play(edit mall, "step 1")
   expect not mall.journal.after(0).any(event => event.what is :changed(_, :changeover_failed(_)))
+}
+
+test "a forecast follows a planned resize, and leaves it waiting" {
+  var mall = mall_of("{evening}; arrive ground 500 cinema; at 50 resize foyer 10 1")
+  expect listed(mall, "timetable") == ["entry=1 next=50 request=resize,foyer,10,1"]
+
+  lines = listed(mall, "forecast 100")
+  expect lines.size == 6
+  expect lines.has("landing=foyer capacity=10 shoppers=0 peak=6 peak_time=54")
+  expect lines.has(
+    "time=55 escalator=up2 change=held landing=foyer capacity=10 predicted=11"
+      + " cause=narrow_doorway source=foyer since=55 chain=up2"
+  )
+  expect listed(mall, "landings")[3].contains(" capacity=20 doorway=6 ")
+
+  play(edit mall, "step 100")
+  expect listed(mall, "events")[0]
+    == "event=1 time=50 landing=foyer change=resized capacity=10 doorway=1"
+}
+
+test "a forecast gives the capacity at the peak, even if that's the second of a resize" {
+  (time, capacity) = each((1, 30), (2, 12))
+  mall = mall_of("{pair}; arrive f0 1 f1; at {time} resize l0 30 4; at 1 resize l1 30 4")
+  expect listed(mall, "forecast 5") == [
+    "landing=l0 capacity={capacity} shoppers=0 peak=1 peak_time=1",
+    "landing=l1 capacity=12 shoppers=0 peak=0 peak_time=0",
+  ]
 }

@@ -1,7 +1,7 @@
 // These tests run the real main on a simulated network and clock.
 import tasks
 import server/scenarios { checkpoint, send_sigterm, write_bytes }
-import ./helpers { pair }
+import ./helpers { evening, pair }
 
 fn with_server(scenario: fn()) {
   scenarios.run(main, settings: ["--listen", "127.0.0.1:8090"], scenario)
@@ -93,7 +93,28 @@ test "planning what can't be planned keeps the connection" with scenarios {
     usage = "error usage REQUEST must begin with arrive|send"
     reply = send("a", "at 20 dance\nevery 5 20 30 stop east\nat 20 stop east\n")
     expect reply.lines()
-      == ["{usage}|stop|close|open|speed|direction|changeover", usage, "ok entry=1"]
+      == ["{usage}|stop|close|open|speed|direction|changeover|resize", usage, "ok entry=1"]
+  })
+}
+
+test "mistaken resizes keep the connection, and leave no event or entry" with scenarios {
+  with_server(() => {
+    describe(evening)
+    for (request, code) in [
+      ("resize turn 1 4", "bad_number"),
+      ("resize turn 101 4", "bad_number"),
+      ("resize turn 12 0", "bad_number"),
+      ("resize turn 12 21", "bad_number"),
+      ("at 5 resize turn 1 4", "bad_number"),
+      ("resize nope 12 4", "not_found"),
+      ("at 5 resize nope 12 4", "not_found"),
+      ("resize turn 12", "usage"),
+      ("every 5 5 20 resize turn 12 4", "usage"),
+    ] {
+      expect send("a", "{request}\n").starts_with("error {code} ")
+    }
+
+    expect send("a", "events\ntimetable\n") == "ok lines=0\nok lines=0\n"
   })
 }
 

@@ -64,7 +64,7 @@ pub const forms: List<Text> = [
 ]
 
 const plannable: List<Text> = [
-  "arrive", "send", "stop", "close", "open", "speed", "direction", "changeover",
+  "arrive", "send", "stop", "close", "open", "speed", "direction", "changeover", "resize",
 ]
 
 const repeatable: List<Text> = ["arrive", "send"]

@@ -108,9 +108,10 @@ fn entry_line(entry: Entry) -> Text {
 fn forecast_lines(mall: Mall, ahead: Forecast) -> List<Text> {
   var lines = List<Text>()
   for at, landing in mall.landings {
+    peak = ahead.peaks[at]
     lines.push(
-      "landing={landing.name} capacity={landing.capacity} shoppers={landing.crowd.size}"
-        + " peak={ahead.peaks[at].shoppers} peak_time={ahead.peaks[at].time}"
+      "landing={landing.name} capacity={peak.capacity} shoppers={landing.crowd.size}"
+        + " peak={peak.shoppers} peak_time={peak.time}"
     )
   }
 

@@ -36,6 +36,10 @@ test "an entry that makes no sense is refused, and uses up no number" {
     ("at 20 changeover nope up", "not_found"),
     ("at 20 arrive roof 1 exit", "not_found"),
     ("at 20 send ground 1 roof", "not_found"),
+    ("at 20 resize turn 1 4", "bad_number"),
+    ("at 20 resize nope 12 4", "not_found"),
+    ("at 20 resize turn 12", "usage"),
+    ("every 5 20 30 resize turn 12 4", "usage"),
     ("every 5 20 19 arrive ground 1 cinema", "bad_number"),
     ("every 5 10 30 arrive ground 1 cinema", "bad_number"),
     ("every 5 20 86411 arrive ground 1 cinema", "bad_number"),
@@ -62,6 +66,7 @@ test "each kind of entry is listed in the words that planned it" {
     "speed up1 3",
     "direction up1 down",
     "changeover down1 up",
+    "resize turn 6 2",
   )
   expect listed(mall_of("{evening}; at 9 stop up2; at 5 {request}"), "timetable")
     == ["entry=1 next=9 request=stop,up2", "entry=2 next=5 request={request.replace(" ", ",")}"]
@@ -172,4 +177,18 @@ test "only an entry's first refusal is recorded, even if it has run since" {
   expect listed(mall, "events")
     == ["event=1 time=1 entry=1 refused=too_few", "event=2 time=7 entry=3 refused=too_few"]
   expect mall.departed == 1
+}
+
+test "a planned resize is judged by the crowd at its time, and isn't tried again" {
+  var mall = mall_of("{evening}; arrive ground 500 cinema; at 90 resize turn 11 4; step 60")
+  play(edit mall, "stop up2; step 20; at 200 resize turn 11 3")
+  expect listed(mall, "landings")[1].ends_with(" capacity=12 doorway=4 shoppers=12")
+  expect listed(mall, "forecast 20").last() == "time=90 entry=1 refused=occupied"
+
+  play(edit mall, "step 20; start up2; close up1; step 99")
+  expect listed(mall, "events 2")[0] == "event=3 time=90 entry=1 refused=occupied"
+  expect listed(mall, "landings")[1].ends_with(" capacity=12 doorway=4 shoppers=0")
+
+  play(edit mall, "step 1")
+  expect listed(mall, "landings")[1].ends_with(" capacity=11 doorway=3 shoppers=0")
 }
