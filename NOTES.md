@@ -41,6 +41,7 @@
 - A planned resize is judged by the crowd at its time, and not when it's entered. If a landing peaks in that same second, a forecast gives the new capacity.
 - Asking for what's already so replies `ok` and records no event.
 - A hold blames the way off its landing that most shoppers would be waiting for. The explanation is fixed at that moment, even if its cause later ends. So is its `capacity`, in `why` and in `events`, even if the landing is later resized.
+- A hold passes its cause upstream for as long as it lasts, so a new hold may blame a doorway or a landing that has since been enlarged.
 - In a tie, an escalator is blamed ahead of the doorway, and the one with the latest stop or hold (or closure, if it's running) is blamed ahead of the others.
 - For a slow escalator, a narrow doorway or a small landing, `since` is the time of the first hold in that chain.
 - The five-second prediction counts those on the landing and the riders of its running feeders. Shoppers who will come in from the floor or walk off a stopped escalator count only once they're there.

@@ -1,5 +1,6 @@
 import random { Rng }
 import ./helpers { ask, mall_of, pair, play, tower, values }
+import ./landing { Landing }
 import ./rehearsals { rehearse }
 
 // The part of `why`'s reply that gives the cause.
@@ -70,14 +71,29 @@ test "riders who walk off count among a second's arrivals, and not as a queue" {
 }
 
 test "a doorway that could empty its landing every second is never blamed" (seed: u64) {
+  // A cause is passed up a chain even after a resize, so it's judged as of the second that it
+  // began.
+  var landings_at = Map<Int, List<Landing>>()
   _ = rehearse(seed, (before, _, after) => {
+    if after.time != before.time { landings_at[after.time] = after.landings }
     for event in after.journal.after(before.journal.last_number) {
       :changed(_, :motion(:held(hold))) = event.what else continue
       if hold.cause.origin is :narrow_doorway(id) {
-        expect after.landings[id].doorway < after.landings[id].capacity
+        landings = landings_at.get(hold.cause.since) else panic("a hold began in that second")
+        expect landings[Int(id)].doorway < landings[Int(id)].capacity
       }
     }
   })
+}
+
+test "a doorway that has been widened is still the cause of the holds behind its hold" {
+  var mall = mall_of("{tower}; resize l2 12 1; arrive f0 500 f2")
+  while not mall.escalators[1].is_held() { play(edit mall, "step 1") }
+  since = mall.time
+
+  play(edit mall, "resize l2 12 20; step 10")
+  expect ask(edit mall, "why up1")
+    .ends_with("cause=narrow_doorway source=l2 since={since} chain=up2,up1")
 }
 
 test "a slow escalator dates from the first hold that it causes, all the way up the chain" {

@@ -1,4 +1,8 @@
+import ./explain
 import ./helpers { ask, evening, listed, mall_of, play, values }
+import ./mall { Mall }
+import ./plain_second { World }
+import ./rehearsals { random_evening, rehearse }
 
 test "a resize shows at once, and is recorded only if it changes something" {
   var mall = mall_of(evening)
@@ -91,4 +95,70 @@ test "a landing shrinks as far as the crowd that's on it, and no further" {
   play(edit mall, "step 60")
   expect mall.landings[1].crowd.size == 42
   expect mall.escalators[0].riders.is_empty()
+}
+
+// Ordinary rehearsals seldom shrink a landing to just around its crowd.
+test "the tightest resize changes nothing else, and the next second goes by it" (seed: u64) {
+  _ = rehearse(seed, (_, command, before) => {
+    if command != "step 1" or before.time % 5 != 0 { return }
+    for at, landing in before.landings {
+      shoppers = landing.crowd.size
+      if shoppers < 3 { continue }
+
+      var mall = copy before, lines = listed(before, "landings")
+      expect ask(edit mall, "resize l{at} {shoppers - 1} 1").starts_with("error occupied ")
+      expect mall == before
+
+      play(edit mall, "resize l{at} {shoppers} 1")
+      lines[at] = "{lines[at].cut_text(" capacity=").0} capacity={shoppers} doorway=1"
+        + " shoppers={shoppers}"
+      expect listed(mall, "landings") == lines
+      expect mall.escalators == before.escalators and World.of(mall) == World.of(before)
+
+      expected = plain_second.after_a_second(mall)
+      play(edit mall, "step 1")
+      expect World.of(mall) == expected
+    }
+  })
+}
+
+// The same empty mall, but each landing is described with other numbers and then resized.
+fn by_resizing(model: Mall) -> Mall {
+  var mall = Mall()
+  for floor in model.floors {
+    play(edit mall, "floor {floor.name} {floor.level} {if floor.has_exit { "exit" } else { "" }}")
+  }
+
+  for at, landing in model.landings {
+    size = if at % 2 == 0 { "100 20" } else { "2 1" }
+    play(edit mall, "landing {landing.name} {model.floors[landing.floor].name} {size}")
+  }
+
+  for escalator in model.escalators {
+    ends = "{model.landings[escalator.from].name} {model.landings[escalator.to].name}"
+    play(edit mall, "escalator {escalator.name} {ends} {escalator.steps}")
+  }
+
+  for landing in model.landings {
+    play(edit mall, "resize {landing.name} {landing.capacity} {landing.doorway}")
+  }
+
+  mall
+}
+
+// Without their numbers.
+fn events_after(mall: Mall, seen: Int) -> List<Text> {
+  mall.journal.after(seen).map(event => explain.event(mall, event))
+}
+
+test "landings that are resized before anyone arrives act as if described that way" (seed: u64) {
+  (start, requests) = random_evening(seed)
+  var described = copy start, resized = by_resizing(start)
+  resizes = resized.journal.last_number
+  for request in requests + ["floors", "landings", "escalators", "timetable", "forecast 60"] {
+    expect ask(edit resized, request) == ask(edit described, request)
+    expect World.of(resized) == World.of(described)
+  }
+
+  expect events_after(resized, resizes) == events_after(described, 0)
 }

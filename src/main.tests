@@ -87,6 +87,22 @@ test "callers who inject and step at once lose no shopper and no second" with sc
   })
 }
 
+test "a landing that's shrunk while another caller fills it is never overfull" with scenarios {
+  with_server(() => {
+    describe("{evening}; stop up2; arrive ground 500 cinema")
+    requests = ["step 60\n", "resize turn 4 4\n", "resize turn 4 4\n"]
+    replies = simulate(only: [], () => tasks.map_index(3, i => send("c{i}", requests[i])))
+    size = if replies.has("ok\n") { 4 } else { 12 }
+    expect replies[1..].all(
+      reply => reply
+        == if size == 4 { "ok\n" } else { "error occupied landing turn has 12 on it\n" }
+    )
+    expect send("setup", "landings\n")
+      .contains("landing=turn floor=fashion capacity={size} doorway=4 shoppers={size}\n")
+    expect send("setup", "events\n").count("change=resized") == if size == 4 { 1 } else { 0 }
+  })
+}
+
 test "planning what can't be planned keeps the connection" with scenarios {
   with_server(() => {
     describe(pair)

@@ -6,6 +6,12 @@ import ./mall { Mall }
 pub const floor_count = 4
 const landing_count = 6  // Landing i is on floor i % floor_count.
 
+// A landing's capacity and doorway.
+fn random_size(edit rng: Rng) -> Text {
+  doorway = if rng.below(5) == 0 { 20 } else { 1 + rng.below(3) }
+  "{2 + rng.below(10)} {doorway}"
+}
+
 // The landings are few and small, so that escalators share them and are often held.
 fn random_mall(edit rng: Rng) -> Mall {
   var mall = Mall()
@@ -16,8 +22,7 @@ fn random_mall(edit rng: Rng) -> Mall {
   }
 
   for i in 0..landing_count {
-    doorway = if rng.below(5) == 0 { 20 } else { 1 + rng.below(3) }
-    play(edit mall, "landing l{i} f{i % floor_count} {2 + rng.below(10)} {doorway}")
+    play(edit mall, "landing l{i} f{i % floor_count} {random_size(edit rng)}")
   }
 
   wanted = 3 + rng.below(8)
@@ -32,7 +37,7 @@ fn random_mall(edit rng: Rng) -> Mall {
 fn random_command(edit rng: Rng, mall: Mall) -> Text {
   escalator = "e{rng.below(mall.escalators.size)}"
   goal = if rng.below(4) == 0 { "exit" } else { "f{rng.below(floor_count)}" }
-  match rng.below(24) {
+  match rng.below(26) {
     0..=2 => "arrive f{rng.below(floor_count)} {1 + rng.below(40)} {goal}"
     3 => "send f{rng.below(floor_count)} {1 + rng.below(5)} {goal}"
     4 => "stop {escalator}"
@@ -41,6 +46,7 @@ fn random_command(edit rng: Rng, mall: Mall) -> Text {
     8 | 9 => "open {escalator}"
     10 => "speed {escalator} {1 + rng.below(3)}"
     11 => "direction {escalator} {if rng.below(2) == 0 { "up" } else { "down" }}"
+    12 => "resize l{rng.below(landing_count)} {random_size(edit rng)}"
     else => "step 1"
   }
 }

@@ -134,6 +134,7 @@ test "an evening goes as it would if staff did it all by hand, a second at a tim
     if reply.starts_with("ok entry=") { expect reply == "ok entry={staff.notes.size}" }
     expect mall.journal.after(seen).map(event => explain.event(mall, event)) == staff.events[seen..]
     expect World.of(mall) == World.of(staff.mall)
+    expect mall.landings == staff.mall.landings
 
     var lines = listed(staff.mall, "escalators")
     for at, escalator in start.escalators {
