@@ -99,6 +99,25 @@ fn run_fullest_timetables(client: net.Conn) {
   forecast_and_run(client)
 }
 
+// Tries to shrink every landing under its crowd, and then plans a resize for each of 256 seconds.
+fn resize_every_landing(client: net.Conn) {
+  for at, shoppers in numbers(ask(client, "landings"), "shoppers") {
+    client.add("resize {if at % 2 == 0 { "start" } else { "end" }}{at / 2} 50 2\n".bytes)
+    expected = if shoppers > 50 { "error occupied " } else { "ok" }
+    if not read_reply(client).starts_with(expected) { panic("a resize was misjudged") }
+  }
+
+  for i in 0..256 { _ = ask(client, "at {2501 + i} resize end{i} 100 20") }
+  forecast_and_run(client)
+  if ask(client, "landings")
+      .lines()
+      .any(
+        line => line.starts_with("landing=end") and not line.contains(" capacity=100 doorway=20 ")
+      ) {
+    panic("some resizes were missed")
+  }
+}
+
 fn forecast_and_run(client: net.Conn) {
   if numbers(ask(client, "timetable"), "lines") != [256] { panic("the timetable isn't full") }
   if numbers(ask(client, "forecast 600"), "peak").any(peak => peak > 100) {
@@ -122,6 +141,7 @@ fn main() {
   rehearse_largest_crowd(client)
   step_from_many_callers(port)
   run_fullest_timetables(client)
+  resize_every_landing(client)
 
   // On Windows, :term is a kill.
   stopped = exec.stop(server, :term, 10s)
