@@ -22,6 +22,10 @@ pub spec fn Action.is_about(self, escalator: Name) -> Bool {
   self is :control(name, _) | :set_direction(name, _) | :changeover(name, _) and name == escalator
 }
 
+pub spec fn Action.resizes(self, landing: Name) -> Bool {
+  self is :resize(name, _, _) and name == landing
+}
+
 pub spec fn Action.is_reversal(self) -> Bool { self is :set_direction(_, _) | :changeover(_, _) }
 
 // Fails as `perform` would, if the mall lacks something that it names.
@@ -43,6 +47,12 @@ pub fn perform(edit mall: Mall, action: Action) {
   claim every at, was in old mall.escalators {
     (action.is_about(was.name) or mall.escalators[at] == was)
       and (action is :control(_, :start) or mall.escalators[at].keeps_stop_of(was))
+  }
+
+  // Nor does it change a landing, unless it's a resize that names it.
+  claim mall.landings.size == old mall.landings.size
+  claim every at, was in old mall.landings {
+    mall.landings[at].name == was.name and (action.resizes(was.name) or mall.landings[at] == was)
   }
 
   // Neither a reversal nor a changeover takes away an occupied floor's last way out.

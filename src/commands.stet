@@ -73,6 +73,26 @@ pub fn run(edit mall: Mall, command: Command) -> Text {
     }
   }
 
+  // A resize gives the landing that it names those numbers, unless its crowd wouldn't fit.
+  claim every at, was in old mall.landings {
+    if command is :act(:resize(name, capacity, doorway)) and name == was.name {
+      if was.crowd.size <= capacity {
+        succeeds and mall.landings[at].capacity == capacity and mall.landings[at].doorway == doorway
+      } else {
+        fails and identical(mall, old mall)
+      }
+    }
+  }
+
+  // Nothing else changes a landing's numbers, but a step carries out what was planned.
+  claim every at, was in old mall.landings {
+    if command is not :reset
+        and not (command is :act(action) and action.resizes(was.name))
+        and not (command is :step(_) and plans.may_resize(old mall, was, mall.time)) {
+      mall.landings[at].is_sized_like(was)
+    }
+  }
+
   // Those who have arrived are exactly those whom callers asked for.
   claim if command is not :reset
       and not (command is :step(_) and plans.may_give_goals(old mall, mall.time)) {

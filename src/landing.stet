@@ -29,6 +29,11 @@ pub fn Landing.new(name: Name, floor: FloorId, capacity: Capacity, doorway: Door
   Landing { name, floor, capacity, doorway }
 }
 
+// It's the same landing, with the same numbers.
+pub spec fn Landing.is_sized_like(self, was: Landing) -> Bool {
+  @name == was.name and @capacity == was.capacity and @doorway == was.doorway
+}
+
 pub fn Landing.half_capacity(self) -> Int { @capacity / 2 }
 
 pub fn Landing.room(self) -> Int { @capacity - @crowd.size }

@@ -58,6 +58,10 @@ pub type Mall {
   claim every second in 0..@escalators.size {
     every first in 0..second { @escalators[first].name != @escalators[second].name }
   }
+  // And for one landing.
+  claim every second in 0..@landings.size {
+    every first in 0..second { @landings[first].name != @landings[second].name }
+  }
   // Every reversal is made by `set_direction`, so its claims cover changeovers and entries too.
   claim every method except [set_direction] {
     every at, was in old @escalators {
@@ -71,6 +75,8 @@ pub type Mall {
   claim every method except [control, set_direction, begin_changeover] {
     @keeps_settings_of(old self)
   }
+  // Only a resize changes a landing's numbers.
+  claim every method except [resize] { @keeps_sizes_of(old self) }
 
 // How many shoppers have this goal, counting those who have departed as bound for the exit.
 spec fn Mall.bound_for(self, goal: Goal) -> Int {
@@ -91,6 +97,11 @@ pub spec fn Mall.keeps_goals_of(self, was: Mall) -> Bool {
 pub spec fn Mall.keeps_settings_of(self, was: Mall) -> Bool {
   was.escalators.size <= @escalators.size
     and every at in 0..was.escalators.size { @escalators[at].is_set_like(was.escalators[at]) }
+}
+
+pub spec fn Mall.keeps_sizes_of(self, was: Mall) -> Bool {
+  was.landings.size <= @landings.size
+    and every at in 0..was.landings.size { @landings[at].is_sized_like(was.landings[at]) }
 }
 
 // Nothing has changed but this escalator and the journal.
@@ -179,6 +190,19 @@ pub fn Mall.add_escalator(edit self, name: Name, from: LandingId, to: LandingId,
 }
 
 pub fn Mall.resize(edit self, id: LandingId, capacity: Capacity, doorway: Doorway) {
+  // It changes no other landing and no escalator, and moves nobody.
+  claim identical(self, Mall { ..old self, landings: @landings, journal: @journal })
+  claim @landings.size == old @landings.size
+  claim every at, was in old @landings {
+    if at == Int(id) {
+      @landings[at].name == was.name
+        and @landings[at].floor == was.floor
+        and @landings[at].crowd == was.crowd
+    } else {
+      @landings[at] == was
+    }
+  }
+
   if @landings[id].resize(capacity, doorway) {
     @journal.record(@time, :resized(id, capacity, doorway))
   }

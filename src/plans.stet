@@ -1,6 +1,7 @@
 // What time may do to a mall, given its changeovers and its timetable. These functions are only for
 // claims, and are never run.
 import ./escalator { Escalator }
+import ./landing { Landing }
 import ./mall { Mall }
 
 // A changeover is waiting, or an entry that's due by that time names the escalator.
@@ -18,17 +19,24 @@ pub spec fn may_reverse(mall: Mall, escalator: Escalator, by: Int) -> Bool {
   }
 }
 
+pub spec fn may_resize(mall: Mall, landing: Landing, by: Int) -> Bool {
+  any entry in mall.timetable.entries {
+    entry.plan.next <= by and entry.plan.action.resizes(landing.name)
+  }
+}
+
 pub spec fn may_give_goals(mall: Mall, by: Int) -> Bool {
   any entry in mall.timetable.entries {
     entry.plan.next <= by and entry.plan.action is :arrive(_, _, _) | :send(_, _, _)
   }
 }
 
-// No emergency stop has ended, and no setting or goal has changed without a plan for it.
+// No emergency stop has ended, and no setting, size or goal has changed without a plan for it.
 pub spec fn are_followed(was: Mall, now: Mall) -> Bool {
   was.time <= now.time
     and now.timetable.has_nothing_new_since(was.timetable)
     and keeps_escalators(was, now)
+    and keeps_landings(was, now)
     and if not may_give_goals(was, now.time) {
       now.keeps_goals_of(was) and now.arrived == was.arrived
     }
@@ -40,6 +48,13 @@ spec fn keeps_escalators(was: Mall, now: Mall) -> Bool {
       and now.escalators[at].keeps_stop_of(before)
       and (may_change(was, before, now.time) or now.escalators[at].is_set_like(before))
       and (may_reverse(was, before, now.time) or now.escalators[at].is_headed_like(before))
+  }
+}
+
+spec fn keeps_landings(was: Mall, now: Mall) -> Bool {
+  was.landings.size <= now.landings.size and every at, before in was.landings {
+    now.landings[at].name == before.name
+      and (may_resize(was, before, now.time) or now.landings[at].is_sized_like(before))
   }
 }
 

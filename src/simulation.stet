@@ -14,8 +14,8 @@ pub const max_seconds = 600
 pub type Seconds = Int where 1 <= it <= max_seconds
 
 pub fn advance(edit mall: Mall, seconds: Seconds) {
-  // The passing of time ends no emergency stop. It changes no setting, adds nobody and changes
-  // nobody's goal, except as was planned.
+  // The passing of time ends no emergency stop. It changes no setting or size, adds nobody and
+  // changes nobody's goal, except as was planned.
   claim plans.are_followed(old mall, mall)
 
   var routes = Routes(mall)
@@ -57,6 +57,7 @@ fn move_shoppers(edit mall: Mall, routes: Routes) {
 
   // Nor does it change a setting in any other way, so the routes stay right.
   claim mall.keeps_settings_of(old mall) and mall.keeps_goals_of(old mall)
+  claim mall.keeps_sizes_of(old mall)
 
   mall.tick()
   mall.depart()
