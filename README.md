@@ -77,13 +77,14 @@ A request is one line of up to 256 bytes. The reply is `ok` with any `key=value`
 | `speed ESCALATOR SPEED` | Sets 1, 2 or 3 steps a second. It begins at 2, and a step holds one rider. |
 | `direction ESCALATOR up\|down` | Reverses it, unless it has riders or an occupied floor would lose its last way out, or its last clear one. |
 | `changeover ESCALATOR up\|down` | Closes it, and reverses and opens it once it's empty. |
-| `at TIME REQUEST` | Plans one `arrive`, `send`, `stop`, `close`, `open`, `speed`, `direction` or `changeover`. |
+| `resize LANDING CAPACITY DOORWAY` | Gives a landing new numbers, with the same limits as `landing`, unless more shoppers are on it than the new capacity. |
+| `at TIME REQUEST` | Plans one `arrive`, `send`, `stop`, `close`, `open`, `speed`, `direction`, `changeover` or `resize`. |
 | `every SECONDS FIRST LAST REQUEST` | Plans an `arrive` or `send` at time FIRST, and every 1 to 86,400 SECONDS after that, up to and including LAST. |
 | `timetable`, `cancel N` | List the waiting entries, or remove one. That undoes nothing that has begun. |
 | `step SECONDS` | Runs 1 to 600 seconds. Nothing else moves time. |
 | `forecast SECONDS` | Predicts each landing's peak over 1 to 600 seconds, and then lists each escalator's first hold, and last the refusals and failed changeovers that would be recorded. |
 | `why ESCALATOR` | Explains why it's stopped. |
-| `events [AFTER]` | Lists up to 100 changes to escalators and refusals of entries, after the event with that number. The latest 1,000 are kept. |
+| `events [AFTER]` | Lists up to 100 changes to escalators and landings, and refusals of entries, after the event with that number. The latest 1,000 are kept. |
 | `floors`, `landings`, `escalators`, `count` | Show the state, and where the shoppers are. |
 | `reset`, `help` | Clear everything, or list the requests. |
 
@@ -96,8 +97,15 @@ A changeover is refused with `no_way_out` whenever `direction` would be, but nev
 - An emergency stop doesn't call it off, and stays in place afterward.
 - `open` or `close` calls it off, and leaves the barrier as asked. A changeover to the present direction calls it off, and restores the barrier. Repeating a waiting one does nothing.
 
+## Resizing a landing
+`landings` shows the new numbers at once, and from then on shoppers, predictions, holds, restarts and jams go by them. The event is `event=K time=T landing=NAME change=resized capacity=C doorway=D`, and none is recorded if the landing had those numbers already.
+
+- A landing never holds more than its capacity, so it can't shrink below the crowd that's on it. That's refused with `occupied`, whether typed or planned. To cordon off a busy landing, close its feeders and let it clear first.
+- A hold that came before keeps its explanation, with the `capacity` that the landing had then.
+- `forecast` follows a planned resize, and a landing's line there gives the `capacity` that it has at its `peak_time`.
+
 ## The timetable
-`at` and `every` reply `ok entry=N`, with numbers that aren't used again until `reset`. Times must be 1 to 86,400 seconds after the present, and up to 256 entries may wait. The floors or the escalator that an entry names must already exist.
+`at` and `every` reply `ok entry=N`, with numbers that aren't used again until `reset`. Times must be 1 to 86,400 seconds after the present, and up to 256 entries may wait. The floors, the escalator or the landing that an entry names must already exist.
 
 Entries run at the end of the second that brings the clock to their time, after that second's changeovers finish, in order of number. Shoppers follow the changed mall from the next second. A refused run changes nothing, and doesn't stop the step, other entries or its own repeats. Only an entry's first refusal is recorded, as `event=K time=T entry=N refused=CODE`.
 
@@ -138,13 +146,15 @@ Shoppers on the floor get no turn: they step onto a landing only if that leaves 
 Proved, for every mall and every order of commands:
 - No landing ever holds more than its capacity. Escalators are always held in time for the riders of those still running to fit.
 - An escalator never starts or reverses with anyone on it, and staff can always start an empty one. Only `direction` or a changeover reverses one, whether typed or planned.
-- After a reversal, and after a changeover begins, finishes or fails, every floor that shoppers are on or are heading for still has a way to an exit, if it had one. That holds for the escalators that are in service, for all of them, and for the clear ones, going by who was blocked just before. Stopping or closing one may still take a way out away, and so may a later jam. A way out is a route, and needn't be moving: even a clear one may use a held escalator.
+- After a reversal, and after a changeover begins, finishes or fails, every floor that shoppers are on or are heading for still has a way to an exit, if it had one. That holds for the escalators that are in service, for all of them, and for the clear ones, going by who was blocked just before. Stopping or closing one may still take a way out away, and so may a later jam, or one that a resize causes. A way out is a route, and needn't be moving: even a clear one may use a held escalator.
 - `direction` is refused only if the escalator has riders, or an occupied floor depends on it for a way out or a clear one, counting that escalator as in service and not jammed. Then nothing changes. Otherwise the escalator that was named has the direction that was asked for.
 - A changeover of an escalator that exists is refused only for such a floor, and never for riders. When one finishes, the escalator is reversed unless such a floor depends on it then, and its barrier is put back. When it finishes, and what calls it off, are only tested.
 - The shoppers on floors, on landings and on escalators, with those who have departed, add up to exactly those whom `arrive` has let in since the last reset. A step in which no `arrive` or `send` is due adds nobody, and doesn't change how many have each goal. Shoppers depart only from a floor that has an exit, and only if they want to.
 - `stop NAME` is always read as that escalator's emergency stop, is never refused if it exists, and stops it. The stop lasts until `start NAME` or `reset`. No other request ends it, and nor does time, a changeover or an entry.
 - Apart from `reset` and `step`, no request changes the speed, direction, barrier or emergency stop of an escalator that it doesn't name, and nor does an entry or a changeover. A step changes them only on an escalator whose changeover is waiting, or that's named by an entry that falls due.
-- A refused run of an entry changes no shopper and no escalator.
+- `resize` gives the landing that it names those numbers, and is refused only if more shoppers are on it than the new capacity. Then nothing changes. It changes no other landing and no escalator, and moves nobody.
+- Apart from `reset`, nothing else changes a landing's numbers. A step changes them only on a landing that's named by a resize that falls due.
+- A refused run of an entry changes no shopper, landing or escalator.
 
 Where the proofs stop:
 - They're about requests that finish, and don't rule out a panic or an endless loop. A command runs on a draft of the mall, so a panic ends that caller's connection and changes nothing.
@@ -154,17 +164,18 @@ Where the proofs stop:
 - The claims about reversals take the number of blocked shoppers on each landing from the routes. Counting them is only tested.
 
 Only tested, on examples and on random rehearsals in malls of four floors:
-- Each second's moves, holds, releases and turns, and each hold's cause, time and chain, match a plain version of these pages (src/plain_second.tests). So do the routes, and who is blocked (src/plain_routes.tests). A mistake in the rules themselves would be in both, so other tests check that a doorway that can empty its landing every second is never called narrow, and that a landing with room for all that its escalators can bring in a second is never called small.
+- Each second's moves, holds, releases and turns, and each hold's cause, time and chain, match a plain version of these pages (src/plain_second.tests). So do the routes, and who is blocked (src/plain_routes.tests). A mistake in the rules themselves would be in both, so other tests check that a doorway that can empty its landing every second is never called narrow, and that a landing with room for all that its escalators can bring in a second is never called small, going by their numbers when the cause began.
 - `way_out` in `floors`, and which reversals are refused, match a plain model that finds the jams for itself.
 - An escalator that has been held and empty for 30 seconds isn't passed over while others carry riders onto its landing, unless blocked shoppers fill more than half of it. That's also tested on random merges of two to four feeders.
 - Working the controls of a stopped escalator doesn't delay the riders who are walking off it.
-- An evening of entries, changeovers and long steps leaves the same shoppers, escalators and events as staff would by typing each request at its time, and doing each changeover by hand, a second at a time (src/plain_staff.tests).
+- An evening of entries, changeovers and long steps leaves the same shoppers, landings, escalators and events as staff would by typing each request at its time, and doing each changeover by hand, a second at a time (src/plain_staff.tests).
+- A landing that's resized before any shopper arrives behaves just as one that was described with those numbers.
 - A forecast says what stepping for as long would show, with or without plans, and a long step does what as many short ones do.
 - Every stop and restart is in the events, and `count` agrees with the listings.
 - Riders get off a stopped escalator, even while a crowd lasts. With everything in service and no more arrivals, everyone who has a route gets there in the end.
 
 Only tested, on random junctions with one feeder and up to four goals: if nothing would be held but for a stop or closure at that landing, the holds blame it.
 
-Only tested on examples: the limits on names and numbers, the wording of replies, the order of changeovers that finish together, callers who act at once, the idle timeout, and the largest mall and timetable.
+Only tested on examples: the limits on names and numbers, the wording of replies, a resize's event, the order of changeovers that finish together, callers who act at once, the idle timeout, and the largest mall and timetable.
 
 Checked at run time: that a name or a number is in its type's range, that no entry is a `start`, that an id is in its list, and that counts don't overflow.
