@@ -144,24 +144,26 @@ Shoppers on the floor get no turn: they step onto a landing only if that leaves 
 
 ## What's proved and what's tested
 Proved, for every mall and every order of commands:
-- No landing ever holds more than its capacity. Escalators are always held in time for the riders of those still running to fit.
+- No landing ever holds more than its capacity. Escalators are held in time, so a running one always has room to set its riders down.
 - An escalator never starts or reverses with anyone on it, and staff can always start an empty one. Only `direction` or a changeover reverses one, whether typed or planned.
-- After a reversal, and after a changeover begins, finishes or fails, every floor that shoppers are on or are heading for still has a way to an exit, if it had one. That holds for the escalators that are in service, for all of them, and for the clear ones, going by who was blocked just before. Stopping or closing one may still take a way out away, and so may a later jam, or one that a resize causes. A way out is a route, and needn't be moving: even a clear one may use a held escalator.
-- `direction` is refused only if the escalator has riders, or an occupied floor depends on it for a way out or a clear one, counting that escalator as in service and not jammed. Then nothing changes. Otherwise the escalator that was named has the direction that was asked for.
-- A changeover of an escalator that exists is refused only for such a floor, and never for riders. When one finishes, the escalator is reversed unless such a floor depends on it then, and its barrier is put back. When it finishes, and what calls it off, are only tested.
-- The shoppers on floors, on landings and on escalators, with those who have departed, add up to exactly those whom `arrive` has let in since the last reset. A step in which no `arrive` or `send` is due adds nobody, and doesn't change how many have each goal. Shoppers depart only from a floor that has an exit, and only if they want to.
-- `stop NAME` is always read as that escalator's emergency stop, is never refused if it exists, and stops it. The stop lasts until `start NAME` or `reset`. No other request ends it, and nor does time, a changeover or an entry.
-- Apart from `reset` and `step`, no request changes the speed, direction, barrier or emergency stop of an escalator that it doesn't name, and nor does an entry or a changeover. A step changes them only on an escalator whose changeover is waiting, or that's named by an entry that falls due.
-- `resize` gives the landing that it names those numbers, and is refused only if more shoppers are on it than the new capacity. Then nothing changes. It changes no other landing and no escalator, and moves nobody.
-- Apart from `reset`, nothing else changes a landing's numbers. A step changes them only on a landing that's named by a resize that falls due.
+- No reversal or changeover takes away an occupied floor's last way out, its last one in service, or its last clear one. A stop, a closure, a resize or a later jam still can. A way out is only a route: even a clear one may use an escalator that stays held for as long as a stop elsewhere lasts.
+- `direction` gives the escalator that direction. It's refused only for riders, or because an occupied floor depends on the escalator for a way out, and then nothing changes.
+- A changeover is refused only for such a floor, and never for riders. When it finishes, the escalator is reversed unless such a floor depends on it then, and either way its barrier is put back. The rest is only tested: that `changeover` begins one, that it remembers the right direction and barrier, when it finishes, and what calls it off.
+- The shoppers on floors, landings and escalators, with those who have departed, add up to exactly those whom `arrive` has let in since the last reset. Shoppers depart only from a floor that has an exit, and only if they want to.
+- A step adds nobody, and doesn't change how many have each goal, unless an `arrive` or `send` falls due in it.
+- `stop NAME` is never refused if that escalator exists, and puts it in an emergency stop. Only `start NAME` or `reset` ends that stop.
+- No request, entry or changeover changes the speed, direction, barrier or emergency stop of an escalator that it doesn't name, apart from `reset`. A step changes them only where a changeover is waiting or an entry falls due.
+- `resize` gives the landing those numbers, changes no other landing and no escalator, and moves nobody. It's refused only if more shoppers are on the landing than the new capacity, and then nothing changes.
+- Only `reset`, or a `resize` that names it, changes a landing's numbers. A step does so only when such a resize falls due.
 - A refused run of an entry changes no shopper, landing or escalator.
 
 Where the proofs stop:
+- They don't say that shoppers move as they should. That a stopped escalator carries nobody, that nobody boards a stopped or closed one, and that holds come only when they're needed and then end, are only tested.
+- They limit what an entry may change, but don't say that it runs. That it runs once at each of its times, and in its turn, is only tested.
+- They take the number of blocked shoppers on each landing as given, just before a reversal. Counting them is only tested, so finding jams is too.
+- They begin with a request that has been understood, and end at the mall. Reading and understanding lines, sharing the mall among callers and printing replies are only tested. The exceptions are that the words `stop NAME` always mean that stop, and that no other line is taken for `start` or `reset`.
 - They're about requests that finish, and don't rule out a panic or an endless loop. A command runs on a draft of the mall, so a panic ends that caller's connection and changes nothing.
-- They begin at a line's words and end at the mall. Reading lines, skipping comments, sharing the mall among callers and printing replies are only tested. So is the parsing of every request but `stop`, except that no other line is taken for `start` or `reset`.
-- What "occupied", "jammed" and "a way to an exit" mean is defined in src/way_out.stet, which is worth reading as part of those claims. What a step may change is defined in src/plans.stet.
-- That an entry runs once at each of its times, and in its turn, is only tested.
-- The claims about reversals take the number of blocked shoppers on each landing from the routes. Counting them is only tested.
+- The exact meanings of "occupied", "jammed" and "way out" are in src/way_out.stet, and what a step may change is in src/plans.stet. Read them as part of the claims.
 
 Only tested, on examples and on random rehearsals in malls of four floors:
 - Each second's moves, holds, releases and turns, and each hold's cause, time and chain, match a plain version of these pages (src/plain_second.tests). So do the routes, and who is blocked (src/plain_routes.tests). A mistake in the rules themselves would be in both, so other tests check that a doorway that can empty its landing every second is never called narrow, and that a landing with room for all that its escalators can bring in a second is never called small, going by their numbers when the cause began.
