@@ -67,3 +67,48 @@ README.md or NOTES.md allows each of these, but they could mislead a control roo
        step 600; step 600; step 600; step 600; floors; events
 
    After 40 minutes the ten are still on fashion, while riders pass through. Nothing is held, so there's no event or cause.
+
+## 2027-01-07, a second review, at 7c3e485
+No bug found. This one looked where the first didn't, again on the built server:
+- 2,100 random malls that gained floors, landings and escalators while they ran, with `every` and `cancel` too. Replaying `events` always gave what `escalators` showed, a clock that began 30 minutes later changed nothing but the times, and in the end all who had a route got there.
+- About 49,000 malls with only one route between any two floors. No escalator that was as fast as all its feeders together was called slow. In 40,000 that had no holds, one escalator was then stopped or closed for a while. About 300 of those had a hold with another cause, and each of the 16 that were read named a real bottleneck.
+- About 800 malls with up to 256 escalators into and out of a few landings, many of them stopped. `step 600` took under a second.
+- Callers who half-close, hang up early, never read, send 200 MB of blank lines, or send 300,000 requests on one connection. Also 900 callers at once, a shutdown among them, and stops pressed during another caller's long batch.
+
+### For the owner to decide
+These follow the first review's seven. The pages allow 9 to 12, and 8 and 13 come from how the server library treats callers.
+
+8. **An emergency stop can wait 15 seconds behind another caller's batch.** Describe a mall of the largest size, with I from 0 to 31 in the first and last lines, and from 0 to 255 in the second. Floor numbers wrap at 32.
+
+       floor fI I
+       landing aI fI 100 20; landing bI f(I+1) 100 1; escalator eI aI bI 200
+       arrive fI 1000000 f(I+5)
+
+   Open two new connections. On the first, send 80 lines of `step 600` together. A second later, on the other, send `forecast 60`, and half a second after its reply, `stop e1`. The stop replies after about 15 s, and `why e1` has `since=40200`, so some 60 more steps ran first. Without the forecast it waits for just one step, as README.md suggests. The library queues new callers whose work is heavy: in a scratch copy with `queues_new_callers: false` in both the options and their limits, the stop took 0.2 s at most. Should this server turn that off?
+
+9. **A reversal can take the only way out from a floor where a crowd is about to be stranded.** A floor that shoppers only pass through isn't "occupied" until one boards for it, even if a stop means that they'll wait there. In README.md's first mall:
+
+       escalator express foyer atrium 30; stop up2; arrive ground 500 cinema
+       direction down1 up; step 600; floors
+
+   The reversal replies `ok`, and fashion ends with `shoppers=22` and `way_out=no`. Without the reversal it has `way_out=yes`. Rule 3 in NOTES.md protects a floor that shoppers "are heading for", and README.md's list of limits doesn't have this one. Should a floor on their route count?
+
+10. **`why` can miss the emergency stop that keeps an escalator held.** No ring is needed, as it was in 3. In README.md's first mall:
+
+        speed up2 1; arrive ground 500 cinema; step 25; stop up2; step 600; speed up2 2; step 600; why up1
+
+    After 20 minutes that still has `cause=slow_escalator source=up2 since=23`. It's the original cause, but up2 is no longer slow, and only its emergency stop keeps up1 held. Should `why` also say what a hold is waiting for now?
+
+11. **One `step` can lose the only record that an entry was refused.** Begin with `floor g 0 exit; floor t 1`, and add 20 copies of `landing aI g 12 4; landing bI t 6 1; escalator eI aI bI 10`. Then:
+
+        arrive g 100000 t; at 5 send t 50 exit; step 600; events; timetable
+
+    Holds and restarts have pushed out the first 501 events, and the refusal with them. The entry has left the timetable too, just as if it had run. Only a forecast beforehand shows it.
+
+12. **A planned `close` calls off a changeover and leaves no trace.** In README.md's first mall:
+
+        arrive ground 500 cinema; step 60; changeover up2 down; at 65 close up2; forecast 100; step 100; events
+
+    up2 never reverses, and stays closed. Neither the forecast nor `events` says that the changeover was called off, though both report one that fails.
+
+13. **A caller who hangs up without reading has only its first few requests carried out.** `cat examples/evening.txt > /dev/tcp/127.0.0.1/9000` leaves two floors and no landings. Of four `stop` lines sent together in that way, two were pressed. A caller who only closes its sending side loses nothing. README.md doesn't say that a caller has to stay for its replies.
