@@ -152,6 +152,40 @@ test "the escalator that's being reversed counts as clear, even if it's jammed" 
   expect reply(script, "direction up1 down") == "ok"
 }
 
+// Twelve shoppers are waiting on S for sr, and nothing is held yet.
+const quiet_chain = "floor g 0 exit; floor m 1; floor t 2; floor s 3; floor r 4;"
+  + "landing G g 12 4; landing M m 12 4; landing T t 12 4; landing T2 t 12 4; landing S s 12 4;"
+  + "landing R r 12 4; escalator tm T M 10; escalator mg M G 10; escalator express T2 G 10;"
+  + "escalator ms M S 10; escalator sr S R 10; stop sr; arrive m 12 r; step 30"
+
+// Now ms is held for S, and those who wait for ms fill M, so tm is held too.
+const chain = "{quiet_chain}; arrive t 40 s; step 60"
+
+test "a way out isn't clear if it's held for as long as a stop further on lasts" {
+  var mall = mall_of(chain)
+  expect values(mall, "floors", "way_out") == "yes jammed yes no no"
+  expect ask(edit mall, "{each("direction", "changeover")} express up") == no_way_out("t")
+
+  play(edit mall, "arrive t 50 exit; step 600")
+  expect ask(edit mall, "count")
+    == "ok time=690 arrived=102 on_floors=25 on_landings=27 riding=0 departed=50"
+}
+
+test "it's clear again as soon as that stop ends" {
+  var mall = mall_of("{chain}; start sr")
+  expect values(mall, "floors", "way_out") == "yes yes yes no no"
+
+  play(edit mall, "direction express up; arrive t 50 exit; step 600")
+  expect mall.departed == 50
+}
+
+test "an escalator that isn't held isn't stuck, however many blocked shoppers are ahead of it" {
+  expect values(mall_of(quiet_chain), "escalators", "state")
+    == "running running running running emergency_stopped"
+  expect values(mall_of(quiet_chain), "floors", "way_out") == "yes yes yes no no"
+  expect reply(quiet_chain, "direction express up") == "ok"
+}
+
 // README.md gives these limits.
 test "a jam that forms after a reversal isn't foreseen" {
   var mall = mall_of("{jam}; stop up2; arrive f0 50 f2; arrive f1 1 f1; direction spare up")
