@@ -1,8 +1,7 @@
 // Random rehearsals in random malls, held to the rules in NOTES.md after every command.
-import ./escalator { Escalator }
 import ./floor { Goal }
 import ./helpers { ask, play, total, values }
-import ./plain_routes { PlainRoutes }
+import ./plain_exits { PlainExits }
 import ./rehearsals { floor_count, rehearse }
 
 fn heading_for(mall: Mall, goal: Goal) -> Int {
@@ -83,71 +82,16 @@ test "a hold's cause is at its landing, or is that of the next escalator" (seed:
   })
 }
 
-// A plain model: the floors from which these escalators lead to an exit.
-fn floors_with_way_out(mall: Mall, escalators: [Escalator], turned: Str) -> Set<Int> {
-  var safe = Set.of(List.filled_by(floor_count, i => i).filter(i => mall.floors[i].has_exit))
-  for _ in 0..floor_count {
-    for escalator in escalators {
-      var from = Int(escalator.from) % floor_count, to = Int(escalator.to) % floor_count
-      if escalator.name == turned { swap(edit from, edit to) }
-      if safe.has(to) { safe.add(from) }
-    }
-  }
-
-  safe
-}
-
-fn is_working(escalator: Escalator) -> Bool {
-  escalator.closed_since is none and escalator.motion is not :emergency_stopped(_)
-}
-
-fn clear_escalators(mall: Mall) -> List<Escalator> {
-  plain = PlainRoutes(mall)
-  blocked = mall.landings.map(each => each.crowd.count(goal => plain.is_blocked(goal, each.floor)))
-  mall.escalators.filter(
-    each => is_working(each)
-      and blocked[Int(each.from)] < mall.landings[each.from].capacity / 2
-      and blocked[Int(each.to)] <= mall.landings[each.to].capacity / 2
-  )
-}
-
-fn would_trap_someone(mall: Mall, clear: [Escalator], reversed: Escalator) -> Bool {
-  var occupied = List.filled_by(floor_count, i => i).filter(i => mall.floors[i].groups.size > 0)
-  for at, landing in mall.landings {
-    if landing.crowd.size > 0 { occupied.push(at % floor_count) }
-  }
-
-  for each in mall.escalators {
-    if each.riders.size > 0 { occupied.push(Int(each.to) % floor_count) }
-  }
-
-  for floor, shoppers in census(mall)[..floor_count] {
-    if shoppers > 0 { occupied.push(floor) }
-  }
-
-  working = mall.escalators.filter(is_working)
-  [clear + [reversed], working + [reversed], mall.escalators].any(usable => {
-    kept = floors_with_way_out(mall, usable, reversed.name)
-    floors_with_way_out(mall, usable, "").difference(kept).any(floor => occupied.has(floor))
-  })
-}
-
 fn check_ways_out(mall: Mall) {
-  clear = clear_escalators(mall)
+  plain = PlainExits(mall)
   for escalator in mall.escalators {
     var trial = copy mall
     opposite = if escalator.direction is :up { "down" } else { "up" }
-    is_allowed = escalator.riders.is_empty() and not would_trap_someone(mall, clear, escalator)
+    is_allowed = escalator.riders.is_empty() and not plain.would_trap_someone(escalator)
     expect (ask(edit trial, "direction {escalator.name} {opposite}") == "ok") == is_allowed
   }
 
-  has_clear = floors_with_way_out(mall, clear, "")
-  has_working = floors_with_way_out(mall, mall.escalators.filter(is_working), "")
-  states = List.filled_by(floor_count, floor => {
-    if has_clear.has(floor) { "yes" } else if has_working.has(floor) { "jammed" } else { "no" }
-  })
-
-  expect values(mall, "floors", "way_out") == states.join(" ")
+  expect values(mall, "floors", "way_out") == plain.ways_out().join(" ")
 }
 
 test "a reversal is refused exactly when it has riders or would trap someone" (seed: u64) {

@@ -1,0 +1,87 @@
+// A slow and obvious version of the ways out, as README.md words them. It shares nothing with
+// exits.stet, and finds the jams for itself.
+import ./escalator { Escalator }
+import ./floor { Goal }
+import ./mall { FloorId, Mall }
+import ./plain_routes { PlainRoutes }
+
+pub type PlainExits { mall: Mall, clear: List<Escalator>, occupied: Set<FloorId> }
+
+pub fn PlainExits.new(mall: Mall) -> PlainExits {
+  PlainExits { mall, clear: clear_escalators(mall), occupied: occupied_floors(mall) }
+}
+
+fn is_working(escalator: Escalator) -> Bool {
+  escalator.closed_since is none and escalator.motion is not :emergency_stopped(_)
+}
+
+fn clear_escalators(mall: Mall) -> List<Escalator> {
+  plain = PlainRoutes(mall)
+  blocked = mall.landings.map(each => each.crowd.count(goal => plain.is_blocked(goal, each.floor)))
+  mall.escalators.filter(
+    each => is_working(each)
+      and blocked[Int(each.from)] < mall.landings[each.from].capacity / 2
+      and blocked[Int(each.to)] <= mall.landings[each.to].capacity / 2
+  )
+}
+
+fn occupied_floors(mall: Mall) -> Set<FloorId> {
+  var shoppers = List<(FloorId, Goal)>()
+  for id: FloorId, floor in mall.floors {
+    for group in floor.groups { shoppers.push((id, group.goal)) }
+  }
+
+  for landing in mall.landings {
+    for goal in landing.crowd { shoppers.push((landing.floor, goal)) }
+  }
+
+  for each in mall.escalators {
+    for rider in each.riders { shoppers.push((mall.landings[each.to].floor, rider.goal)) }
+  }
+
+  var occupied = Set<FloorId>()
+  for (floor, goal) in shoppers {
+    occupied.add(floor)
+    if goal is :floor(wanted) { occupied.add(wanted) }
+  }
+
+  occupied
+}
+
+// The floors from which these escalators lead to an exit.
+fn floors_with_way_out(mall: Mall, escalators: [Escalator], turned: Str) -> Set<FloorId> {
+  var safe = Set<FloorId>()
+  for id: FloorId, floor in mall.floors {
+    if floor.has_exit { safe.add(id) }
+  }
+
+  for _ in mall.floors {
+    for escalator in escalators {
+      var from = mall.landings[escalator.from].floor, to = mall.landings[escalator.to].floor
+      if escalator.name == turned { swap(edit from, edit to) }
+      if safe.has(to) { safe.add(from) }
+    }
+  }
+
+  safe
+}
+
+pub fn PlainExits.would_trap_someone(self, reversed: Escalator) -> Bool {
+  working = @mall.escalators.filter(is_working)
+  [@clear + [reversed], working + [reversed], @mall.escalators].any(usable => {
+    kept = floors_with_way_out(@mall, usable, reversed.name)
+    floors_with_way_out(@mall, usable, "").difference(kept).any(floor => @occupied.has(floor))
+  })
+}
+
+// What `floors` should give as each floor's `way_out`.
+pub fn PlainExits.ways_out(self) -> List<Text> {
+  has_clear = floors_with_way_out(@mall, @clear, "")
+  has_working = floors_with_way_out(@mall, @mall.escalators.filter(is_working), "")
+  var states = List<Text>()
+  for id: FloorId, _ in @mall.floors {
+    states.push(if has_clear.has(id) { "yes" } else if has_working.has(id) { "jammed" } else { "no" })
+  }
+
+  states
+}
