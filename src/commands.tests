@@ -2,7 +2,7 @@
 import ./floor { Goal }
 import ./helpers { ask, play, total, values }
 import ./plain_exits { PlainExits }
-import ./rehearsals { floor_count, rehearse }
+import ./rehearsals { back_up, floor_count, rehearse }
 
 fn heading_for(mall: Mall, goal: Goal) -> Int {
   mall.floors.sum(
@@ -120,6 +120,37 @@ test "reversals and floors also go by the jams that form behind each stop" (seed
       check_ways_out(mall)
     }
   }
+}
+
+test "they also go by the jams that spread from a stop, through many landings" (seed: u64) {
+  back_up(seed, Int(seed % 4), mall => check_ways_out(mall))
+}
+
+// Steps until everyone has got as far as they can.
+fn settled(take mall: Mall) -> Mall {
+  loop {
+    before = copy mall
+    play(edit mall, "step 60")
+    if mall.floors == before.floors
+        and mall.landings == before.landings
+        and total(mall, "escalators", "riders") == 0 {
+      return mall
+    }
+  }
+}
+
+// This doesn't go by the rules for jams. There are no shortcuts, since shoppers don't go around
+// one.
+test "once the queues have formed, a shopper gets out of any floor with a clear way" (seed: u64) {
+  back_up(seed, 0, busy => {
+    mall = settled(busy)
+    for floor, way_out in values(mall, "floors", "way_out").words().list() {
+      if way_out != "yes" { continue }
+      var trial = copy mall
+      play(edit trial, "arrive f{floor} 1 exit")
+      expect settled(trial).departed == mall.departed + 1
+    }
+  })
 }
 
 test "however long a crowd lasts, nobody is stranded on a stopped escalator" (seed: u64) {

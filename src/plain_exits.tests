@@ -2,6 +2,8 @@
 // exits.stet, and finds the jams for itself.
 import ./escalator { Escalator }
 import ./floor { Goal }
+import ./helpers { play }
+import ./landing { Landing }
 import ./mall { FloorId, Mall }
 import ./plain_routes { PlainRoutes }
 
@@ -15,9 +17,26 @@ fn is_working(escalator: Escalator) -> Bool {
   escalator.closed_since is none and escalator.motion is not :emergency_stopped(_)
 }
 
+fn blocked_on(landing: Landing, routes: PlainRoutes) -> Int {
+  landing.crowd.count(goal => routes.is_blocked(goal, landing.floor))
+}
+
+// A stuck escalator blocks shoppers as a closed one does, so this closes them one by one. Its answer
+// is only for asking who is blocked.
+fn routes_without_stuck(take mall: Mall) -> PlainRoutes {
+  loop {
+    routes = PlainRoutes(mall)
+    stuck = mall.escalators.first_where(each => {
+      ahead = mall.landings[each.to]
+      is_working(each) and each.motion is :held(_) and 2 * blocked_on(ahead, routes) > ahead.capacity
+    }) else return routes
+    play(edit mall, "close {stuck.name}")
+  }
+}
+
 fn clear_escalators(mall: Mall) -> List<Escalator> {
-  plain = PlainRoutes(mall)
-  blocked = mall.landings.map(each => each.crowd.count(goal => plain.is_blocked(goal, each.floor)))
+  routes = routes_without_stuck(mall)
+  blocked = mall.landings.map(landing => blocked_on(landing, routes))
   mall.escalators.filter(
     each => is_working(each)
       and blocked[Int(each.from)] < mall.landings[each.from].capacity / 2

@@ -104,3 +104,57 @@ pub fn random_evening(seed: u64) -> (Mall, List<Text>) {
 
   (start, requests)
 }
+
+// ## Backlogs, which spread from one stop through many landings
+
+const tree_floors = 7
+
+// Each floor is joined to one lower floor, by an escalator each way. So there's only one route
+// between any two floors, unless there are shortcuts.
+fn random_tree(edit rng: Rng, shortcuts: Int) -> Mall {
+  var mall = Mall()
+  for i in 0..tree_floors {
+    play(edit mall, "floor f{i} {i} {if i == 0 { "exit" } else { "" }}")
+    for side in ["a", "b"] { play(edit mall, "landing {side}{i} f{i} {random_size(edit rng)}") }
+  }
+
+  for i in 1..tree_floors {
+    below = if rng.below(4) == 0 { rng.below(i) } else { i - 1 }
+    join(edit mall, edit rng, below, i)
+    join(edit mall, edit rng, i, below)
+  }
+
+  for _ in 0..shortcuts {
+    from = rng.below(tree_floors)
+    join(edit mall, edit rng, from, (from + 1 + rng.below(tree_floors - 1)) % tree_floors)
+  }
+
+  mall
+}
+
+// Most escalators share a landing, since a floor between two landings ends a chain of holds.
+fn join(edit mall: Mall, edit rng: Rng, from: Int, to: Int) {
+  var ends = List<Text>()
+  for floor in [from, to] { ends.push("{if rng.below(8) == 0 { "b" } else { "a" }}{floor}") }
+  play(edit mall, "escalator e{mall.escalators.size} {ends.join(" ")} {4 + rng.below(12)}")
+}
+
+// Stops or closes an escalator, and then works upstream from it. Each crowd rides a feeder of the
+// last crowd's first escalator, and wants to go one floor further. Calls `check` after each.
+pub fn back_up(seed: u64, shortcuts: Int, check: fn(Mall)) {
+  var rng = random.new(seed)
+  var mall = random_tree(edit rng, shortcuts)
+  stopped = copy mall.escalators[rng.below(mall.escalators.size)]
+  play(edit mall, "{if rng.below(2) == 0 { "stop" } else { "close" }} {stopped.name}")
+
+  var next = copy stopped
+  for _ in 0..6 {
+    feeders = mall.escalators.filter(each => each.to == next.from and each.from != next.to)
+    feeder = rng.choice(if feeders.is_empty() { mall.escalators } else { feeders })
+      else panic("the mall has escalators")
+    (from, goal) = (mall.landings[feeder.from].floor, mall.landings[next.to].floor)
+    next = copy feeder
+    play(edit mall, "arrive f{Int(from)} {1 + rng.below(30)} f{Int(goal)}; step {1 + rng.below(60)}")
+    check(mall)
+  }
+}
