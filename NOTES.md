@@ -11,7 +11,7 @@
 5. Every stop is explained by its original cause.
 6. An emergency stop always works, and only staff can undo it.
 7. Nobody is stuck for good: riders always get off a stopped escalator, and while every escalator is in service, every shopper who has a route gets there.
-8. An escalator that has been held and empty for 30 seconds isn't passed over while others carry riders onto its landing, unless blocked shoppers fill more than half of it.
+8. An escalator that has been held and empty for 30 seconds isn't passed over while others carry riders onto its landing, unless shoppers who are blocked by stops and closures alone fill more than half of it.
 9. Taking turns never overfills a landing, starts an escalator with anyone on it, or ends an emergency stop.
 10. A timetable leaves the shoppers, landings and escalators exactly as typing its requests at those times would, however time is divided into steps.
 11. No changeover or entry reverses an escalator with anyone on it, or so that an occupied floor loses its last way out or its last clear one.
@@ -28,7 +28,7 @@
 - Staff may `start` an empty held escalator, and reversing one also ends its hold. A reversal leaves an emergency stop or a barrier in place.
 - Speed may change with riders aboard. Stopping or closing is never refused, even for a floor's last way out.
 - A floor that's already cut off doesn't block reversals, and a stopped or closed escalator is no way out.
-- Shoppers who are waiting for a stopped or closed escalator count as blocked even when that's the one being reversed.
+- Shoppers who are waiting for a stopped, closed or stuck escalator count as blocked even when that's the one being reversed.
 - A refused reversal names the first floor that would lose its last way out in service, or else its last of all, or else its last clear one.
 - A changeover is judged again with its escalator closed, even when it finishes at once. So it can reply `ok` and fail straight away, if those who wait for that escalator jam the other way out.
 - Repeating a waiting changeover replies `ok` even if a new one would be refused. `direction` never calls one off.

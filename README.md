@@ -112,7 +112,8 @@ Entries run at the end of the second that brings the clock to their time, after 
 ## Ways out
 A floor is *occupied* while anyone is on it, on one of its landings or riding toward one, or has it as their goal, with or without a route to it.
 
-- A shopper is *blocked* if they have a route to their goal, but every route uses an escalator that staff have stopped or closed.
+- A shopper is *blocked* if they have a route to their goal, but every route uses an escalator that's stopped, closed or stuck.
+- An escalator is *stuck* while it's held and blocked shoppers fill more than half of the landing that it leads to. One stuck escalator can make another stuck, through any number of landings, but it must begin with a stop or closure.
 - An escalator is *jammed* while blocked shoppers fill at least half of the landing that it leaves, or more than half of the one that it leads to. Half is half the capacity, rounded down.
 - A way out is *clear* if all of its escalators are in service and not jammed.
 
@@ -120,7 +121,7 @@ A floor is *occupied* while anyone is on it, on one of its landings or riding to
 
 A reversal is refused with `no_way_out` if it takes away an occupied floor's last way out, its last one in service, or its last clear one. The escalator that's being reversed counts as in service and not jammed. That has limits:
 - Jams are judged as the mall stands at the request. One that forms later isn't foreseen, even if it's the reversal that leaves those shoppers blocked.
-- Shoppers don't go around a jam. If the clear way out is longer than a jammed one, they wait for the jammed one, unless staff close it.
+- Shoppers don't go around a jam. If the clear way out is longer than a jammed one, they wait for the jammed one, unless staff close it. Nor do they go around a stuck escalator, and those who could aren't blocked, so their queue jams nothing.
 - `arrive` and `send` are never refused for lack of a way out, so a floor that has none can still fill up.
 - Planned shoppers aren't counted, and make no floor occupied, until they arrive. So a reversal may take away the way out of a floor that an entry will fill later, and a forecast doesn't warn of that.
 
@@ -138,7 +139,7 @@ An explanation gives the `landing` at risk and the crowd that was `predicted`, t
 
 A stop or closure is blamed only at its own landing, and up the chain of holds from there. If it diverts a crowd to some other landing, the holds there blame that landing's bottleneck.
 
-Feeders take turns. Once an escalator has been held and empty for 30 seconds, it also restarts at the end of any second in which another, running escalator carried a rider onto the landing ahead. Riders who walk off don't count, and it gets no such turn while blocked shoppers fill more than half of that landing. The busiest feeder is still the next to be held, even if it has only just restarted.
+Feeders take turns. Once an escalator has been held and empty for 30 seconds, it also restarts at the end of any second in which another, running escalator carried a rider onto the landing ahead. Riders who walk off don't count, and it gets no such turn while shoppers who are blocked by stops and closures alone fill more than half of that landing. The busiest feeder is still the next to be held, even if it has only just restarted.
 
 Shoppers on the floor get no turn: they step onto a landing only if that leaves it at most half full. So "nobody is stuck for good" means that everyone gets through once the crowd ahead of them has, and sets no limit on the wait.
 
@@ -146,7 +147,7 @@ Shoppers on the floor get no turn: they step onto a landing only if that leaves 
 Proved, for every mall and every order of commands:
 - No landing ever holds more than its capacity. Escalators are held in time, so a running one always has room to set its riders down.
 - An escalator never starts or reverses with anyone on it, and staff can always start an empty one. Only `direction` or a changeover reverses one, whether typed or planned.
-- No reversal or changeover takes away an occupied floor's last way out, its last one in service, or its last clear one. A stop, a closure, a resize or a later jam still can. A way out is only a route: even a clear one may use an escalator that stays held for as long as a stop elsewhere lasts.
+- No reversal or changeover takes away an occupied floor's last way out, its last one in service, or its last clear one. A stop, a closure, a resize or a later jam still can. A way out is only a route: the proofs don't say that shoppers get out by it.
 - `direction` gives the escalator that direction. It's refused only for riders, or because an occupied floor depends on the escalator for a way out, and then nothing changes.
 - A changeover is refused only for such a floor, and never for riders. When it finishes, the escalator is reversed unless such a floor depends on it then, and either way its barrier is put back. The rest is only tested: that `changeover` begins one, that it remembers the right direction and barrier, when it finishes, and what calls it off.
 - The shoppers on floors, landings and escalators, with those who have departed, add up to exactly those whom `arrive` has let in since the last reset. Shoppers depart only from a floor that has an exit, and only if they want to.
@@ -167,14 +168,16 @@ Where the proofs stop:
 
 Only tested, on examples and on random rehearsals in malls of four floors:
 - Each second's moves, holds, releases and turns, and each hold's cause, time and chain, match a plain version of these pages (src/plain_second.tests). So do the routes, and who is blocked (src/plain_routes.tests). A mistake in the rules themselves would be in both, so other tests check that a doorway that can empty its landing every second is never called narrow, and that a landing with room for all that its escalators can bring in a second is never called small, going by their numbers when the cause began.
-- `way_out` in `floors`, and which reversals are refused, match a plain model that finds the jams for itself.
-- An escalator that has been held and empty for 30 seconds isn't passed over while others carry riders onto its landing, unless blocked shoppers fill more than half of it. That's also tested on random merges of two to four feeders.
+- `way_out` in `floors`, and which reversals are refused, match a plain model that finds the stuck escalators and jams for itself (src/plain_exits.tests).
+- An escalator that has been held and empty for 30 seconds isn't passed over while others carry riders onto its landing, unless shoppers who are blocked by stops and closures alone fill more than half of it. That's also tested on random merges of two to four feeders.
 - Working the controls of a stopped escalator doesn't delay the riders who are walking off it.
 - An evening of entries, changeovers and long steps leaves the same shoppers, landings, escalators and events as staff would by typing each request at its time, and doing each changeover by hand, a second at a time (src/plain_staff.tests).
 - A landing that's resized before any shopper arrives behaves just as one that was described with those numbers.
 - A forecast says what stepping for as long would show, with or without plans, and a long step does what as many short ones do.
 - Every stop and restart is in the events, and `count` agrees with the listings.
 - Riders get off a stopped escalator, even while a crowd lasts. With everything in service and no more arrivals, everyone who has a route gets there in the end.
+
+Only tested, on random backlogs behind a stop or closure in malls of seven floors: `way_out` and reversals match that model there too. Where there's just one route between any two floors, and the queues have formed, a shopper gets out of every floor that has `way_out=yes`.
 
 Only tested, on random junctions with one feeder and up to four goals: if nothing would be held but for a stop or closure at that landing, the holds blame it.
 

@@ -1,11 +1,11 @@
 // What staff can do to shoppers, escalators and landings at one moment, by typing or planning it.
+import ./blockage
 import ./changeovers
 import ./escalator { Control, Direction }
 import ./floor { Goal }
 import ./landing { Capacity, Doorway }
 import ./mall { Mall, Party }
 import ./names { Name }
-import ./routes
 import ./way_out
 
 pub type NamedGoal = exit | floor(Name)
@@ -57,7 +57,7 @@ pub fn perform(edit mall: Mall, action: Action) {
 
   // Neither a reversal nor a changeover takes away an occupied floor's last way out.
   claim if action.is_reversal() {
-    way_out.keeps_ways_out(old mall, mall, routes.blocked_counts(old mall))
+    way_out.keeps_ways_out(old mall, mall, blockage.counts(old mall))
   }
 
   claim mall.arrived

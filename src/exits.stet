@@ -1,8 +1,8 @@
 // Which floors have a way to an exit, and whether a reversal would take one away.
+import ./blockage
 import ./escalator { Escalator }
 import ./floor { Goal }
 import ./mall { EscalatorId, FloorId, Mall }
-import ./routes
 import ./way_out { Link, Usable }
 
 // A flag for each floor, which is set if the usable escalators lead from it to an exit.
@@ -17,7 +17,7 @@ pub fn ways_out_among(mall: Mall, usable: Usable) -> List<Bool> {
 // Returns an occupied floor that would lose its last working way out, or else its last way out
 // even if every escalator were put back in service, or else its last clear one.
 pub fn cut_off_by_reversing(mall: Mall, id: EscalatorId) -> FloorId? {
-  spec blocked = routes.blocked_counts(mall)
+  spec blocked = blockage.counts(mall)
   claim if result is some(floor) { way_out.would_be_cut_off(mall, Int(floor), id, blocked) }
   claim if result is none {
     every floor in 0..mall.floors.size { not way_out.would_be_cut_off(mall, floor, id, blocked) }
@@ -25,7 +25,7 @@ pub fn cut_off_by_reversing(mall: Mall, id: EscalatorId) -> FloorId? {
 
   cut_off_among(mall, :in_service, id)
     else cut_off_among(mall, :all, id)
-    else cut_off_among(mall, :clear(routes.blocked_counts(mall)), id)
+    else cut_off_among(mall, :clear(blockage.counts(mall)), id)
 }
 
 // The reversed escalator always counts as usable, since staff close it to empty it first.

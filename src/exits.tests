@@ -1,3 +1,4 @@
+import ./blockage
 import ./helpers { ask, evening, mall_of, pair, play, tower, values }
 
 fn reply(script: Str, request: Str) -> Text {
@@ -186,6 +187,36 @@ test "an escalator that isn't held isn't stuck, however many blocked shoppers ar
   expect reply(quiet_chain, "direction express up") == "ok"
 }
 
+// Each landing is full of shoppers who only want to go one floor further.
+test "one stop makes escalators stuck all the way down the tallest mall" {
+  var mall = mall_of("floor f0 0; landing l0 f0 12 4")
+  for i in 1..32 {
+    play(edit mall, "floor f{i} {i} {if i == 31 { "exit" } else { "" }}; landing l{i} f{i} 12 4")
+    play(edit mall, "escalator up{i} l{i - 1} l{i} 20")
+  }
+
+  play(edit mall, "stop up31")
+  for i in reverse 0..30 { play(edit mall, "arrive f{i} 40 f{i + 2}; step 60") }
+  expect blockage.counts(mall)[1..31] == List.filled(30, 12)
+
+  play(edit mall, "start up31")
+  expect blockage.counts(mall) == List.filled(32, 0)
+}
+
+test "a ring of held escalators isn't stuck, since it doesn't begin with a stop" {
+  var mall = mall_of(
+    "floor a 0 exit; floor b 1; floor c 2; landing A a 6 1; landing B b 12 6; landing C c 6 4;"
+      + "escalator ab A B 60; escalator bc B C 60; escalator ca C A 20;"
+      + "arrive b 5000 a; arrive c 5000 b; arrive a 5000 c; arrive a 5000 b"
+  )
+  while values(mall, "escalators", "state") != "held held held"
+      or mall.landings.any(landing => landing.crowd.size <= landing.half_capacity()) {
+    play(edit mall, "step 1")
+  }
+
+  expect values(mall, "floors", "way_out") == "yes yes yes"
+}
+
 // README.md gives these limits.
 test "a jam that forms after a reversal isn't foreseen" {
   var mall = mall_of("{jam}; stop up2; arrive f0 50 f2; arrive f1 1 f1; direction spare up")
@@ -210,4 +241,14 @@ test "shoppers wait for a jammed way out if the clear one is longer" {
 
   play(edit mall, "close main; step 600")
   expect mall.departed == 100
+}
+
+test "shoppers who wait for a stuck escalator aren't blocked if there's a longer way round" {
+  var mall = mall_of(
+    "{chain}; floor wing 5; landing W wing 12 4; escalator over G W 10; escalator back W S 10"
+  )
+  expect values(mall, "floors", "way_out") == "yes yes yes no no no"
+
+  play(edit mall, "arrive m 1 exit; step 600")
+  expect mall.departed == 0
 }

@@ -21,15 +21,18 @@ fn blocked_on(landing: Landing, routes: PlainRoutes) -> Int {
   landing.crowd.count(goal => routes.is_blocked(goal, landing.floor))
 }
 
-// A stuck escalator blocks shoppers as a closed one does, so this closes them one by one. Its answer
-// is only for asking who is blocked.
+// A stuck escalator blocks shoppers as a closed one does, so this closes them one by one. Its
+// answer is only for asking who is blocked.
 fn routes_without_stuck(take mall: Mall) -> PlainRoutes {
   loop {
     routes = PlainRoutes(mall)
     stuck = mall.escalators.first_where(each => {
       ahead = mall.landings[each.to]
-      is_working(each) and each.motion is :held(_) and 2 * blocked_on(ahead, routes) > ahead.capacity
+      is_working(each)
+        and each.motion is :held(_)
+        and 2 * blocked_on(ahead, routes) > ahead.capacity
     }) else return routes
+
     play(edit mall, "close {stuck.name}")
   }
 }
@@ -99,7 +102,9 @@ pub fn PlainExits.ways_out(self) -> List<Text> {
   has_working = floors_with_way_out(@mall, @mall.escalators.filter(is_working), "")
   var states = List<Text>()
   for id: FloorId, _ in @mall.floors {
-    states.push(if has_clear.has(id) { "yes" } else if has_working.has(id) { "jammed" } else { "no" })
+    states.push(
+      if has_clear.has(id) { "yes" } else if has_working.has(id) { "jammed" } else { "no" }
+    )
   }
 
   states

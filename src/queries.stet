@@ -1,4 +1,5 @@
 // Answers the requests that change nothing.
+import ./blockage
 import ./escalator { Escalator }
 import ./exits
 import ./explain
@@ -52,8 +53,7 @@ fn count(mall: Mall) -> Text {
 
 fn floor_lines(mall: Mall) -> List<Text> {
   routes = Routes(mall)
-  blocked = mall.landings.map(landing => routes.blocked_on(landing))
-  has_clear = exits.ways_out_among(mall, :clear(blocked))
+  has_clear = exits.ways_out_among(mall, :clear(blockage.counts(mall)))
   has_working = exits.ways_out_among(mall, :in_service)
   var lines = List<Text>()
   for id: FloorId, floor in mall.floors {

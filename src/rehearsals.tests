@@ -115,7 +115,9 @@ fn random_tree(edit rng: Rng, shortcuts: Int) -> Mall {
   var mall = Mall()
   for i in 0..tree_floors {
     play(edit mall, "floor f{i} {i} {if i == 0 { "exit" } else { "" }}")
-    for side in ["a", "b"] { play(edit mall, "landing {side}{i} f{i} {random_size(edit rng)}") }
+    for side in ["a", "b"] {
+      play(edit mall, "landing {side}{i} f{i} {random_size(edit rng)}")
+    }
   }
 
   for i in 1..tree_floors {
@@ -135,7 +137,10 @@ fn random_tree(edit rng: Rng, shortcuts: Int) -> Mall {
 // Most escalators share a landing, since a floor between two landings ends a chain of holds.
 fn join(edit mall: Mall, edit rng: Rng, from: Int, to: Int) {
   var ends = List<Text>()
-  for floor in [from, to] { ends.push("{if rng.below(8) == 0 { "b" } else { "a" }}{floor}") }
+  for floor in [from, to] {
+    ends.push("{if rng.below(8) == 0 { "b" } else { "a" }}{floor}")
+  }
+
   play(edit mall, "escalator e{mall.escalators.size} {ends.join(" ")} {4 + rng.below(12)}")
 }
 
@@ -154,7 +159,10 @@ pub fn back_up(seed: u64, shortcuts: Int, check: fn(Mall)) {
       else panic("the mall has escalators")
     (from, goal) = (mall.landings[feeder.from].floor, mall.landings[next.to].floor)
     next = copy feeder
-    play(edit mall, "arrive f{Int(from)} {1 + rng.below(30)} f{Int(goal)}; step {1 + rng.below(60)}")
+    play(
+      edit mall,
+      "arrive f{Int(from)} {1 + rng.below(30)} f{Int(goal)}; step {1 + rng.below(60)}",
+    )
     check(mall)
   }
 }

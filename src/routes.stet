@@ -72,14 +72,9 @@ fn Routes.is_blocked(self, goal: Goal, floor: FloorId) -> Bool {
   @distance(goal, Int(floor)) is some(cost) and cost >= out_of_service_cost
 }
 
+// This is for feeders' turns. Ways out go by blockage.stet, which counts stuck escalators too.
 pub fn Routes.blocked_on(self, landing: Landing) -> Int {
   landing.crowd.count(goal => @is_blocked(goal, landing.floor))
-}
-
-// How many blocked shoppers are on each landing.
-pub fn blocked_counts(mall: Mall) -> List<Int> {
-  routes = Routes(mall)
-  mall.landings.map(landing => routes.blocked_on(landing))
 }
 
 pub fn Routes.leads_onto_landing(self, goal: Goal, floor: FloorId, landing: LandingId) -> Bool {

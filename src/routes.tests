@@ -1,3 +1,4 @@
+import ./blockage
 import ./helpers { mall_of, pair, tower, values }
 import ./names { Name }
 import ./plain_routes { PlainRoutes }
@@ -66,8 +67,10 @@ test "shoppers take the longest way that a mall can have to avoid a stopped esca
 test "the longest way around a stopped escalator is enough for a shopper not to be blocked" {
   script = "{two_ends}; {way("long", 31, true)}; {way("short", 1, false)};"
     + "arrive street 1 roof; step 1; stop short1"
-  expect blocked_counts(mall_of(script))[0] == 0
-  expect blocked_counts(mall_of("{script}; close long31"))[0] == 1
+  (barrier, blocked) = each(("open", 0), ("close", 1))
+  mall = mall_of("{script}; {barrier} long31")
+  expect Routes(mall).blocked_on(mall.landings[0]) == blocked
+  expect blockage.counts(mall)[0] == blocked
 }
 
 test "the routes agree with a plain version" (seed: u64) {

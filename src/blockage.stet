@@ -1,0 +1,70 @@
+// Who is blocked, for judging ways out. A shopper is blocked if they have a route, but every route
+// uses an escalator that's stopped, closed or stuck.
+import graph
+import ./escalator { Escalator }
+import ./floor { Goal }
+import ./landing { Landing }
+import ./mall { EscalatorId, FloorId, Mall }
+
+// How many blocked shoppers are on each landing.
+pub fn counts(mall: Mall) -> List<Int> {
+  obstacles = Obstacles(mall)
+  mall.landings.map(landing => obstacles.blocked_on(landing))
+}
+
+// Where shoppers can get to by all of the escalators, and by those that aren't in their way.
+type Obstacles { all: Reach, open: Reach }
+
+// Only stops and closures count at first, so holds that just wait for each other are never stuck.
+fn Obstacles.new(mall: Mall) -> Obstacles {
+  var open = mall.escalators_where(escalator => escalator.is_in_service())
+  var obstacles = Obstacles {
+    all: Reach(mall, mall.escalators_where(_ => true)),
+    open: Reach(mall, open),
+  }
+
+  loop {
+    before = open.size
+    open.retain(id => not obstacles.is_stuck(mall, mall.escalators[id]))
+    if open.size == before { return obstacles }
+    obstacles.open = Reach(mall, open)
+  }
+}
+
+fn Obstacles.is_stuck(self, mall: Mall, escalator: Escalator) -> Bool {
+  ahead = mall.landings[escalator.to]
+  escalator.is_held() and @blocked_on(ahead) > ahead.half_capacity()
+}
+
+fn Obstacles.blocked_on(self, landing: Landing) -> Int {
+  landing.crowd.count(goal => @is_blocked(goal, landing.floor))
+}
+
+fn Obstacles.is_blocked(self, goal: Goal, floor: FloorId) -> Bool {
+  @all.has_route(goal, floor) and not @open.has_route(goal, floor)
+}
+
+// For each goal, the floors from which some escalators lead to it. This is found again whenever
+// more of them turn out to be stuck, which would take too long with `Routes`.
+type Reach { to_floors: List<List<Bool>>, to_exit: List<Bool> }
+
+fn Reach.new(mall: Mall, escalators: [EscalatorId]) -> Reach {
+  // Each search starts at a goal, so the edges point backward.
+  edges = escalators.map(id => {
+    escalator = mall.escalators[id]
+    (Int(mall.landings[escalator.to].floor), Int(mall.landings[escalator.from].floor))
+  })
+
+  rides = graph.Graph.from_edges(mall.floors.size, edges) else panic("every id is from this mall")
+  Reach {
+    to_floors: List.filled_by(mall.floors.size, at => rides.reached([at])),
+    to_exit: rides.descendants(mall.floors.map(floor => floor.has_exit)),
+  }
+}
+
+fn Reach.has_route(self, goal: Goal, from: FloorId) -> Bool {
+  match goal {
+    :exit => @to_exit[Int(from)]
+    :floor(floor) => @to_floors[Int(floor)][Int(from)]
+  }
+}
