@@ -83,6 +83,22 @@ test "a floor that nobody is heading for may lose its way out, and shoppers may 
   expect ask(edit mall, "send fashion 5 cinema") == "ok"
 }
 
+const express = "{evening}; escalator express foyer atrium 30"
+
+test "a floor keeps its way out while a blocked crowd is about to be stranded on it" {
+  var mall = mall_of("{express}; stop up2; arrive ground 500 cinema")
+  expect ask(edit mall, "{each("direction", "changeover")} down1 up") == no_way_out("fashion")
+
+  play(edit mall, "step 600")
+  expect values(mall, "floors", "shoppers").words().get(1) == "22"
+  expect values(mall, "floors", "way_out") == "yes yes yes"
+}
+
+test "it takes both a stop and a crowd to occupy a floor that's only on the way" {
+  request = each("stop up2", "arrive ground 500 cinema")
+  expect reply("{express}; {request}", "{each("direction", "changeover")} down1 up") == "ok"
+}
+
 // `main` leaves the landing where shoppers queue for up2, and `spare` has a landing of its own.
 const jam = "floor f0 0 exit; floor f1 1; floor f2 2;"
   + "landing l0 f0 12 4; landing l1 f1 12 4; landing l2 f2 12 4; landing side f1 12 4;"
