@@ -1,8 +1,10 @@
 // Random rehearsals in random malls, held to the rules in NOTES.md after every command.
+import ./escalator { Escalator }
 import ./floor { Goal }
 import ./helpers { ask, play, total, values }
+import ./mall { FloorId }
 import ./plain_exits { PlainExits }
-import ./rehearsals { back_up, floor_count, rehearse }
+import ./rehearsals { back_up, floor_count, lone_party, rehearse }
 
 fn heading_for(mall: Mall, goal: Goal) -> Int {
   mall.floors.sum(
@@ -82,13 +84,16 @@ test "a hold's cause is at its landing, or is that of the next escalator" (seed:
   })
 }
 
+fn reversal_of(escalator: Escalator) -> Text {
+  "direction {escalator.name} {if escalator.direction is :up { "down" } else { "up" }}"
+}
+
 fn check_ways_out(mall: Mall) {
   plain = PlainExits(mall)
   for escalator in mall.escalators {
     var trial = copy mall
-    opposite = if escalator.direction is :up { "down" } else { "up" }
     is_allowed = escalator.riders.is_empty() and not plain.would_trap_someone(escalator)
-    expect (ask(edit trial, "direction {escalator.name} {opposite}") == "ok") == is_allowed
+    expect (ask(edit trial, reversal_of(escalator)) == "ok") == is_allowed
   }
 
   expect values(mall, "floors", "way_out") == plain.ways_out().join(" ")
@@ -151,6 +156,35 @@ test "once the queues have formed, a shopper gets out of any floor with a clear 
       expect settled(trial).departed == mall.departed + 1
     }
   })
+}
+
+test "they go by the floors on a blocked party's routes, wherever it is" (seed: u64) {
+  for at in 0..10 { check_ways_out(lone_party(seed +% u64(at))) }
+}
+
+// The floors where shoppers are left waiting, on the floor or one of its landings.
+fn stranded_on(mall: Mall) -> List<FloorId> {
+  var floors = mall.landings.filter(landing => landing.crowd.size > 0).map(landing => landing.floor)
+  for id: FloorId, floor in mall.floors {
+    if floor.groups.any(group => group.goal != :floor(id)) { floors.push(id) }
+  }
+
+  floors
+}
+
+// This doesn't go by the rule for occupied floors, but by where the shoppers really get to.
+test "no reversal cuts off a floor where a party was going to be stranded" (seed: u64) {
+  for at in 0..10 {
+    mall = lone_party(seed +% u64(at))
+    stranded = stranded_on(settled(mall))
+    before = values(mall, "floors", "way_out").words().map(word => word != "no")
+    for escalator in mall.escalators {
+      var trial = copy mall
+      _ = ask(edit trial, reversal_of(escalator))
+      after = values(trial, "floors", "way_out").words().map(word => word != "no")
+      expect stranded.all(floor => after[Int(floor)] or not before[Int(floor)])
+    }
+  }
 }
 
 test "however long a crowd lasts, nobody is stranded on a stopped escalator" (seed: u64) {

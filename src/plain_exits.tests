@@ -5,12 +5,13 @@ import ./floor { Goal }
 import ./helpers { play }
 import ./landing { Landing }
 import ./mall { FloorId, Mall }
-import ./plain_routes { PlainRoutes }
+import ./plain_routes { Place, PlainRoutes }
 
 pub type PlainExits { mall: Mall, clear: List<Escalator>, occupied: Set<FloorId> }
 
 pub fn PlainExits.new(mall: Mall) -> PlainExits {
-  PlainExits { mall, clear: clear_escalators(mall), occupied: occupied_floors(mall) }
+  blocking = routes_without_stuck(mall)
+  PlainExits { mall, clear: clear_escalators(mall, blocking), occupied: occupied_floors(mall, blocking) }
 }
 
 fn is_working(escalator: Escalator) -> Bool {
@@ -37,9 +38,8 @@ fn routes_without_stuck(take mall: Mall) -> PlainRoutes {
   }
 }
 
-fn clear_escalators(mall: Mall) -> List<Escalator> {
-  routes = routes_without_stuck(mall)
-  blocked = mall.landings.map(landing => blocked_on(landing, routes))
+fn clear_escalators(mall: Mall, blocking: PlainRoutes) -> List<Escalator> {
+  blocked = mall.landings.map(landing => blocked_on(landing, blocking))
   mall.escalators.filter(
     each => is_working(each)
       and blocked[Int(each.from)] < mall.landings[each.from].capacity / 2
@@ -47,24 +47,28 @@ fn clear_escalators(mall: Mall) -> List<Escalator> {
   )
 }
 
-fn occupied_floors(mall: Mall) -> Set<FloorId> {
-  var shoppers = List<(FloorId, Goal)>()
+fn occupied_floors(mall: Mall, blocking: PlainRoutes) -> Set<FloorId> {
+  var shoppers = Set<(FloorId, Place, Goal)>()
   for id: FloorId, floor in mall.floors {
-    for group in floor.groups { shoppers.push((id, group.goal)) }
+    for group in floor.groups { shoppers.add((id, :floor(Int(id)), group.goal)) }
   }
 
-  for landing in mall.landings {
-    for goal in landing.crowd { shoppers.push((landing.floor, goal)) }
+  for at, landing in mall.landings {
+    for goal in landing.crowd { shoppers.add((landing.floor, :landing(at), goal)) }
   }
 
   for each in mall.escalators {
-    for rider in each.riders { shoppers.push((mall.landings[each.to].floor, rider.goal)) }
+    for rider in each.riders {
+      shoppers.add((mall.landings[each.to].floor, :landing(Int(each.to)), rider.goal))
+    }
   }
 
+  routes = PlainRoutes(mall)
   var occupied = Set<FloorId>()
-  for (floor, goal) in shoppers {
+  for (floor, place, goal) in shoppers {
     occupied.add(floor)
     if goal is :floor(wanted) { occupied.add(wanted) }
+    if blocking.is_blocked(goal, floor) { occupied.add_all(routes.floors_passed(mall, goal, place)) }
   }
 
   occupied

@@ -4,7 +4,7 @@ import ./escalator { Escalator }
 import ./floor { Goal }
 import ./mall { FloorId, LandingId, Mall }
 
-type Place = floor(Int) | landing(Int)
+pub type Place = floor(Int) | landing(Int)
 
 // Of two routes, shoppers take the one that has less of the first of these in which they differ.
 data Effort { out_of_service: Int = 0, rides: Int = 0, doorways: Int = 0 }
@@ -101,4 +101,26 @@ pub fn PlainRoutes.rides(self, goal: Goal, escalator: Escalator) -> Bool {
 
 pub fn PlainRoutes.would_ride(self, goal: Goal, escalator: Escalator) -> Bool {
   @is_best(goal, :landing(Int(escalator.from)), :landing(Int(escalator.to)), ride)
+}
+
+// The floors that a shopper's best routes pass through, counting their landings.
+pub fn PlainRoutes.floors_passed(self, mall: Mall, goal: Goal, start: Place) -> Set<FloorId> {
+  var places = Set.of([start]), floors = Set<FloorId>()
+  loop {
+    known = places.size
+    for id: LandingId, landing in mall.landings {
+      (inside, outside) = (Place.landing(Int(id)), Place.floor(Int(landing.floor)))
+      if places.has(inside) or places.has(outside) { floors.add(landing.floor) }
+      if places.has(outside) and @enters(goal, landing.floor, id) { places.add(inside) }
+      if places.has(inside) and @leaves(goal, id, landing.floor) { places.add(outside) }
+    }
+
+    for each in mall.escalators {
+      if places.has(:landing(Int(each.from))) and @rides(goal, each) {
+        places.add(:landing(Int(each.to)))
+      }
+    }
+
+    if places.size == known { return floors }
+  }
 }

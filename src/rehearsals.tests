@@ -144,6 +144,20 @@ fn join(edit mall: Mall, edit rng: Rng, from: Int, to: Int) {
   play(edit mall, "escalator e{mall.escalators.size} {ends.join(" ")} {4 + rng.below(12)}")
 }
 
+// Returns a mall in which some escalators are out of service, and one party has just set off.
+pub fn lone_party(seed: u64) -> Mall {
+  var rng = random.new(seed)
+  var mall = random_tree(edit rng, rng.below(8))
+  for _ in 0..4 {
+    play(edit mall, "{if rng.below(2) == 0 { "stop" } else { "close" }} e{rng.below(mall.escalators.size)}")
+  }
+
+  goal = if rng.below(4) == 0 { "exit" } else { "f{rng.below(tree_floors)}" }
+  play(edit mall, "arrive f{rng.below(tree_floors)} {1 + rng.below(30)} {goal}")
+  for _ in 0..rng.below(8) { play(edit mall, "step 1") }
+  mall
+}
+
 // Stops or closes an escalator, and then works upstream from it. Each crowd rides a feeder of the
 // last crowd's first escalator, and wants to go one floor further. Calls `check` after each.
 pub fn back_up(seed: u64, shortcuts: Int, check: fn(Mall)) {
