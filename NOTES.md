@@ -6,7 +6,7 @@
 ## Rules that must always hold
 1. No landing ever holds more shoppers than its safe capacity.
 2. An escalator never starts or reverses with anyone on it.
-3. A reversal never takes away the last way out, or the last clear one, from a floor that shoppers are on or are heading for.
+3. A reversal never takes away the last way out, or the last clear one, from a floor that shoppers are on, have as their goal, or must pass through while they're blocked.
 4. Every shopper is counted in exactly one place.
 5. Every stop is explained by its original cause.
 6. An emergency stop always works, and only staff can undo it.
@@ -29,6 +29,7 @@
 - Speed may change with riders aboard. Stopping or closing is never refused, even for a floor's last way out.
 - A floor that's already cut off doesn't block reversals, and a stopped or closed escalator is no way out.
 - Shoppers who are waiting for a stopped, closed or stuck escalator count as blocked even when that's the one being reversed.
+- A rider's route begins on the landing ahead, so being on a stopped, closed or stuck escalator doesn't itself make them blocked.
 - A refused reversal names the first floor that would lose its last way out in service, or else its last of all, or else its last clear one.
 - A changeover is judged again with its escalator closed, even when it finishes at once. So it can reply `ok` and fail straight away, if those who wait for that escalator jam the other way out.
 - Repeating a waiting changeover replies `ok` even if a new one would be refused. `direction` never calls one off.

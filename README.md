@@ -110,7 +110,7 @@ A changeover is refused with `no_way_out` whenever `direction` would be, but nev
 Entries run at the end of the second that brings the clock to their time, after that second's changeovers finish, in order of number. Shoppers follow the changed mall from the next second. A refused run changes nothing, and doesn't stop the step, other entries or its own repeats. Only an entry's first refusal is recorded, as `event=K time=T entry=N refused=CODE`.
 
 ## Ways out
-A floor is *occupied* while anyone is on it, on one of its landings or riding toward one, or has it as their goal, with or without a route to it.
+A floor is *occupied* while anyone is on it, on one of its landings or riding toward one, or has it as their goal, with or without a route to it. It's also occupied while a blocked shopper's route, from where they are to their goal, passes through it or one of its landings. That's the route they would take as the mall stands, and where routes tie, each counts.
 
 - A shopper is *blocked* if they have a route to their goal, but every route uses an escalator that's stopped, closed or stuck.
 - An escalator is *stuck* while it's held and blocked shoppers fill more than half of the landing that it leads to. One stuck escalator can make another stuck, through any number of landings, but it must begin with a stop or closure.
@@ -121,6 +121,7 @@ A floor is *occupied* while anyone is on it, on one of its landings or riding to
 
 A reversal is refused with `no_way_out` if it takes away an occupied floor's last way out, its last one in service, or its last clear one. The escalator that's being reversed counts as in service and not jammed. That has limits:
 - Jams are judged as the mall stands at the request. One that forms later isn't foreseen, even if it's the reversal that leaves those shoppers blocked.
+- Shoppers who only become blocked later aren't foreseen. So a reversal may take the way out from a floor that they're about to pass through, and a later stop, or the reversal itself, may then strand them there.
 - Shoppers don't go around a jam. If the clear way out is longer than a jammed one, they wait for the jammed one, unless staff close it. Nor do they go around a stuck escalator, and those who could aren't blocked, so their queue jams nothing.
 - `arrive` and `send` are never refused for lack of a way out, so a floor that has none can still fill up.
 - Planned shoppers aren't counted, and make no floor occupied, until they arrive. So a reversal may take away the way out of a floor that an entry will fill later, and a forecast doesn't warn of that.
@@ -161,7 +162,7 @@ Proved, for every mall and every order of commands:
 Where the proofs stop:
 - They don't say that shoppers move as they should. That a stopped escalator carries nobody, that nobody boards a stopped or closed one, and that holds come only when they're needed and then end, are only tested.
 - They limit what an entry may change, but don't say that it runs. That it runs once at each of its times, and in its turn, is only tested.
-- They take the number of blocked shoppers on each landing as given, just before a reversal. Counting them is only tested, so finding jams is too.
+- They take as given, just before a reversal, how many blocked shoppers are on each landing and which floors their routes pass through. Finding those is only tested, so finding stuck escalators and jams is too.
 - They begin with a request that has been understood, and end at the mall. Reading and understanding lines, sharing the mall among callers and printing replies are only tested. The exceptions are that the words `stop NAME` always mean that stop, and that no other line is taken for `start` or `reset`.
 - They're about requests that finish, and don't rule out a panic or an endless loop. A command runs on a draft of the mall, so a panic ends that caller's connection and changes nothing.
 - The exact meanings of "occupied", "jammed" and "way out" are in src/way_out.stet, and what a step may change is in src/plans.stet. Read them as part of the claims.
@@ -177,7 +178,7 @@ Only tested, on examples and on random rehearsals in malls of four floors:
 - Every stop and restart is in the events, and `count` agrees with the listings.
 - Riders get off a stopped escalator, even while a crowd lasts. With everything in service and no more arrivals, everyone who has a route gets there in the end.
 
-Only tested, on random backlogs behind a stop or closure in malls of seven floors: `way_out` and reversals match that model there too. Where there's just one route between any two floors, and the queues have formed, a shopper gets out of every floor that has `way_out=yes`.
+Only tested, on random backlogs and blocked parties in malls of seven floors: `way_out` and reversals match that model there too, and no reversal cuts off a floor where a blocked party was going to be stranded. Where there's just one route between any two floors, and the queues have formed, a shopper gets out of every floor that has `way_out=yes`.
 
 Only tested, on random junctions with one feeder and up to four goals: if nothing would be held but for a stop or closure at that landing, the holds blame it.
 

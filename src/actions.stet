@@ -1,5 +1,5 @@
 // What staff can do to shoppers, escalators and landings at one moment, by typing or planning it.
-import ./blockage
+import ./blockage { Blockage }
 import ./changeovers
 import ./escalator { Control, Direction }
 import ./floor { Goal }
@@ -56,9 +56,7 @@ pub fn perform(edit mall: Mall, action: Action) {
   }
 
   // Neither a reversal nor a changeover takes away an occupied floor's last way out.
-  claim if action.is_reversal() {
-    way_out.keeps_ways_out(old mall, mall, blockage.counts(old mall))
-  }
+  claim if action.is_reversal() { way_out.keeps_ways_out(old mall, mall, Blockage(old mall)) }
 
   claim mall.arrived
     == old mall.arrived + if succeeds and action is :arrive(_, party, _) { party } else { 0 }

@@ -4,12 +4,32 @@ import graph
 import ./escalator { Escalator }
 import ./floor { Goal }
 import ./landing { Landing }
-import ./mall { EscalatorId, FloorId, Mall }
+import ./mall { EscalatorId, FloorId, LandingId, Mall }
+import ./routes { Place, Routes }
 
-// How many blocked shoppers are on each landing.
-pub fn counts(mall: Mall) -> List<Int> {
+pub data Blockage {
+  on_landings: List<Int>,  // How many blocked shoppers are on each landing.
+  on_the_way: List<Bool>,  // Whether any blocked shopper's route leads onto each floor.
+}
+
+pub fn Blockage.new(mall: Mall) -> Blockage {
   obstacles = Obstacles(mall)
-  mall.landings.map(landing => obstacles.blocked_on(landing))
+  Blockage {
+    on_landings: mall.landings.map(landing => obstacles.blocked_on(landing)),
+    on_the_way: floors_on_the_way(mall, obstacles.blocked_places(mall)),
+  }
+}
+
+fn floors_on_the_way(mall: Mall, blocked: Map<Goal, List<Place>>) -> List<Bool> {
+  var is_on_the_way = List.filled(mall.floors.size, false)
+  if blocked.is_empty() { return is_on_the_way }  // Routes are slow to find.
+
+  routes = Routes(mall)
+  for goal, places in blocked {
+    for floor in routes.floors_ahead(mall, goal, places) { is_on_the_way[Int(floor)] = true }
+  }
+
+  is_on_the_way
 }
 
 // Where shoppers can get to by all of the escalators, and by those that aren't in their way.
@@ -38,6 +58,33 @@ fn Obstacles.is_stuck(self, mall: Mall, escalator: Escalator) -> Bool {
 
 fn Obstacles.blocked_on(self, landing: Landing) -> Int {
   landing.crowd.count(goal => @is_blocked(goal, landing.floor))
+}
+
+// Where the blocked shoppers are, by their goals. Riders can't turn back, so their route begins on
+// the landing ahead.
+fn Obstacles.blocked_places(self, mall: Mall) -> Map<Goal, List<Place>> {
+  var places = Map<Goal, List<Place>>()
+  for id: FloorId, floor in mall.floors {
+    for group in floor.groups {
+      if @is_blocked(group.goal, id) { places.get_or_insert(group.goal, []).push(:floor(id)) }
+    }
+  }
+
+  for id: LandingId, landing in mall.landings {
+    for goal in landing.crowd {
+      if @is_blocked(goal, landing.floor) { places.get_or_insert(goal, []).push(:landing(id)) }
+    }
+  }
+
+  for escalator in mall.escalators {
+    for rider in escalator.riders {
+      if @is_blocked(rider.goal, mall.landings[escalator.to].floor) {
+        places.get_or_insert(rider.goal, []).push(:landing(escalator.to))
+      }
+    }
+  }
+
+  places
 }
 
 fn Obstacles.is_blocked(self, goal: Goal, floor: FloorId) -> Bool {

@@ -1,6 +1,6 @@
 // Does what staff would do by hand to reverse a busy escalator: closes it, waits until it's empty,
 // reverses it and opens it. It works the same controls, so it's held to the same rules.
-import ./blockage
+import ./blockage { Blockage }
 import ./escalator { Changeover, Direction }
 import ./exits
 import ./mall { EscalatorId, Mall }
@@ -10,7 +10,7 @@ import ./way_out
 
 pub fn request(edit mall: Mall, id: EscalatorId, direction: Direction) {
   // Even while it's closed, no occupied floor has lost its last way out, or its last clear one.
-  spec blocked = blockage.counts(old mall)
+  spec blocked = Blockage(old mall)
   claim way_out.keeps_ways_out(old mall, mall, blocked)
 
   // It's refused only for that, and never for riders.
@@ -50,7 +50,7 @@ fn finish_if_empty(edit mall: Mall, id: EscalatorId) {
   claim mall.differs_only_in(old mall, id) and mall.escalators[id].keeps_stop_of(was)
 
   // Ways out are judged afresh, and no occupied floor loses its last one, or its last clear one.
-  spec blocked = blockage.counts(old mall)
+  spec blocked = Blockage(old mall)
   claim way_out.keeps_ways_out(old mall, mall, blocked)
 
   // An empty escalator is reversed unless a floor depends on it, and its barrier is put back.

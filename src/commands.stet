@@ -1,6 +1,6 @@
 // Carries out the requests that change the mall.
 import ./actions
-import ./blockage
+import ./blockage { Blockage }
 import ./escalator { Direction }
 import ./mall { EscalatorId, Mall }
 import ./plans
@@ -53,7 +53,7 @@ pub fn run(edit mall: Mall, command: Command) -> Text {
 
   // They leave every occupied floor its way out.
   claim if command is :act(:set_direction(_, _) | :changeover(_, _)) {
-    way_out.keeps_ways_out(old mall, mall, blockage.counts(old mall))
+    way_out.keeps_ways_out(old mall, mall, Blockage(old mall))
   }
 
   // `direction` reaches the escalator that it names, and is refused only for riders or for a way
@@ -66,7 +66,7 @@ pub fn run(edit mall: Mall, command: Command) -> Text {
           mall.escalators[id].direction == direction
         } else {
           not (old mall.escalators[id].riders).is_empty() or any floor in 0..old mall.floors.size {
-            way_out.would_be_cut_off(old mall, floor, id, blockage.counts(old mall))
+            way_out.would_be_cut_off(old mall, floor, id, Blockage(old mall))
           }
         }
       }

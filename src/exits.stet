@@ -1,5 +1,5 @@
 // Which floors have a way to an exit, and whether a reversal would take one away.
-import ./blockage
+import ./blockage { Blockage }
 import ./escalator { Escalator }
 import ./floor { Goal }
 import ./mall { EscalatorId, FloorId, Mall }
@@ -17,22 +17,28 @@ pub fn ways_out_among(mall: Mall, usable: Usable) -> List<Bool> {
 // Returns an occupied floor that would lose its last working way out, or else its last way out
 // even if every escalator were put back in service, or else its last clear one.
 pub fn cut_off_by_reversing(mall: Mall, id: EscalatorId) -> FloorId? {
-  spec blocked = blockage.counts(mall)
+  spec blocked = Blockage(mall)
   claim if result is some(floor) { way_out.would_be_cut_off(mall, Int(floor), id, blocked) }
   claim if result is none {
     every floor in 0..mall.floors.size { not way_out.would_be_cut_off(mall, floor, id, blocked) }
   }
 
-  cut_off_among(mall, :in_service, id)
-    else cut_off_among(mall, :all, id)
-    else cut_off_among(mall, :clear(blockage.counts(mall)), id)
+  blockage = Blockage(mall)
+  cut_off_among(mall, :in_service, id, blockage)
+    else cut_off_among(mall, :all, id, blockage)
+    else cut_off_among(mall, :clear(blockage.on_landings), id, blockage)
 }
 
 // The reversed escalator always counts as usable, since staff close it to empty it first.
-fn cut_off_among(mall: Mall, usable: Usable, reversed: EscalatorId) -> FloorId? {
-  claim if result is some(floor) { way_out.depends_on(mall, Int(floor), reversed, usable) }
+fn cut_off_among(mall: Mall, usable: Usable, reversed: EscalatorId, blocked: Blockage) -> FloorId? {
+  claim if result is some(floor) {
+    way_out.depends_on(mall, Int(floor), reversed, usable, blocked)
+  }
+
   claim if result is none {
-    every floor in 0..mall.floors.size { not way_out.depends_on(mall, floor, reversed, usable) }
+    every floor in 0..mall.floors.size {
+      not way_out.depends_on(mall, floor, reversed, usable, blocked)
+    }
   }
 
   now = link(mall, mall.escalators[reversed])
@@ -41,15 +47,15 @@ fn cut_off_among(mall: Mall, usable: Usable, reversed: EscalatorId) -> FloorId? 
   before = ways_out(mall, others + [now])
   after = ways_out(mall, others + [Link { from: now.to, to: now.from }])
   for id: FloorId, _ in mall.floors {
-    if before[Int(id)] and not after[Int(id)] and is_occupied(mall, id) { return id }
+    if before[Int(id)] and not after[Int(id)] and is_occupied(mall, id, blocked) { return id }
   }
 
   none
 }
 
 // Riders can't turn back, so they count as being on the floor ahead.
-fn is_occupied(mall: Mall, id: FloorId) -> Bool {
-  claim result == way_out.is_occupied(mall, Int(id))
+fn is_occupied(mall: Mall, id: FloorId, blocked: Blockage) -> Bool {
+  claim result == way_out.is_occupied(mall, Int(id), blocked)
 
   mall.floors[id].headcount() > 0
     or mall.landings.any(landing => landing.floor == id and not landing.crowd.is_empty())
@@ -57,6 +63,7 @@ fn is_occupied(mall: Mall, id: FloorId) -> Bool {
       each => mall.landings[each.to].floor == id and not each.riders.is_empty()
     )
     or is_a_goal(mall, id)
+    or blocked.on_the_way[Int(id)]
 }
 
 fn is_a_goal(mall: Mall, id: FloorId) -> Bool {

@@ -1,5 +1,4 @@
-import ./blockage
-import ./helpers { ask, evening, mall_of, pair, play, tower, values }
+import ./helpers { ask, evening, listed, mall_of, pair, play, tower, values }
 
 fn reply(script: Str, request: Str) -> Text {
   var mall = mall_of(script)
@@ -97,6 +96,34 @@ test "a floor keeps its way out while a blocked crowd is about to be stranded on
 test "it takes both a stop and a crowd to occupy a floor that's only on the way" {
   request = each("stop up2", "arrive ground 500 cinema")
   expect reply("{express}; {request}", "{each("direction", "changeover")} down1 up") == "ok"
+}
+
+// The ways to the roof by `east` and `west` tie, and the one by `far` passes two more doorways.
+// Each of those floors has its own way out, and the roof has none.
+const forks = "floor street 0 exit; floor east 1; floor west 2; floor far 3; floor roof 4;"
+  + "landing s street 12 4; landing e east 12 4; landing w west 12 4; landing f far 12 4;"
+  + "landing f2 far 12 4; landing r roof 12 4; escalator se s e 20; escalator sw s w 20;"
+  + "escalator sf s f 20; escalator er e r 20; escalator wr w r 20; escalator fr f2 r 20;"
+  + "escalator east e s 20; escalator west w s 20; escalator far f s 20;"
+  + "stop er; close wr; stop fr; arrive street 1 roof"
+
+fn occupied_forks(script: Str) -> Text {
+  ["east", "west", "far"]
+    .filter(floor => reply(script, "direction {floor} up") == no_way_out(floor))
+    .join(" ")
+}
+
+test "a blocked shopper occupies the floors on each of their best routes, from where they are" {
+  expect occupied_forks(forks) == "east west"
+  expect occupied_forks("{forks}; step 1") == "east west"
+  expect occupied_forks("{forks}; step 2") == "east"
+  expect occupied_forks("{forks}; close se; close sw") == "far"
+  expect occupied_forks("{forks}; start fr") == ""
+}
+
+test "they also occupy the floors beyond the stop" {
+  expect reply("{express}; stop up1; stop up2; arrive ground 1 cinema", "direction down1 up")
+    == no_way_out("fashion")
 }
 
 // `main` leaves the landing where shoppers queue for up2, and `spare` has a landing of its own.
@@ -203,6 +230,13 @@ test "an escalator that isn't held isn't stuck, however many blocked shoppers ar
   expect reply(quiet_chain, "direction express up") == "ok"
 }
 
+test "a shopper who is blocked only by a stuck escalator occupies the floors on their way" {
+  script = "floor wing 5; floor attic 6; landing W wing 12 4; landing A attic 12 4;"
+    + "escalator aw A W 10; escalator wt W T 10; escalator ag A G 10; arrive attic 1 s"
+  expect reply("{chain}; {script}", "direction wt up") == no_way_out("wing")
+  expect reply("{quiet_chain}; {script}", "direction wt up") == "ok"
+}
+
 // Each landing is full of shoppers who only want to go one floor further.
 test "one stop makes escalators stuck all the way down the tallest mall" {
   var mall = mall_of("floor f0 0; landing l0 f0 12 4")
@@ -213,10 +247,10 @@ test "one stop makes escalators stuck all the way down the tallest mall" {
 
   play(edit mall, "stop up31")
   for i in reverse 0..30 { play(edit mall, "arrive f{i} 40 f{i + 2}; step 60") }
-  expect blockage.counts(mall)[1..31] == List.filled(30, 12)
+  expect Blockage(mall).on_landings[1..31] == List.filled(30, 12)
 
   play(edit mall, "start up31")
-  expect blockage.counts(mall) == List.filled(32, 0)
+  expect Blockage(mall).on_landings == List.filled(32, 0)
 }
 
 test "a ring of held escalators isn't stuck, since it doesn't begin with a stop" {
@@ -239,6 +273,11 @@ test "a jam that forms after a reversal isn't foreseen" {
   expect values(mall, "floors", "way_out") == "yes yes no"
   play(edit mall, "step 100")
   expect values(mall, "floors", "way_out") == "yes jammed no"
+}
+
+test "nor is a crowd that's only blocked after the reversal" {
+  mall = mall_of("{express}; arrive ground 500 cinema; direction down1 up; stop up2; step 600")
+  expect listed(mall, "floors")[1].ends_with(" shoppers=22 shopping=0 no_route=0 way_out=no")
 }
 
 test "nor is a jam of shoppers who are blocked only by the reversal" {

@@ -1,5 +1,5 @@
 // The whole state of a rehearsal. Other modules can read it, but only change it by these methods.
-import ./blockage
+import ./blockage { Blockage }
 import ./escalator { Control, Direction, Escalator, Hold, Steps }
 import ./exits
 import ./floor { Floor, Goal, Level }
@@ -218,7 +218,7 @@ pub fn Mall.control(edit self, id: EscalatorId, control: Control) {
 // Callers name the direction that they want, so two who ask at once don't undo each other.
 pub fn Mall.set_direction(edit self, id: EscalatorId, direction: Direction) {
   // A reversal never takes away an occupied floor's last way out, or its last clear one.
-  spec blocked = blockage.counts(old self)
+  spec blocked = Blockage(old self)
   claim way_out.keeps_ways_out(old self, self, blocked)
 
   // It's refused only for that, or because it has riders, and then nothing changes.

@@ -11,7 +11,11 @@ pub type PlainExits { mall: Mall, clear: List<Escalator>, occupied: Set<FloorId>
 
 pub fn PlainExits.new(mall: Mall) -> PlainExits {
   blocking = routes_without_stuck(mall)
-  PlainExits { mall, clear: clear_escalators(mall, blocking), occupied: occupied_floors(mall, blocking) }
+  PlainExits {
+    mall,
+    clear: clear_escalators(mall, blocking),
+    occupied: occupied_floors(mall, blocking),
+  }
 }
 
 fn is_working(escalator: Escalator) -> Bool {
@@ -68,7 +72,9 @@ fn occupied_floors(mall: Mall, blocking: PlainRoutes) -> Set<FloorId> {
   for (floor, place, goal) in shoppers {
     occupied.add(floor)
     if goal is :floor(wanted) { occupied.add(wanted) }
-    if blocking.is_blocked(goal, floor) { occupied.add_all(routes.floors_passed(mall, goal, place)) }
+    if blocking.is_blocked(goal, floor) {
+      occupied.add_all(routes.floors_passed(mall, goal, place))
+    }
   }
 
   occupied

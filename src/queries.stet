@@ -1,5 +1,5 @@
 // Answers the requests that change nothing.
-import ./blockage
+import ./blockage { Blockage }
 import ./escalator { Escalator }
 import ./exits
 import ./explain
@@ -53,7 +53,7 @@ fn count(mall: Mall) -> Text {
 
 fn floor_lines(mall: Mall) -> List<Text> {
   routes = Routes(mall)
-  has_clear = exits.ways_out_among(mall, :clear(blockage.counts(mall)))
+  has_clear = exits.ways_out_among(mall, :clear(Blockage(mall).on_landings))
   has_working = exits.ways_out_among(mall, :in_service)
   var lines = List<Text>()
   for id: FloorId, floor in mall.floors {

@@ -149,7 +149,10 @@ pub fn lone_party(seed: u64) -> Mall {
   var rng = random.new(seed)
   var mall = random_tree(edit rng, rng.below(8))
   for _ in 0..4 {
-    play(edit mall, "{if rng.below(2) == 0 { "stop" } else { "close" }} e{rng.below(mall.escalators.size)}")
+    play(
+      edit mall,
+      "{if rng.below(2) == 0 { "stop" } else { "close" }} e{rng.below(mall.escalators.size)}",
+    )
   }
 
   goal = if rng.below(4) == 0 { "exit" } else { "f{rng.below(tree_floors)}" }

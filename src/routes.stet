@@ -11,6 +11,8 @@ const doorway_cost: u32 = 1
 const ride_cost: u32 = 100
 const out_of_service_cost: u32 = 10_000
 
+pub type Place = floor(FloorId) | landing(LandingId)
+
 // This stays right until the mall's description changes, or an escalator's direction, barrier or
 // emergency stop.
 pub type Routes {
@@ -93,4 +95,31 @@ pub fn Routes.leads_onto_escalator(self, goal: Goal, escalator: Escalator) -> Bo
 // Whether the shopper would take this escalator if it were in service.
 pub fn Routes.would_use(self, goal: Goal, escalator: Escalator) -> Bool {
   @is_on_the_way(goal, @node(escalator.from), @node(escalator.to), ride_cost)
+}
+
+// The floors that shoppers would ride to on their way from these places. Where routes tie, each
+// counts.
+pub fn Routes.floors_ahead(self, mall: Mall, goal: Goal, starts: [Place]) -> List<FloorId> {
+  var moves = List<(Int, Int)>()
+  for id: LandingId, landing in mall.landings {
+    floor = landing.floor
+    if @leads_onto_landing(goal, floor, id) { moves.push((Int(floor), @node(id))) }
+    if @leads_onto_floor(goal, id, floor) { moves.push((@node(id), Int(floor))) }
+  }
+
+  rides = mall.escalators_where(escalator => @leads_onto_escalator(goal, escalator))
+  for id in rides {
+    moves.push((@node(mall.escalators[id].from), @node(mall.escalators[id].to)))
+  }
+
+  ways = graph.Graph.from_edges(@floor_count + mall.landings.size, moves)
+    else panic("every id is from this mall")
+  is_reached = ways.reached(starts.map(start => match start {
+    :floor(floor) => Int(floor)
+    :landing(landing) => @node(landing)
+  }))
+
+  rides
+    .filter(id => is_reached[@node(mall.escalators[id].from)])
+    .map(id => mall.landings[mall.escalators[id].to].floor)
 }

@@ -1,4 +1,4 @@
-import ./blockage
+import ./blockage { Blockage }
 import ./helpers { mall_of, pair, tower, values }
 import ./names { Name }
 import ./plain_routes { PlainRoutes }
@@ -70,7 +70,7 @@ test "the longest way around a stopped escalator is enough for a shopper not to 
   (barrier, blocked) = each(("open", 0), ("close", 1))
   mall = mall_of("{script}; {barrier} long31")
   expect Routes(mall).blocked_on(mall.landings[0]) == blocked
-  expect blockage.counts(mall)[0] == blocked
+  expect Blockage(mall).on_landings[0] == blocked
 }
 
 test "the routes agree with a plain version" (seed: u64) {

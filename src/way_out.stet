@@ -2,6 +2,7 @@
 // and they share no helper with exits.stet, which they check.
 part proofs/way_out
 
+import ./blockage { Blockage }
 import ./escalator { Escalator }
 import ./floor { Floor, Goal }
 import ./landing { Landing }
@@ -71,14 +72,16 @@ pub spec fn has_way_out(mall: Mall, floor: Int, usable: Usable) -> Bool {
   leads_out(mall.floors, links_of(mall.landings, mall.escalators, usable), floor)
 }
 
-// Someone is on the floor, on one of its landings or riding toward one, or has it as their goal.
-pub spec fn is_occupied(mall: Mall, floor: Int) -> Bool {
+// Someone is on the floor, on one of its landings or riding toward one, or has it as their goal. Or
+// it's on a blocked shopper's way.
+pub spec fn is_occupied(mall: Mall, floor: Int, blocked: Blockage) -> Bool {
   (0 <= floor < mall.floors.size and mall.floors[floor].groups.size > 0)
     or (any landing in mall.landings { Int(landing.floor) == floor and landing.crowd.size > 0 })
     or (any each in mall.escalators {
       floor_of(mall.landings, each.to) == floor and each.riders.size > 0
     })
     or is_a_goal(mall, floor)
+    or (0 <= floor < blocked.on_the_way.size and blocked.on_the_way[floor])
 }
 
 spec fn is_a_goal(mall: Mall, floor: Int) -> Bool {
@@ -99,15 +102,15 @@ spec fn is_floor(goal: Goal, floor: Int) -> Bool { goal is :floor(id) and Int(id
 
 // Every occupied floor that had a way out still has one. That goes for the escalators that are in
 // service, for all of them, and for the clear ones, with the same shoppers counted as blocked.
-pub spec fn keeps_ways_out(was: Mall, now: Mall, blocked: List<Int>) -> Bool {
-  keeps_ways_out_among(was, now, :in_service)
-    and keeps_ways_out_among(was, now, :all)
-    and keeps_ways_out_among(was, now, :clear(blocked))
+pub spec fn keeps_ways_out(was: Mall, now: Mall, blocked: Blockage) -> Bool {
+  keeps_ways_out_among(was, now, :in_service, blocked)
+    and keeps_ways_out_among(was, now, :all, blocked)
+    and keeps_ways_out_among(was, now, :clear(blocked.on_landings), blocked)
 }
 
-spec fn keeps_ways_out_among(was: Mall, now: Mall, usable: Usable) -> Bool {
+spec fn keeps_ways_out_among(was: Mall, now: Mall, usable: Usable, blocked: Blockage) -> Bool {
   every floor in 0..was.floors.size {
-    if is_occupied(was, floor) and has_way_out(was, floor, usable) {
+    if is_occupied(was, floor, blocked) and has_way_out(was, floor, usable) {
       has_way_out(now, floor, usable)
     }
   }
@@ -115,19 +118,25 @@ spec fn keeps_ways_out_among(was: Mall, now: Mall, usable: Usable) -> Bool {
 
 // ## The rule
 
-pub spec fn would_be_cut_off(mall: Mall, floor: Int, id: EscalatorId, blocked: List<Int>) -> Bool {
-  depends_on(mall, floor, id, :in_service)
-    or depends_on(mall, floor, id, :all)
-    or depends_on(mall, floor, id, :clear(blocked))
+pub spec fn would_be_cut_off(mall: Mall, floor: Int, id: EscalatorId, blocked: Blockage) -> Bool {
+  depends_on(mall, floor, id, :in_service, blocked)
+    or depends_on(mall, floor, id, :all, blocked)
+    or depends_on(mall, floor, id, :clear(blocked.on_landings), blocked)
 }
 
 // Beside the other usable escalators, this one gives an occupied floor a way out as it runs now,
 // and wouldn't if it ran the other way.
-pub spec fn depends_on(mall: Mall, floor: Int, id: EscalatorId, usable: Usable) -> Bool {
+pub spec fn depends_on(
+  mall: Mall,
+  floor: Int,
+  id: EscalatorId,
+  usable: Usable,
+  blocked: Blockage,
+) -> Bool {
   if Int(id) >= mall.escalators.size { return false }
   now = link_of(mall.landings, mall.escalators[id])
   others = other_links(mall, id, usable)
-  is_occupied(mall, floor)
+  is_occupied(mall, floor, blocked)
     and leads_out(mall.floors, others + [now], floor)
     and not leads_out(mall.floors, others + [Link { from: now.to, to: now.from }], floor)
 }

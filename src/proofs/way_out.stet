@@ -141,10 +141,17 @@ proof fn split_links(mall: Mall, id: EscalatorId, usable: Usable) {
       + links_of(mall.landings, behind, usable)
 }
 
-proof fn reversal_keeps(was: Mall, now: Mall, id: EscalatorId, usable: Usable, floor: Int) {
+proof fn reversal_keeps(
+  was: Mall,
+  now: Mall,
+  id: EscalatorId,
+  usable: Usable,
+  blocked: Blockage,
+  floor: Int,
+) {
   require changes_only(was, now, id), 0 <= floor < was.floors.size
-  require not depends_on(was, floor, id, usable),
-    is_occupied(was, floor),
+  require not depends_on(was, floor, id, usable, blocked),
+    is_occupied(was, floor, blocked),
     has_way_out(was, floor, usable)
   claim has_way_out(now, floor, usable)
 
@@ -170,33 +177,33 @@ proof fn reversal_keeps(was: Mall, now: Mall, id: EscalatorId, usable: Usable, f
 }
 
 // Following the rule prevents the harm, whether the escalator is then reversed or closed.
-pub proof fn allowed_reversal_is_safe(was: Mall, now: Mall, id: EscalatorId, blocked: List<Int>) {
+pub proof fn allowed_reversal_is_safe(was: Mall, now: Mall, id: EscalatorId, blocked: Blockage) {
   require changes_only(was, now, id)
   require every floor in 0..was.floors.size { not would_be_cut_off(was, floor, id, blocked) }
   claim keeps_ways_out(was, now, blocked)
 
   prove every usable: Usable {
     every floor in 0..was.floors.size {
-      if is_occupied(was, floor)
+      if is_occupied(was, floor, blocked)
           and has_way_out(was, floor, usable)
-          and not depends_on(was, floor, id, usable) {
+          and not depends_on(was, floor, id, usable, blocked) {
         has_way_out(now, floor, usable)
       }
     }
   } by {
-    reversal_keeps(was, now, id, usable, floor)
+    reversal_keeps(was, now, id, usable, blocked, floor)
   }
 }
 
 // An escalator that runs the same way, and hasn't left service, takes no way out away.
-pub proof fn opening_is_safe(was: Mall, now: Mall, id: EscalatorId, blocked: List<Int>) {
+pub proof fn opening_is_safe(was: Mall, now: Mall, id: EscalatorId, blocked: Blockage) {
   require changes_only(was, now, id)
   require now.escalators[id].from == was.escalators[id].from,
     now.escalators[id].to == was.escalators[id].to
   require if is_in_service(was.escalators[id]) { is_in_service(now.escalators[id]) }
   claim keeps_ways_out(was, now, blocked)
 
-  prove every usable: Usable { keeps_ways_out_among(was, now, usable) } by {
+  prove every usable: Usable { keeps_ways_out_among(was, now, usable, blocked) } by {
     split_links(was, id, usable)
     split_links(now, id, usable)
     more_links(
