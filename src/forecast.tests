@@ -171,3 +171,26 @@ test "a forecast gives the capacity at the peak, even if that's the second of a 
     "landing=l1 capacity=12 shoppers=0 peak=0 peak_time=0",
   ]
 }
+
+test "a forecast warns of a floor that's occupied at its end, and has no way out" {
+  mall = mall_of("{evening}; at 50 arrive ground 500 cinema; direction down2 up")
+  expect listed(mall, "forecast 49").size == 4
+  expect listed(mall, "forecast 50")[4..] == ["time=50 floor=cinema shoppers=0 way_out=no"]
+  expect listed(mall, "forecast 600")[4..] == ["time=600 floor=cinema shoppers=500 way_out=no"]
+}
+
+test "that comes last, and leaves out a floor that isn't occupied" {
+  mall = mall_of("{evening}; arrive ground 500 fashion; at 100 stop down1; at 5 send cinema 1 exit")
+  expect listed(mall, "forecast 600")[4..]
+    == ["time=5 entry=2 refused=too_few", "time=600 floor=fashion shoppers=500 way_out=no"]
+}
+
+test "it warns of a jammed way out too, in the order that floors were added" {
+  mall = mall_of(
+    "floor g 0 exit; floor m 1; floor t 2; landing a g 20 6; landing b m 12 4; landing c t 20 6;"
+      + "landing d g 20 6; escalator up1 a b 10; escalator up2 b c 10; escalator down1 b d 10;"
+      + "stop up2; arrive g 4 t; step 30; resize b 8 4; arrive m 50 exit"
+  )
+  expect listed(mall, "forecast 600")[4..]
+    == ["time=630 floor=m shoppers=50 way_out=jammed", "time=630 floor=t shoppers=0 way_out=no"]
+}
