@@ -1,5 +1,7 @@
 import ./helpers { ask, evening, listed, mall_of, pair, play, tower, values }
-import ./rehearsals { random_evening, rehearse }
+import ./mall { FloorId }
+import ./plain_exits { PlainExits }
+import ./rehearsals { back_up, lone_party, random_evening, rehearse }
 
 test "a forecast gives each landing's peak and the holds to come, and changes nothing" {
   script = "{tower}; stop up2; arrive f0 99 f3"
@@ -32,7 +34,8 @@ test "a forecast covers its last second, and no more" {
   expect values(mall, "forecast 13", "escalator") == "up1"
 }
 
-// What a caller would learn by stepping a second at a time, and watching the landings and events.
+// What a caller would learn by stepping a second at a time, watching the landings and events, and
+// then asking for the floors.
 fn watch(take mall: Mall, seconds: Int) -> List<Text> {
   start = copy mall
   var crowds: List<List<Int>> = mall.landings.map(landing => [landing.crowd.size])
@@ -68,7 +71,21 @@ fn watch(take mall: Mall, seconds: Int) -> List<Text> {
     )
   }
 
-  lines + holds + setbacks
+  lines + holds + setbacks + trapped_floors(mall)
+}
+
+fn trapped_floors(mall: Mall) -> List<Text> {
+  (plain, floors) = (PlainExits(mall), listed(mall, "floors"))
+  var lines = List<Text>()
+  for id: FloorId, _ in mall.floors {
+    [name, _, _, shoppers, _, _, way_out] =
+      floors[Int(id)].words().list() else panic("a floor's line has seven words")
+    if plain.occupied.has(id) and way_out != "way_out=yes" {
+      lines.push("time={mall.time} {name} {shoppers} {way_out}")
+    }
+  }
+
+  lines
 }
 
 test "a forecast says what stepping for as long would show" (seed: u64) {
@@ -89,6 +106,16 @@ test "so does a forecast of an evening with entries and changeovers" (seed: u64)
 
     _ = ask(edit mall, request)
   }
+}
+
+test "so does a forecast of a backlog, or of a party that's blocked" (seed: u64) {
+  seconds = 1 + Int(seed % 20)
+  back_up(seed, Int(seed % 3), mall => {
+    expect listed(mall, "forecast {seconds}") == watch(mall, seconds)
+  })
+
+  mall = lone_party(seed)
+  expect listed(mall, "forecast {seconds}") == watch(mall, seconds)
 }
 
 test "the longest forecast still lists holds that the journal will have forgotten" {

@@ -7,7 +7,7 @@ import ./landing { Landing }
 import ./mall { FloorId, Mall }
 import ./plain_routes { Place, PlainRoutes }
 
-pub type PlainExits { mall: Mall, clear: List<Escalator>, occupied: Set<FloorId> }
+pub type PlainExits { mall: Mall, clear: List<Escalator>, pub readonly occupied: Set<FloorId> }
 
 pub fn PlainExits.new(mall: Mall) -> PlainExits {
   blocking = routes_without_stuck(mall)
