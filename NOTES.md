@@ -18,6 +18,7 @@
 12. No changeover or entry ends an emergency stop, or changes the speed, direction or barrier of an escalator that it doesn't name.
 13. A landing that's resized before any shopper arrives behaves just as one that was described with those numbers.
 14. A resize changes no other landing's numbers, and no escalator's speed, direction, barrier or emergency stop.
+15. A forecast lists exactly the occupied floors that stepping for as long would leave without a clear way out.
 
 ## Other rules
 - Shoppers take the fewest rides, and then the fewest doorways. Length, speed and holds don't change their route.

@@ -82,7 +82,7 @@ A request is one line of up to 256 bytes. The reply is `ok` with any `key=value`
 | `every SECONDS FIRST LAST REQUEST` | Plans an `arrive` or `send` at time FIRST, and every 1 to 86,400 SECONDS after that, up to and including LAST. |
 | `timetable`, `cancel N` | List the waiting entries, or remove one. That undoes nothing that has begun. |
 | `step SECONDS` | Runs 1 to 600 seconds. Nothing else moves time. |
-| `forecast SECONDS` | Predicts each landing's peak over 1 to 600 seconds, and then lists each escalator's first hold, and last the refusals and failed changeovers that would be recorded. |
+| `forecast SECONDS` | Predicts each landing's peak over 1 to 600 seconds, and then lists each escalator's first hold, the refusals and failed changeovers that would be recorded, and last the occupied floors that would end with no clear way out. |
 | `why ESCALATOR` | Explains why it's stopped. |
 | `events [AFTER]` | Lists up to 100 changes to escalators and landings, and refusals of entries, after the event with that number. The latest 1,000 are kept. |
 | `floors`, `landings`, `escalators`, `count` | Show the state, and where the shoppers are. |
@@ -124,7 +124,9 @@ A reversal is refused with `no_way_out` if it takes away an occupied floor's las
 - Shoppers who only become blocked later aren't foreseen. So a reversal may take the way out from a floor that they're about to pass through, and a later stop, or the reversal itself, may then strand them there.
 - Shoppers don't go around a jam. If the clear way out is longer than a jammed one, they wait for the jammed one, unless staff close it. Nor do they go around a stuck escalator, and those who could aren't blocked, so their queue jams nothing.
 - `arrive` and `send` are never refused for lack of a way out, so a floor that has none can still fill up.
-- Planned shoppers aren't counted, and make no floor occupied, until they arrive. So a reversal may take away the way out of a floor that an entry will fill later, and a forecast doesn't warn of that.
+- Planned shoppers aren't counted, and make no floor occupied, until they arrive. So a reversal may take away the way out of a floor that an entry will fill later, and only a forecast warns of that.
+
+A forecast ends with a line for each floor that would be occupied at its end and wouldn't then have `way_out=yes`, in the order that floors were added: `time=T floor=NAME shoppers=N way_out=no`, or `way_out=jammed`. T is the forecast's end, and the rest is what `floors` would show then. Only the end is judged, so a floor that's trapped for a while before it, or only after it, isn't listed.
 
 ## Holds and their causes
 Each second, the server predicts every landing's crowd five seconds ahead. If it would pass the capacity, the escalators that feed it are *held*, busiest first, until it wouldn't. A held escalator no longer drains the landing behind it, so holds spread upstream. One restarts by itself once it's empty and the landing ahead is at most half full.
@@ -151,6 +153,7 @@ Proved, for every mall and every order of commands:
 - No reversal or changeover takes away an occupied floor's last way out, its last one in service, or its last clear one. A stop, a closure, a resize or a later jam still can. A way out is only a route: the proofs don't say that shoppers get out by it.
 - `direction` gives the escalator that direction. It's refused only for riders, or because an occupied floor depends on the escalator for a way out, and then nothing changes.
 - A changeover is refused only for such a floor, and never for riders. When it finishes, the escalator is reversed unless such a floor depends on it then, and either way its barrier is put back. The rest is only tested: that `changeover` begins one, that it remembers the right direction and barrier, when it finishes, and what calls it off.
+- A forecast's last lines name just the occupied floors that have no clear way out in the mall that it ends with. That stepping would lead to the same mall is only tested.
 - The shoppers on floors, landings and escalators, with those who have departed, add up to exactly those whom `arrive` has let in since the last reset. Shoppers depart only from a floor that has an exit, and only if they want to.
 - A step adds nobody, and doesn't change how many have each goal, unless an `arrive` or `send` falls due in it.
 - `stop NAME` is never refused if that escalator exists, and puts it in an emergency stop. Only `start NAME` or `reset` ends that stop.
@@ -162,7 +165,7 @@ Proved, for every mall and every order of commands:
 Where the proofs stop:
 - They don't say that shoppers move as they should. That a stopped escalator carries nobody, that nobody boards a stopped or closed one, and that holds come only when they're needed and then end, are only tested.
 - They limit what an entry may change, but don't say that it runs. That it runs once at each of its times, and in its turn, is only tested.
-- They take as given, just before a reversal, how many blocked shoppers are on each landing and which floors their routes pass through. Finding those is only tested, so finding stuck escalators and jams is too.
+- They take as given, whenever ways out are judged, how many blocked shoppers are on each landing and which floors their routes pass through. Finding those is only tested, so finding stuck escalators and jams is too.
 - They begin with a request that has been understood, and end at the mall. Reading and understanding lines, sharing the mall among callers and printing replies are only tested. The exceptions are that the words `stop NAME` always mean that stop, and that no other line is taken for `start` or `reset`.
 - They're about requests that finish, and don't rule out a panic or an endless loop. A command runs on a draft of the mall, so a panic ends that caller's connection and changes nothing.
 - The exact meanings of "occupied", "jammed" and "way out" are in src/way_out.stet, and what a step may change is in src/plans.stet. Read them as part of the claims.
@@ -174,7 +177,7 @@ Only tested, on examples and on random rehearsals in malls of four floors:
 - Working the controls of a stopped escalator doesn't delay the riders who are walking off it.
 - An evening of entries, changeovers and long steps leaves the same shoppers, landings, escalators and events as staff would by typing each request at its time, and doing each changeover by hand, a second at a time (src/plain_staff.tests).
 - A landing that's resized before any shopper arrives behaves just as one that was described with those numbers.
-- A forecast says what stepping for as long would show, with or without plans, and a long step does what as many short ones do.
+- A forecast says what stepping for as long would show, with or without plans, including the floors that would be trapped, and a long step does what as many short ones do.
 - Every stop and restart is in the events, and `count` agrees with the listings.
 - Riders get off a stopped escalator, even while a crowd lasts. With everything in service and no more arrivals, everyone who has a route gets there in the end.
 

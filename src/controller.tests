@@ -97,7 +97,8 @@ test "a feeder gets its turn once it has been held and empty for 30 seconds" {
 test "a forecast takes turns into account" {
   mall = mall_of("{merge}; step 60")
   expect values(mall, "forecast 60", "escalator") == "B A"
-  expect values(mall, "forecast 60", "time") == "68 71"
+  expect values(mall, "forecast 60", "floor") == "b middle top"  // These have no way out.
+  expect values(mall, "forecast 60", "time") == "68 71 120 120 120"
 }
 
 test "a turn never ends an emergency stop" {

@@ -5,13 +5,53 @@ import ./floor { Goal }
 import ./mall { EscalatorId, FloorId, Mall }
 import ./way_out { Link, Usable }
 
-// A flag for each floor, which is set if the usable escalators lead from it to an exit.
-pub fn ways_out_among(mall: Mall, usable: Usable) -> List<Bool> {
-  claim every floor in 0..mall.floors.size {
-    result[floor] == way_out.has_way_out(mall, floor, usable)
+// Whether a floor has a clear way out, or only jammed ones, or none in service.
+pub type WayOut = yes | jammed | no
+
+// One for each floor.
+pub fn best_ways_out(mall: Mall, blocked: Blockage) -> List<WayOut> {
+  claim result.size == mall.floors.size
+  claim every floor, best in result {
+    (best is :yes) == way_out.has_way_out(mall, floor, :clear(blocked.on_landings))
+      and (best is :yes or (best is :jammed) == way_out.has_way_out(mall, floor, :in_service))
   }
 
-  ways_out(mall, links(mall, mall.escalators, usable))
+  has_clear = ways_out(mall, links(mall, mall.escalators, :clear(blocked.on_landings)))
+  has_working = ways_out(mall, links(mall, mall.escalators, :in_service))
+  List.filled_by(mall.floors.size, at => {
+    if has_clear[at] { WayOut.yes } else if has_working[at] { :jammed } else { :no }
+  })
+}
+
+// An occupied floor that has no clear way out.
+pub data Trap { floor: FloorId, shoppers: Int, way_out: WayOut }
+
+pub fn traps(mall: Mall) -> List<Trap> {
+  spec blocked = Blockage(mall)
+  claim every trap in result { way_out.is_trapped(mall, Int(trap.floor), blocked) }
+  claim every floor in 0..mall.floors.size {
+    if way_out.is_trapped(mall, floor, blocked) {
+      any trap in result { Int(trap.floor) == floor }
+    }
+  }
+
+  blockage = Blockage(mall)
+  best = best_ways_out(mall, blockage)
+  var found = List<Trap>()
+  for id: FloorId, floor in mall.floors {
+    invariant every trap in found { way_out.is_trapped(mall, Int(trap.floor), blocked) }
+    invariant every at in 0..Int(id) {
+      if way_out.is_trapped(mall, at, blocked) {
+        any trap in found { Int(trap.floor) == at }
+      }
+    }
+
+    if best[Int(id)] is not :yes and is_occupied(mall, id, blockage) {
+      found.push(Trap { floor: id, shoppers: floor.headcount(), way_out: best[Int(id)] })
+    }
+  }
+
+  found
 }
 
 // Returns an occupied floor that would lose its last working way out, or else its last way out

@@ -1,4 +1,5 @@
 // Looks ahead by running a copy of the mall, so it's exact until a caller changes something.
+import ./exits { Trap }
 import ./journal { Event }
 import ./landing { Capacity, Landing }
 import ./mall { EscalatorId, Mall }
@@ -16,6 +17,8 @@ pub data Forecast {
   peaks: List<Peak>,         // One for each landing.
   first_holds: List<Event>,  // One for each escalator that will be held, earliest first.
   setbacks: List<Event>,     // The refusals and failed changeovers, in order.
+  end: Int,
+  traps: List<Trap>,  // The occupied floors that have no clear way out at the end.
 }
 
 pub fn of(take mall: Mall, seconds: Seconds) -> Forecast {
@@ -38,5 +41,11 @@ pub fn of(take mall: Mall, seconds: Seconds) -> Forecast {
     }
   }
 
-  Forecast { peaks, first_holds: first_holds.values(), setbacks }
+  Forecast {
+    peaks,
+    first_holds: first_holds.values(),
+    setbacks,
+    end: mall.time,
+    traps: exits.traps(mall),
+  }
 }

@@ -9,12 +9,15 @@ test "a forecast gives each landing's peak and the holds to come, and changes no
   hold = "time=13 escalator=up1 change=held landing=l1 capacity=12 predicted=14"
     + " cause=emergency_stop source=up2 since=0 chain=up1"
   expect ask(edit mall, "forecast 60").lines() == [
-    "ok lines=5",
+    "ok lines=8",
     "landing=l0 capacity=12 shoppers=0 peak=6 peak_time=2",
     "landing=l1 capacity=12 shoppers=0 peak=12 peak_time=21",
     "landing=l2 capacity=12 shoppers=0 peak=0 peak_time=0",
     "landing=l3 capacity=12 shoppers=0 peak=0 peak_time=0",
     hold,
+    "time=60 floor=f1 shoppers=12 way_out=no",
+    "time=60 floor=f2 shoppers=0 way_out=no",
+    "time=60 floor=f3 shoppers=0 way_out=no",
   ]
   expect mall == mall_of(script)
 
@@ -132,7 +135,7 @@ test "the longest forecast still lists holds that the journal will have forgotte
   expect mall.journal.last_number > 1100
 }
 
-test "a forecast ends with the changeovers that will fail" {
+test "a forecast lists the changeovers that will fail" {
   mall = mall_of(
     "{evening}; arrive cinema 100 exit; step 10; escalator down3 foyer balcony 30;"
       + "changeover down2 up; stop down3"

@@ -53,23 +53,14 @@ fn count(mall: Mall) -> Text {
 
 fn floor_lines(mall: Mall) -> List<Text> {
   routes = Routes(mall)
-  has_clear = exits.ways_out_among(mall, :clear(Blockage(mall).on_landings))
-  has_working = exits.ways_out_among(mall, :in_service)
+  ways_out = exits.best_ways_out(mall, Blockage(mall))
   var lines = List<Text>()
   for id: FloorId, floor in mall.floors {
     lost = floor.groups.filter(group => not routes.has_route(group.goal, id))
-    way_out = if has_clear[Int(id)] {
-      "yes"
-    } else if has_working[Int(id)] {
-      "jammed"
-    } else {
-      "no"
-    }
-
     lines.push(
       "floor={floor.name} level={floor.level} exit={yes_or_no(floor.has_exit)}"
         + " shoppers={floor.headcount()} shopping={floor.heading_for(:floor(id))}"
-        + " no_route={lost.sum(group => group.shoppers)} way_out={way_out}"
+        + " no_route={lost.sum(group => group.shoppers)} way_out={ways_out[Int(id)].name}"
     )
   }
 
@@ -115,5 +106,13 @@ fn forecast_lines(mall: Mall, ahead: Forecast) -> List<Text> {
     )
   }
 
-  lines + (ahead.first_holds + ahead.setbacks).map(event => explain.event(mall, event))
+  for event in ahead.first_holds + ahead.setbacks { lines.push(explain.event(mall, event)) }
+  for trap in ahead.traps {
+    lines.push(
+      "time={ahead.end} floor={mall.floors[trap.floor].name} shoppers={trap.shoppers}"
+        + " way_out={trap.way_out.name}"
+    )
+  }
+
+  lines
 }

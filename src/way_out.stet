@@ -98,6 +98,10 @@ spec fn is_a_goal(mall: Mall, floor: Int) -> Bool {
 
 spec fn is_floor(goal: Goal, floor: Int) -> Bool { goal is :floor(id) and Int(id) == floor }
 
+pub spec fn is_trapped(mall: Mall, floor: Int, blocked: Blockage) -> Bool {
+  is_occupied(mall, floor, blocked) and not has_way_out(mall, floor, :clear(blocked.on_landings))
+}
+
 // ## The harm
 
 // Every occupied floor that had a way out still has one. That goes for the escalators that are in
