@@ -1,6 +1,7 @@
 // These tests run the real main on a simulated network and clock.
+import net
 import tasks
-import server/scenarios { checkpoint, send_sigterm, write_bytes }
+import server/scenarios { checkpoint, send_sigterm, wait, write_bytes }
 import ./helpers { evening, pair }
 
 fn with_server(scenario: fn()) {
@@ -36,6 +37,23 @@ test "a line that's too long closes the connection" with scenarios {
     reply = write_bytes("a", "floor {"a".repeat(300)} 0\n", 1s)
     expect reply.bytes() == "error too_long a line may have 256 bytes\n"
     expect reply.is_closed()
+  })
+}
+
+// Sends the text in one write, closes the connection without reading, and waits a second.
+fn send_and_hang_up(text: Str) {
+  caller = net.connect("127.0.0.1", 8090)
+  caller.add(text.bytes)
+  Net.close(caller)
+  wait(1s)
+}
+
+test "stops are pressed even if their caller hangs up without reading" with scenarios {
+  with_server(() => {
+    send_and_hang_up("{evening};stop up1;stop up2;stop down1;stop down2;".replace(";", "\n"))
+    expect send("b", "floors\n").starts_with("ok lines=3\n")
+    expect send("b", "landings\n").starts_with("ok lines=4\n")
+    expect send("b", "escalators\n").count("state=emergency_stopped") == 4
   })
 }
 
