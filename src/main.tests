@@ -1,5 +1,6 @@
 // These tests run the real main on a simulated network and clock.
 import net
+import random { Rng }
 import tasks
 import server/scenarios { checkpoint, send_sigterm, wait, write_bytes }
 import ./helpers { evening, pair }
@@ -54,6 +55,71 @@ test "stops are pressed even if their caller hangs up without reading" with scen
     expect send("b", "floors\n").starts_with("ok lines=3\n")
     expect send("b", "landings\n").starts_with("ok lines=4\n")
     expect send("b", "escalators\n").count("state=emergency_stopped") == 4
+  })
+}
+
+test "an unknown command still ends the lines of a caller who has hung up" with scenarios {
+  with_server(() => {
+    send_and_hang_up("{evening};stop up1;stop up2;STOP;stop down1;stop down2;".replace(";", "\n"))
+    expect send("b", "escalators\n").words().filter_map(word => word.strip_prefix("state="))
+      == ["emergency_stopped", "emergency_stopped", "running", "running"]
+  })
+}
+
+// One line in about 200 closes the connection.
+fn random_line(edit rng: Rng) -> Text {
+  escalator = if rng.below(2) == 0 { "east" } else { "west" }
+  match rng.below(400) {
+    0 => "STOP"
+    1 => "{if rng.below(2) == 0 { "#" } else { "stop east" }}".pad_end(257)
+    2..=5 => "arrive f0 1 f1".pad_start(256)
+    6..=30 => ""
+    31..=50 => "# stop {escalator}"
+    51..=80 => "stop nothing"
+    81..=110 => "landings"
+    111..=160 => "stop {escalator}"
+    161..=240 => "start {escalator}"
+    241..=320 => "arrive f0 {1 + rng.below(9)} f1"
+    else => "step {1 + rng.below(20)}"
+  }
+}
+
+// It may end partway through a line.
+fn random_batch(seed: u64) -> Text {
+  var rng = random.new(seed), batch = ""
+  size = if rng.below(2) == 0 { 4000 } else { rng.below(4000) }
+  while batch.size < size {
+    batch.add("{random_line(edit rng)}{if rng.below(4) == 0 { "\r\n" } else { "\n" }}")
+  }
+
+  batch[..size]
+}
+
+test "lines do the same whether or not their caller stays for the replies" (seed: u64)
+    with scenarios {
+  with_server(() => {
+    batch = random_batch(seed)
+    describe(pair)
+    _ = send("patient", batch)
+    expected = send("b", "count\nescalators\nevents\n")
+
+    describe("reset; {pair}")
+    send_and_hang_up(batch)
+    expect send("b", "count\nescalators\nevents\n") == expected
+  })
+}
+
+test "a caller who never reads has its lines carried out once it's disconnected" with scenarios {
+  with_server(() => {
+    describe(pair)
+    caller = net.connect("127.0.0.1", 8090)
+    caller.add("{"help\n".repeat(700)}stop east\n".bytes)
+    wait(50s)
+    expect send("b", "why east\n") == "ok state=running\n"
+
+    wait(20s)
+    expect send("b", "why east\n").starts_with("ok state=emergency_stopped ")
+    Net.close(caller)
   })
 }
 

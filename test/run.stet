@@ -3,6 +3,7 @@
 import exec
 import net
 import settings
+import tasks
 import unix
 
 // Sends a request that has to succeed, and returns the whole reply.
@@ -128,6 +129,25 @@ fn forecast_and_run(client: net.Conn) {
   if ask(client, "timetable") != "ok lines=0\n" { panic("some entries are left") }
 }
 
+// Each caller sends 4,000 bytes together and hangs up. One does so while the server is still busy
+// with its earlier requests, and one with a reply unread, which resets the connection.
+fn hang_up_without_reading(client: net.Conn, port: net.Port) {
+  for earlier in ["", "step 600\nstep 600\nstep 600\n", "count\n"] {
+    expected = [numbers(ask(client, "count"), "arrived").sum() + 250]
+    caller = net.connect("127.0.0.1", port)
+    caller.add(earlier.bytes)
+    _ = tasks.sleep(50ms)
+    caller.add("arrive f10 1 f1\n".repeat(250).bytes)
+    Net.close(caller)
+
+    deadline = Clock.monotonic() + 30s
+    while numbers(ask(client, "count"), "arrived") != expected {
+      if Clock.monotonic() > deadline { panic("a caller's lines were lost when it hung up") }
+      _ = tasks.sleep(50ms)
+    }
+  }
+}
+
 fn main() {
   program = Env.get("PROGRAM") else panic("PROGRAM isn't set")
   port = settings.port("PORT") else panic("PORT isn't set")
@@ -142,6 +162,7 @@ fn main() {
   step_from_many_callers(port)
   run_fullest_timetables(client)
   resize_every_landing(client)
+  hang_up_without_reading(client, port)
 
   // On Windows, :term is a kill.
   stopped = exec.stop(server, :term, 10s)
