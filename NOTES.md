@@ -50,4 +50,5 @@
 - Riders who have just walked off a stopped escalator count among that second's arrivals, and not as a queue. So if they and those being carried wouldn't fit on the empty landing, the cause is `small_landing`.
 - A stopped, closed or held escalator is blamed for those it diverts to an open way off its own landing, unless that way would fall behind without them, and need more than six seconds for the next five seconds' other riders.
 - A name is 1 to 32 ASCII letters, digits, `-` or `_`, and isn't `exit`. Case matters. Parts can be added at any time, but only `reset` removes them, and it also restarts the time and the event numbers.
+- When a caller hangs up, the whole lines that have already reached the server are carried out, up to about 64 KB, still taking turns with other callers. A last line with no newline isn't.
 - A caller who is silent for 30 minutes is disconnected.

@@ -65,6 +65,8 @@ In a fresh copy of that mall, this brings a crowd to the cinema, turns the way u
 ## The protocol
 A request is one line of up to 256 bytes. The reply is `ok` with any `key=value` pairs, or `ok lines=N` followed by N lines, or `error CODE message`. A refused request changes nothing. Blank lines, and those that begin with `#`, get no reply. An unknown command or an overlong line closes the connection.
 
+Whole lines that are sent together are carried out in order, whether or not the caller stays for the replies, for at least the first 4,000 bytes. An unknown command or an overlong line still ends them. A caller has to stay and read its replies if it sends more than that, or needs to know that nothing was refused. One that stays but reads nothing can hold up its own later lines, until it's disconnected after about a minute.
+
 | Request | What it does |
 |-|-|
 | `floor NAME LEVEL [exit]` | Adds a floor at a level from -200 to 200. A floor has room for any crowd. |
@@ -184,6 +186,8 @@ Only tested, on examples and on random rehearsals in malls of four floors:
 Only tested, on random backlogs and blocked parties in malls of seven floors: `way_out` and reversals match that model there too, and no reversal cuts off a floor where a blocked party was going to be stranded. Where there's just one route between any two floors, and the queues have formed, a shopper gets out of every floor that has `way_out=yes`.
 
 Only tested, on random junctions with one feeder and up to four goals: if nothing would be held but for a stop or closure at that landing, the holds blame it.
+
+Only tested, on random batches of up to 4,000 bytes: they leave the mall the same whether or not their caller stays for the replies.
 
 Only tested on examples: the limits on names and numbers, the wording of replies, a resize's event, the order of changeovers that finish together, callers who act at once, the idle timeout, and the largest mall and timetable.
 
