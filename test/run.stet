@@ -1,31 +1,8 @@
 // Checks the built server, for what a simulation can't show: real sockets, many callers, and the
 // largest mall that's allowed.
-import exec
 import net
-import settings
 import tasks
-import unix
-
-// Sends a request that has to succeed, and returns the whole reply.
-fn ask(client: net.Conn, request: Str) -> Text {
-  client.add("{request}\n".bytes)
-  reply = read_reply(client)
-  if not reply.starts_with("ok") { panic("{request}: {reply}") }
-  reply
-}
-
-fn read_reply(client: net.Conn) -> Text {
-  var reply = ""
-  while reply.count("\n") < 1 + numbers(reply, "lines").sum() {
-    reply.add((client.next() else panic("the server hung up")).utf8_lossy())
-  }
-
-  reply
-}
-
-fn numbers(reply: Str, key: Str) -> List<Int> {
-  reply.words().filter_map(word => word.strip_prefix("{key}=")?.to_int())
-}
+import ./harness { ask, numbers, read_reply, with_server }
 
 // Each floor has escalators to four others, and narrow doorways where they arrive.
 fn describe_largest_mall(client: net.Conn) {
@@ -149,24 +126,13 @@ fn hang_up_without_reading(client: net.Conn, port: net.Port) {
 }
 
 fn main() {
-  program = Env.get("PROGRAM") else panic("PROGRAM isn't set")
-  port = settings.port("PORT") else panic("PORT isn't set")
-  command = exec.any_program(program, ["--listen", "127.0.0.1:{port}"])
-  :started(server) = exec.start(command, exec.Start { output: :pipe, error: :inherit })
-    else panic("the server didn't start")
-  if Exec.stream(server, :output)?.next() is none { panic("the server didn't start") }
-
-  client = net.connect("127.0.0.1", port)
-  describe_largest_mall(client)
-  rehearse_largest_crowd(client)
-  step_from_many_callers(port)
-  run_fullest_timetables(client)
-  resize_every_landing(client)
-  hang_up_without_reading(client, port)
-
-  // On Windows, :term is a kill.
-  stopped = exec.stop(server, :term, 10s)
-  if stopped is not :exited(0) and Process.system() is not :windows {
-    panic("the server didn't stop cleanly")
-  }
+  with_server(port => {
+    client = net.connect("127.0.0.1", port)
+    describe_largest_mall(client)
+    rehearse_largest_crowd(client)
+    step_from_many_callers(port)
+    run_fullest_timetables(client)
+    resize_every_landing(client)
+    hang_up_without_reading(client, port)
+  })
 }
