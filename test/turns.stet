@@ -43,14 +43,16 @@ fn stop_during_a_batch(port: net.Port) {
   var batch = Batch { stepper: net.connect("127.0.0.1", port) }
   batch.stepper.add("step 600\n".repeat(batch_size).bytes)
   _ = tasks.sleep(1s)
-  stop_after("forecast 60", "e1", edit batch, port)
+  for at, earlier in ["forecast 60", "step 60", "forecast 600", "changeover e9 down", "landings"] {
+    stop_after(earlier, "e{at + 1}", edit batch, port)
+  }
 
   // This makes the rest of the steps quick, and starts their times again.
   _ = ask(client, "reset")
   while batch.times.size < batch_size { batch.catch_up() }
   restart = batch.times.find_last_where(time => time == 600) else panic("no step began at 0")
   for times in [batch.times[..restart], batch.times[restart..]] {
-    if times != List.filled_by(times.size, i => 600 * (i + 1)) {
+    if times.map(time => time / 600) != List.filled_by(times.size, i => i + 1) {
       panic("the steps replied out of order")
     }
   }
