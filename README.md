@@ -90,7 +90,7 @@ Whole lines that are sent together are carried out in order, whether or not the 
 | `floors`, `landings`, `escalators`, `count` | Show the state, and where the shoppers are. |
 | `reset`, `help` | Clear everything, or list the requests. |
 
-A mall may have 32 floors, 512 landings and 256 escalators. At that size, `step 600` takes about a third of a second, or two seconds if every escalator changes over in it, while other callers wait. The error codes are in src/refusal.stet.
+A mall may have 32 floors, 512 landings and 256 escalators. At that size, `step 600` takes about a third of a second, or two seconds if every escalator changes over in it, while other callers wait. Callers take turns between requests, whatever they asked for before, so a stop waits for no more than a few of another caller's steps. The error codes are in src/refusal.stet.
 
 ## Changeovers
 A changeover is refused with `no_way_out` whenever `direction` would be, but never for riders. It finishes at once if the escalator is empty, or else at the end of the second that empties it. Ties go in the order that escalators were added. While it waits, the escalator's line in `escalators` ends with `changeover=up` or `changeover=down`.
@@ -189,6 +189,6 @@ Only tested, on random junctions with one feeder and up to four goals: if nothin
 
 Only tested, on random batches of up to 4,000 bytes: they leave the mall the same whether or not their caller stays for the replies.
 
-Only tested on examples: the limits on names and numbers, the wording of replies, a resize's event, the order of changeovers that finish together, callers who act at once, the idle timeout, and the largest mall and timetable.
+Only tested on examples: the limits on names and numbers, the wording of replies, a resize's event, the order of changeovers that finish together, callers who act at once or take turns, the idle timeout, and the largest mall and timetable.
 
 Checked at run time: that a name or a number is in its type's range, that no entry is a `start`, that an id is in its list, and that counts don't overflow.

@@ -18,7 +18,10 @@ pub const options: listener.Options = listener.Options {
   idle_timeout: 30m,  // Staff type by hand, and stop to think.
   read_timeout: 60s,
   shutdown_timeout: 4s,
-  limits: tasks.Limits { cpu: :per_slice(10s), memory: 64 << 20 },
+  // Otherwise new callers whose work is heavy run one after another, so an emergency stop from one
+  // of them would wait for another's whole batch.
+  queues_new_callers: false,
+  limits: tasks.Limits { cpu: :per_slice(10s), memory: 64 << 20, queues_new_callers: false },
 }
 
 data Reply { text: Text, is_last: Bool = false }
