@@ -1,7 +1,7 @@
 # Notes
 
 ## Open questions
-- What should a `resize` do when more shoppers are on the landing than its new capacity? The ticket has every resize reply `ok`, but that would break rule 1. So just those are refused with `occupied`, and a planned one isn't tried again. It could instead wait for the landing to clear, or put the extra shoppers on the floor at once, though that's faster than the doorway allows and would hide the crush from the rehearsal.
+- Should shoppers who wait for a stuck escalator count as blocked even if there's a longer way round it? They aren't now, since "every route" is taken at its word. But they don't go round, so their queue can fill a landing while its floor has `way_out=yes`. The last test in src/exits.tests shows it.
 
 ## Rules that must always hold
 1. No landing ever holds more shoppers than its safe capacity.

@@ -102,7 +102,7 @@ A changeover is refused with `no_way_out` whenever `direction` would be, but nev
 ## Resizing a landing
 `landings` shows the new numbers at once, and from then on shoppers, predictions, holds, restarts and jams go by them. The event is `event=K time=T landing=NAME change=resized capacity=C doorway=D`, and none is recorded if the landing had those numbers already.
 
-- A landing never holds more than its capacity, so it can't shrink below the crowd that's on it. That's refused with `occupied`, whether typed or planned. To cordon off a busy landing, close its feeders and let it clear first.
+- A landing never holds more than its capacity, so it can't shrink below the crowd that's on it. That's refused with `occupied`, whether typed or planned, and a planned one isn't tried again. To cordon off a busy landing, close its feeders and let it clear first. A crowd that's waiting for a stopped escalator won't clear until that's started.
 - A hold that came before keeps its explanation, with the `capacity` that the landing had then.
 - `forecast` follows a planned resize, and a landing's line there gives the `capacity` that it has at its `peak_time`.
 

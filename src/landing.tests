@@ -162,3 +162,11 @@ test "landings that are resized before anyone arrives act as if described that w
 
   expect events_after(resized, resizes) == events_after(described, 0)
 }
+
+test "a crowd that's waiting for a stopped escalator won't clear until that's started" {
+  var mall = mall_of("{evening}; arrive ground 500 cinema; step 60; stop up2; close up1; step 600")
+  expect ask(edit mall, "resize turn 6 4") == "error occupied landing turn has 12 on it"
+
+  play(edit mall, "start up2; step 60")
+  expect ask(edit mall, "resize turn 6 4") == "ok"
+}
