@@ -114,11 +114,15 @@ pub fn Routes.floors_ahead(self, mall: Mall, goal: Goal, starts: [Place]) -> Lis
 
   ways = graph.Graph.from_edges(@floor_count + mall.landings.size, moves)
     else panic("every id is from this mall")
-  is_reached = ways.reached(starts.map(start => match start {
-    :floor(floor) => Int(floor)
-    :landing(landing) => @node(landing)
-  }))
+  var is_start = List.filled(ways.node_count, false)
+  for start in starts {
+    match start {
+      :floor(floor) => is_start[Int(floor)] = true
+      :landing(landing) => is_start[@node(landing)] = true
+    }
+  }
 
+  is_reached = ways.descendants(is_start)
   rides
     .filter(id => is_reached[@node(mall.escalators[id].from)])
     .map(id => mall.landings[mall.escalators[id].to].floor)
