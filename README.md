@@ -155,7 +155,7 @@ Proved, for every mall and every order of commands:
 - No reversal or changeover takes away an occupied floor's last way out, its last one in service, or its last clear one. A stop, a closure, a resize or a later jam still can. A way out is only a route: the proofs don't say that shoppers get out by it.
 - `direction` gives the escalator that direction. It's refused only for riders, or because an occupied floor depends on the escalator for a way out, and then nothing changes.
 - A changeover is refused only for such a floor, and never for riders. When it finishes, the escalator is reversed unless such a floor depends on it then, and either way its barrier is put back. The rest is only tested: that `changeover` begins one, that it remembers the right direction and barrier, when it finishes, and what calls it off.
-- A forecast's last lines name just the occupied floors that have no clear way out in the mall that it ends with. That stepping would lead to the same mall is only tested.
+- The search for trapped floors, with which a forecast ends, finds just the occupied floors that have no clear way out. That it searches the mall that stepping would lead to is only tested.
 - The shoppers on floors, landings and escalators, with those who have departed, add up to exactly those whom `arrive` has let in since the last reset. Shoppers depart only from a floor that has an exit, and only if they want to.
 - A step adds nobody, and doesn't change how many have each goal, unless an `arrive` or `send` falls due in it.
 - `stop NAME` is never refused if that escalator exists, and puts it in an emergency stop. Only `start NAME` or `reset` ends that stop.
