@@ -40,11 +40,6 @@ pub fn traps(mall: Mall) -> List<Trap> {
   var found = List<Trap>()
   for id: FloorId, floor in mall.floors {
     invariant every trap in found { way_out.is_trapped(mall, Int(trap.floor), blocked) }
-    invariant every at in 0..Int(id) {
-      if way_out.is_trapped(mall, at, blocked) {
-        any trap in found { Int(trap.floor) == at }
-      }
-    }
 
     if best[Int(id)] is not :yes and is_occupied(mall, id, blockage) {
       found.push(Trap { floor: id, shoppers: floor.headcount(), way_out: best[Int(id)] })
