@@ -70,6 +70,19 @@ test "an emergency stop of a held escalator isn't released" {
   expect values(mall, "escalators", "state") == "emergency_stopped running running"
 }
 
+test "staff may start an empty held escalator, and the landing stays safe" {
+  var mall = mall_of("{evening}; stop up2; arrive ground 500 cinema; step 600")
+  expect ask(edit mall, "start up1") == "ok"
+  expect ask(edit mall, "why up1") == "ok state=running"
+
+  play(edit mall, "step 600")
+  expect ask(edit mall, "why up1")
+    == "ok state=held landing=turn capacity=12 predicted=14"
+      + " cause=emergency_stop source=up2 since=0 chain=up1"
+  expect ask(edit mall, "count")
+    == "ok time=1200 arrived=500 on_floors=480 on_landings=20 riding=0 departed=0"
+}
+
 test "a hold ends when the landing ahead is down to half, and no sooner" {
   capacity = each(12, 13)
   sized = tower.replace("l1 f1 12", "l1 f1 {capacity}")

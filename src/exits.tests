@@ -1,4 +1,4 @@
-import ./helpers { ask, evening, listed, mall_of, pair, play, tower, values }
+import ./helpers { ask, evening, express, listed, mall_of, pair, play, tower, values }
 
 fn reply(script: Str, request: Str) -> Text {
   var mall = mall_of(script)
@@ -82,8 +82,6 @@ test "a floor that nobody is heading for may lose its way out, and shoppers may 
   expect ask(edit mall, "send fashion 5 cinema") == "ok"
 }
 
-const express = "{evening}; escalator express foyer atrium 30"
-
 test "a floor keeps its way out while a blocked crowd is about to be stranded on it" {
   var mall = mall_of("{express}; stop up2; arrive ground 500 cinema")
   expect ask(edit mall, "{each("direction", "changeover")} down1 up") == no_way_out("fashion")
@@ -124,6 +122,12 @@ test "a blocked shopper occupies the floors on each of their best routes, from w
 test "they also occupy the floors beyond the stop" {
   expect reply("{express}; stop up1; stop up2; arrive ground 1 cinema", "direction down1 up")
     == no_way_out("fashion")
+}
+
+test "being on a stopped escalator doesn't make a rider blocked" {
+  script = "{tower}; escalator down1 l1 l0 20; escalator down2 l2 l0 20; arrive f0 1 f3"
+  expect reply("{script}; step 3; stop up1", "direction down2 up") == "ok"
+  expect reply("{script}; stop up1", "direction down2 up") == no_way_out("f2")
 }
 
 // `main` leaves the landing where shoppers queue for up2, and `spare` has a landing of its own.
@@ -221,6 +225,17 @@ test "it's clear again as soon as that stop ends" {
 
   play(edit mall, "direction express up; arrive t 50 exit; step 600")
   expect mall.departed == 50
+}
+
+test "a stuck escalator jams a way out, but takes away no feeder's turn" {
+  var mall = mall_of("{chain}; resize M 20 4; escalator gm G M 10; arrive g 100 m; step 5")
+  expect values(mall, "why tm", "state") == "held"
+  expect listed(mall, "floors")[1].ends_with(" way_out=jammed")
+
+  play(edit mall, "step 1")
+  expect ask(edit mall, "why tm") == "ok state=running"
+  expect listed(mall, "events").last() == "event=5 time=96 escalator=tm change=running"
+  expect listed(mall, "floors")[1].ends_with(" way_out=jammed")
 }
 
 test "an escalator that isn't held isn't stuck, however many blocked shoppers are ahead of it" {

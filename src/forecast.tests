@@ -224,3 +224,9 @@ test "it warns of a jammed way out too, in the order that floors were added" {
   expect listed(mall, "forecast 600")[4..]
     == ["time=630 floor=m shoppers=50 way_out=jammed", "time=630 floor=t shoppers=0 way_out=no"]
 }
+
+test "a forecast judges ways out only at its end" {
+  mall = mall_of("{evening}; arrive fashion 5 fashion; at 10 close down1; at 20 open down1")
+  expect listed(mall, "forecast {each(9, 20)}").size == 4
+  expect listed(mall, "forecast 19")[4..] == ["time=19 floor=fashion shoppers=5 way_out=no"]
+}

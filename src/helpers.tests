@@ -55,6 +55,9 @@ const evening_lines: Str = embed "../examples/evening.txt"
 // The mall of README.md's first rehearsal.
 pub const evening = evening_lines.lines().filter(line => not protocol.is_comment(line)).join(";")
 
+// The cinema has a second way down, which doesn't pass the fashion floor.
+pub const express = "{evening}; escalator express foyer atrium 30"
+
 // A and B feed one small landing from two long crowds. B is slow, and U only just keeps up with it.
 pub const merge = "floor a 0 exit; floor b -1; floor middle 1; floor top 2;"
   + "landing a a 12 4; landing b b 12 4; landing middle middle 8 6; landing top top 12 4;"

@@ -14,6 +14,10 @@ fn send(connection: Str, text: Str) -> Text {
   write_bytes(connection, text, 1s).bytes().utf8_lossy()
 }
 
+fn describe(script: Str) {
+  for line in script.split(';') { expect send("setup", "{line}\n") == "ok\n" }
+}
+
 test "callers share one mall, and comments get no reply" with scenarios {
   with_server(() => {
     expect send("a", "# The street\n\nfloor ground 0 exit\r\n") == "ok\n"
@@ -58,11 +62,25 @@ test "stops are pressed even if their caller hangs up without reading" with scen
   })
 }
 
+fn escalator_states() -> List<Text> {
+  send("b", "escalators\n")
+    .words()
+    .filter_map(word => word.strip_prefix("state="))
+    .map(state => copy state)
+}
+
 test "an unknown command still ends the lines of a caller who has hung up" with scenarios {
   with_server(() => {
     send_and_hang_up("{evening};stop up1;stop up2;STOP;stop down1;stop down2;".replace(";", "\n"))
-    expect send("b", "escalators\n").words().filter_map(word => word.strip_prefix("state="))
-      == ["emergency_stopped", "emergency_stopped", "running", "running"]
+    expect escalator_states() == ["emergency_stopped", "emergency_stopped", "running", "running"]
+  })
+}
+
+test "a last line with no newline isn't carried out when its caller hangs up" with scenarios {
+  with_server(() => {
+    describe(evening)
+    send_and_hang_up("count\r\n# now\r\nstop nope\r\nstop up1\r\nstop up2")
+    expect escalator_states() == ["emergency_stopped", "running", "running", "running"]
   })
 }
 
@@ -128,10 +146,6 @@ test "of callers who describe the same floor at once, one succeeds" with scenari
     replies = simulate(only: [], () => tasks.map_index(3, i => send("c{i}", "floor ground {i}\n")))
     expect replies.count(reply => reply == "ok\n") == 1
   })
-}
-
-fn describe(script: Str) {
-  for line in script.split(';') { expect send("setup", "{line}\n") == "ok\n" }
 }
 
 test "of two callers who reverse the last two ways out at once, one is refused" with scenarios {

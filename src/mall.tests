@@ -1,4 +1,4 @@
-import ./helpers { ask, mall_of, pair, play, values }
+import ./helpers { ask, evening, mall_of, pair, play, values }
 
 test "floors are listed as they were described, until a reset" {
   var mall = mall_of("floor ground 0 exit; floor parking -1")
@@ -11,6 +11,16 @@ test "floors are listed as they were described, until a reset" {
 
   play(edit mall, "reset")
   expect ask(edit mall, "floors") == "ok lines=0"
+}
+
+test "each kind of part has its own names, and case matters" {
+  var mall = mall_of(evening)
+  for request in ["floor up1 5", "landing up1 up1 12 4", "floor Ground 6"] {
+    expect ask(edit mall, request) == "ok"
+  }
+
+  expect ask(edit mall, "stop UP1") == "error not_found there is no escalator UP1"
+  expect ask(edit mall, "stop up1") == "ok"
 }
 
 test "a mall's size is limited" {

@@ -1,4 +1,4 @@
-import ./helpers { ask, evening, listed, mall_of, play, values }
+import ./helpers { ask, evening, express, listed, mall_of, play, values }
 
 test "an entry runs at the end of the second that brings the clock to its time" {
   var mall = mall_of("{evening}; step 10")
@@ -72,6 +72,14 @@ test "each kind of entry is listed in the words that planned it" {
     == ["entry=1 next=9 request=stop,up2", "entry=2 next=5 request={request.replace(" ", ",")}"]
 }
 
+test "the timetable writes numbers plainly, and cancel takes any whole number of 64 bits" {
+  var mall = mall_of("{evening}; at +05 speed up1 +03")
+  expect listed(mall, "timetable") == ["entry=1 next=5 request=speed,up1,3"]
+  expect ask(edit mall, "cancel -1") == "error not_found there is no entry -1"
+  expect ask(edit mall, "cancel 99999999999999999999")
+    == "error bad_number N must be a whole number"
+}
+
 test "256 entries may wait, and a reset clears them and restarts the numbering" {
   var mall = mall_of(evening)
   for time in 1..=256 { play(edit mall, "at {time} open up1") }
@@ -99,6 +107,16 @@ test "entries run after that second's changeovers, in order, and a refusal stops
     "event=6 time=34 escalator=down2 change=reversed direction=up",
     "event=7 time=34 escalator=up1 change=reversed direction=down",
   ]
+}
+
+test "a planned changeover is judged after the entries before it" {
+  (crowd, changeover) = ("at 5 arrive ground 500 cinema", "at 5 changeover down1 up")
+  expect listed(mall_of("{express}; stop up2; {crowd}; {changeover}; step 5"), "events 1")
+    == ["event=2 time=5 entry=2 refused=no_way_out"]
+
+  lines = listed(mall_of("{express}; stop up2; {changeover}; {crowd}"), "forecast 600")
+  expect not lines.any(line => line.contains(" refused="))
+  expect lines.last() == "time=600 floor=fashion shoppers=22 way_out=no"
 }
 
 test "canceling an entry that has run leaves its changeover waiting" {
