@@ -20,12 +20,12 @@ pub fn Blockage.new(mall: Mall) -> Blockage {
   }
 }
 
-fn floors_on_the_way(mall: Mall, blocked: Map<Goal, List<Place>>) -> List<Bool> {
+fn floors_on_the_way(mall: Mall, places_by_goal: Map<Goal, List<Place>>) -> List<Bool> {
   var is_on_the_way = List.filled(mall.floors.size, false)
-  if blocked.is_empty() { return is_on_the_way }  // Routes are slow to find.
+  if places_by_goal.is_empty() { return is_on_the_way }  // Routes are slow to find.
 
   routes = Routes(mall)
-  for goal, places in blocked {
+  for goal, places in places_by_goal {
     for floor in routes.floors_ahead(mall, goal, places) { is_on_the_way[Int(floor)] = true }
   }
 

@@ -35,8 +35,8 @@ fn of_overflow(mall: Mall, routes: Routes, id: LandingId, overflow: Overflow) ->
   }
 
   crowded = most_crowded(mall, routes, id, overflow.waiting)
-  if diverted_from(mall, routes, id, crowded, overflow.crowd) is some(blocked) {
-    return of_queue(blocked, mall.escalators[blocked], mall.time)
+  if diverted_from(mall, routes, id, crowded, overflow.crowd) is some(outlet) {
+    return of_queue(outlet, mall.escalators[outlet], mall.time)
   }
 
   match crowded {
@@ -71,18 +71,18 @@ fn diverted_from(
   way: Way,
   crowd: [Goal],
 ) -> EscalatorId? {
-  blocked = mall.escalators_from(landing).filter(id => not mall.escalators[id].is_boarding())
-  if way is :escalator(id) and blocked.has(id) { return none }
+  not_boarding = mall.escalators_from(landing).filter(id => not mall.escalators[id].is_boarding())
+  if way is :escalator(id) and not_boarding.has(id) { return none }
 
   queue = crowd.filter(goal => way.is_wanted(mall, routes, goal))
-  diverted = try longest_queue(mall, routes, blocked, queue)
+  diverted = try longest_queue(mall, routes, not_boarding, queue)
   if diverted.shoppers == 0 { return none }
 
   backlog = crowding.backlog_without(
     mall,
     routes,
     landing,
-    goal => blocked.any(id => routes.would_use(goal, mall.escalators[id])),
+    goal => not_boarding.any(id => routes.would_use(goal, mall.escalators[id])),
   )
   if backlog.any(goal => way.is_wanted(mall, routes, goal)) { none } else { diverted.escalator }
 }
@@ -97,7 +97,9 @@ fn longest_queue(mall: Mall, routes: Routes, among: [EscalatorId], crowd: [Goal]
     shoppers: crowd.count(goal => routes.would_use(goal, mall.escalators[id])),
   })
 
-  queues.max_by(queue => (queue.shoppers, mall.escalators[queue.escalator].blocked_since() else -1))
+  queues.max_by(
+    queue => (queue.shoppers, mall.escalators[queue.escalator].not_boarding_since() else -1)
+  )
 }
 
 // Why shoppers pile up in front of an escalator.

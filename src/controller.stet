@@ -49,11 +49,12 @@ pub fn release_holds(edit mall: Mall, routes: Routes, was_fed: [Bool]) {
   }
 }
 
-// An escalator is only ever held with riders on it, so it emptied during this hold.
+// An escalator is only ever held with riders on it, so it emptied during this hold. Only those
+// who need a stopped or closed escalator can cost it its turn, and not all who are blocked.
 fn is_owed_a_turn(mall: Mall, routes: Routes, escalator: Escalator) -> Bool {
   ahead = mall.landings[escalator.to]
   mall.time - escalator.emptied_at >= seconds_before_turn
-    and routes.blocked_on(ahead) <= ahead.half_capacity()
+    and routes.count_needing_stopped_or_closed(ahead) <= ahead.half_capacity()
 }
 
 // Held escalators can wait for each other in a ring, each for a landing that only the next one can

@@ -162,7 +162,8 @@ fn watch_turns(take mall: Mall) {
       waits[at] = if is_waiting { waits[at] + 1 } else { 0 }
       if waits[at] >= 30 and fed.has(was.to) {
         ahead = mall.landings[was.to]
-        expect 2 * ahead.crowd.count(goal => plain.is_blocked(goal, ahead.floor)) > ahead.capacity
+        expect 2 * ahead.crowd.count(goal => plain.needs_stopped_or_closed(goal, ahead.floor))
+          > ahead.capacity
       }
     }
   }

@@ -84,8 +84,8 @@ pub fn Escalator.is_held(self) -> Bool { @motion is :held(_) }
 
 pub fn Escalator.is_boarding(self) -> Bool { @is_running() and not @is_closed() }
 
-// When it was stopped, or else closed. It's none if it's taking riders.
-pub fn Escalator.blocked_since(self) -> Int? {
+// When it was stopped or held, or else closed. It's none if it's taking riders.
+pub fn Escalator.not_boarding_since(self) -> Int? {
   match @motion {
     :emergency_stopped(since) => since
     :held(hold) => hold.since

@@ -10,11 +10,11 @@ import ./plain_routes { Place, PlainRoutes }
 pub type PlainExits { mall: Mall, clear: List<Escalator>, pub readonly occupied: Set<FloorId> }
 
 pub fn PlainExits.new(mall: Mall) -> PlainExits {
-  blocking = routes_without_stuck(mall)
+  blockage = PlainBlockage(mall)
   PlainExits {
     mall,
-    clear: clear_escalators(mall, blocking),
-    occupied: occupied_floors(mall, blocking),
+    clear: clear_escalators(mall, blockage),
+    occupied: occupied_floors(mall, blockage),
   }
 }
 
@@ -22,36 +22,43 @@ fn is_working(escalator: Escalator) -> Bool {
   escalator.closed_since is none and escalator.motion is not :emergency_stopped(_)
 }
 
-fn blocked_on(landing: Landing, routes: PlainRoutes) -> Int {
-  landing.crowd.count(goal => routes.is_blocked(goal, landing.floor))
+// A stuck escalator blocks shoppers as a closed one does, so these are the routes of a mall in
+// which the stuck ones have been closed.
+type PlainBlockage { routes: PlainRoutes }
+
+fn PlainBlockage.is_blocked(self, goal: Goal, floor: FloorId) -> Bool {
+  @routes.needs_stopped_or_closed(goal, floor)
 }
 
-// A stuck escalator blocks shoppers as a closed one does, so this closes them one by one. Its
-// answer is only for asking who is blocked.
-fn routes_without_stuck(take mall: Mall) -> PlainRoutes {
+fn PlainBlockage.blocked_on(self, landing: Landing) -> Int {
+  landing.crowd.count(goal => @is_blocked(goal, landing.floor))
+}
+
+// Closes the stuck escalators one by one.
+fn PlainBlockage.new(take mall: Mall) -> PlainBlockage {
   loop {
-    routes = PlainRoutes(mall)
+    blockage = PlainBlockage { routes: PlainRoutes(mall) }
     stuck = mall.escalators.first_where(each => {
       ahead = mall.landings[each.to]
       is_working(each)
         and each.motion is :held(_)
-        and 2 * blocked_on(ahead, routes) > ahead.capacity
-    }) else return routes
+        and 2 * blockage.blocked_on(ahead) > ahead.capacity
+    }) else return blockage
 
     play(edit mall, "close {stuck.name}")
   }
 }
 
-fn clear_escalators(mall: Mall, blocking: PlainRoutes) -> List<Escalator> {
-  blocked = mall.landings.map(landing => blocked_on(landing, blocking))
+fn clear_escalators(mall: Mall, blockage: PlainBlockage) -> List<Escalator> {
+  blocked_counts = mall.landings.map(landing => blockage.blocked_on(landing))
   mall.escalators.filter(
     each => is_working(each)
-      and blocked[Int(each.from)] < mall.landings[each.from].capacity / 2
-      and blocked[Int(each.to)] <= mall.landings[each.to].capacity / 2
+      and blocked_counts[Int(each.from)] < mall.landings[each.from].capacity / 2
+      and blocked_counts[Int(each.to)] <= mall.landings[each.to].capacity / 2
   )
 }
 
-fn occupied_floors(mall: Mall, blocking: PlainRoutes) -> Set<FloorId> {
+fn occupied_floors(mall: Mall, blockage: PlainBlockage) -> Set<FloorId> {
   var shoppers = Set<(FloorId, Place, Goal)>()
   for id: FloorId, floor in mall.floors {
     for group in floor.groups { shoppers.add((id, :floor(Int(id)), group.goal)) }
@@ -72,7 +79,7 @@ fn occupied_floors(mall: Mall, blocking: PlainRoutes) -> Set<FloorId> {
   for (floor, place, goal) in shoppers {
     occupied.add(floor)
     if goal is :floor(wanted) { occupied.add(wanted) }
-    if blocking.is_blocked(goal, floor) {
+    if blockage.is_blocked(goal, floor) {
       occupied.add_all(routes.floors_passed(mall, goal, place))
     }
   }

@@ -83,7 +83,7 @@ pub fn PlainRoutes.has_route(self, goal: Goal, floor: FloorId) -> Bool {
   @least.has((goal, :floor(Int(floor))))
 }
 
-pub fn PlainRoutes.is_blocked(self, goal: Goal, floor: FloorId) -> Bool {
+pub fn PlainRoutes.needs_stopped_or_closed(self, goal: Goal, floor: FloorId) -> Bool {
   @least.get((goal, :floor(Int(floor)))) is some(best) and best.out_of_service > 0
 }
 

@@ -112,7 +112,7 @@ fn World.drain(edit self, setting: Setting, id: LandingId) {
   }
 }
 
-fn World.blocked_since(self, setting: Setting, at: Int) -> Int {
+fn World.not_boarding_since(self, setting: Setting, at: Int) -> Int {
   match @motions[at] {
     :emergency_stopped(since) | :held(Hold { since, .. }) => since
     :running => setting.mall.escalators[at].closed_since else -1
@@ -246,17 +246,26 @@ fn World.most_wanted(self, setting: Setting, id: LandingId, ways: [Way], crowd: 
     .max_by(
       way => (
         crowd.count(goal => setting.would_take(goal, id, way)),
-        if way is :outlet(at) { @blocked_since(setting, at) } else { -2 },
+        if way is :outlet(at) { @not_boarding_since(setting, at) } else { -2 },
       )
     )
 }
 
-// Whether a way would clear five seconds' riders in six, apart from those who'd take a blocked one.
-fn World.keeps_up(take self, setting: Setting, id: LandingId, way: Way, blocked: [Way]) -> Bool {
+// Whether a way would clear five seconds' riders in six, apart from those who'd take an escalator
+// that isn't boarding.
+fn World.keeps_up(
+  take self,
+  setting: Setting,
+  id: LandingId,
+  way: Way,
+  not_boarding: [Way],
+) -> Bool {
   @crowds[Int(id)].clear()
   for second in 1..=6 {
     if second <= 5 { @carry(setting, id) }
-    @crowds[Int(id)].retain(goal => blocked.all(other => not setting.would_take(goal, id, other)))
+    @crowds[Int(id)].retain(
+      goal => not_boarding.all(other => not setting.would_take(goal, id, other))
+    )
     @drain_again(setting, id)
   }
 
@@ -265,12 +274,14 @@ fn World.keeps_up(take self, setting: Setting, id: LandingId, way: Way, blocked:
 
 fn World.way_to_blame(self, setting: Setting, id: LandingId, danger: Danger) -> Way {
   ways = setting.outlets(id).map(at => Way.outlet(at)) + [Way.doorway]
-  blocked = ways.filter(way => way is :outlet(at) and not @is_boarding(setting, at))
+  not_boarding = ways.filter(way => way is :outlet(at) and not @is_boarding(setting, at))
   crowded = @most_wanted(setting, id, ways, danger.waiting) else panic("somebody is waiting")
-  if blocked.has(crowded) or not @keeps_up(setting, id, crowded, blocked) { return crowded }
+  if not_boarding.has(crowded) or not @keeps_up(setting, id, crowded, not_boarding) {
+    return crowded
+  }
 
   queue = danger.crowd.filter(goal => setting.would_take(goal, id, crowded))
-  @most_wanted(setting, id, blocked, queue) else crowded
+  @most_wanted(setting, id, not_boarding, queue) else crowded
 }
 
 fn World.blame(self, setting: Setting, id: LandingId, danger: Danger) -> Cause {
@@ -318,8 +329,9 @@ fn World.release(edit self, setting: Setting, fed: Set<LandingId>) {
     if was.motions[at] is not :held(_) or was.steps[at].any(rider => rider is not none) { continue }
     waited = if was.waits[at] is some(seconds) { seconds + 1 } else { 0 }
     (ahead, crowd) = (setting.mall.landings[escalator.to], was.crowds[Int(escalator.to)])
-    blocked = crowd.count(goal => setting.routes.is_blocked(goal, ahead.floor))
-    has_turn = waited >= 30 and fed.has(escalator.to) and 2 * blocked <= ahead.capacity
+    waiting_for_staff =
+      crowd.count(goal => setting.routes.needs_stopped_or_closed(goal, ahead.floor))
+    has_turn = waited >= 30 and fed.has(escalator.to) and 2 * waiting_for_staff <= ahead.capacity
     is_clear = 2 * crowd.size <= ahead.capacity
     if is_clear or has_turn or was.is_in_ring(setting, at) {
       @motions[at] = :running

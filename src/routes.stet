@@ -69,14 +69,14 @@ pub fn Routes.has_route(self, goal: Goal, floor: FloorId) -> Bool {
   @distance(goal, Int(floor)) is not none
 }
 
-// Whether the shopper has a route, but none without an escalator that's out of service.
-fn Routes.is_blocked(self, goal: Goal, floor: FloorId) -> Bool {
+// Whether the shopper has a route, but every route uses an escalator that's stopped or closed. That
+// is narrower than being blocked (blockage.stet), which counts stuck escalators too.
+fn Routes.needs_stopped_or_closed(self, goal: Goal, floor: FloorId) -> Bool {
   @distance(goal, Int(floor)) is some(cost) and cost >= out_of_service_cost
 }
 
-// This is for feeders' turns. Ways out go by blockage.stet, which counts stuck escalators too.
-pub fn Routes.blocked_on(self, landing: Landing) -> Int {
-  landing.crowd.count(goal => @is_blocked(goal, landing.floor))
+pub fn Routes.count_needing_stopped_or_closed(self, landing: Landing) -> Int {
+  landing.crowd.count(goal => @needs_stopped_or_closed(goal, landing.floor))
 }
 
 pub fn Routes.leads_onto_landing(self, goal: Goal, floor: FloorId, landing: LandingId) -> Bool {

@@ -69,7 +69,7 @@ test "the longest way around a stopped escalator is enough for a shopper not to 
     + "arrive street 1 roof; step 1; stop short1"
   (barrier, blocked) = each(("open", 0), ("close", 1))
   mall = mall_of("{script}; {barrier} long31")
-  expect Routes(mall).blocked_on(mall.landings[0]) == blocked
+  expect Routes(mall).count_needing_stopped_or_closed(mall.landings[0]) == blocked
   expect Blockage(mall).on_landings[0] == blocked
 }
 
@@ -81,7 +81,8 @@ test "the routes agree with a plain version" (seed: u64) {
       for id: LandingId, landing in mall.landings {
         floor = landing.floor
         expect routes.has_route(goal, floor) == plain.has_route(goal, floor)
-        expect routes.is_blocked(goal, floor) == plain.is_blocked(goal, floor)
+        expect routes.needs_stopped_or_closed(goal, floor)
+          == plain.needs_stopped_or_closed(goal, floor)
         expect routes.leads_onto_landing(goal, floor, id) == plain.enters(goal, floor, id)
         expect routes.leads_onto_floor(goal, id, floor) == plain.leaves(goal, id, floor)
       }
