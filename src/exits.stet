@@ -9,15 +9,16 @@ import ./way_out { Link, Usable }
 pub type WayOut = yes | jammed | no
 
 // One for each floor.
-pub fn best_ways_out(mall: Mall, blocked: Blockage) -> List<WayOut> {
+pub fn best_ways_out(mall: Mall, blockage: Blockage) -> List<WayOut> {
   claim result.size == mall.floors.size
   claim every floor, best in result {
-    (best is :yes) == way_out.has_way_out(mall, floor, :clear(blocked.on_landings))
-      and (best is :yes or (best is :jammed) == way_out.has_way_out(mall, floor, :in_service))
+    (best is :yes) == way_out.has_way_out(mall, floor, :clear, blockage)
+      and (best is :yes
+        or (best is :jammed) == way_out.has_way_out(mall, floor, :in_service, blockage))
   }
 
-  has_clear = ways_out(mall, links(mall, mall.escalators, :clear(blocked.on_landings)))
-  has_working = ways_out(mall, links(mall, mall.escalators, :in_service))
+  has_clear = ways_out(mall, links(mall, mall.escalators, :clear, blockage))
+  has_working = ways_out(mall, links(mall, mall.escalators, :in_service, blockage))
   List.filled_by(mall.floors.size, at => {
     if has_clear[at] { WayOut.yes } else if has_working[at] { :jammed } else { :no }
   })
@@ -27,10 +28,9 @@ pub fn best_ways_out(mall: Mall, blocked: Blockage) -> List<WayOut> {
 pub data Trap { floor: FloorId, shoppers: Int, way_out: WayOut }
 
 pub fn traps(mall: Mall) -> List<Trap> {
-  spec blocked = Blockage(mall)
-  claim every trap in result { way_out.is_trapped(mall, Int(trap.floor), blocked) }
+  claim every trap in result { way_out.is_trapped(mall, Int(trap.floor), Blockage(mall)) }
   claim every floor in 0..mall.floors.size {
-    if way_out.is_trapped(mall, floor, blocked) {
+    if way_out.is_trapped(mall, floor, Blockage(mall)) {
       any trap in result { Int(trap.floor) == floor }
     }
   }
@@ -39,7 +39,7 @@ pub fn traps(mall: Mall) -> List<Trap> {
   best = best_ways_out(mall, blockage)
   var found = List<Trap>()
   for id: FloorId, floor in mall.floors {
-    invariant every trap in found { way_out.is_trapped(mall, Int(trap.floor), blocked) }
+    invariant every trap in found { way_out.is_trapped(mall, Int(trap.floor), blockage) }
 
     if best[Int(id)] is not :yes and is_occupied(mall, id, blockage) {
       found.push(Trap { floor: id, shoppers: floor.headcount(), way_out: best[Int(id)] })
@@ -52,45 +52,54 @@ pub fn traps(mall: Mall) -> List<Trap> {
 // Returns an occupied floor that would lose its last working way out, or else its last way out
 // even if every escalator were put back in service, or else its last clear one.
 pub fn cut_off_by_reversing(mall: Mall, id: EscalatorId) -> FloorId? {
-  spec blocked = Blockage(mall)
-  claim if result is some(floor) { way_out.would_be_cut_off(mall, Int(floor), id, blocked) }
+  claim if result is some(floor) {
+    way_out.would_be_cut_off(mall, Int(floor), id, Blockage(mall))
+  }
+
   claim if result is none {
-    every floor in 0..mall.floors.size { not way_out.would_be_cut_off(mall, floor, id, blocked) }
+    every floor in 0..mall.floors.size {
+      not way_out.would_be_cut_off(mall, floor, id, Blockage(mall))
+    }
   }
 
   blockage = Blockage(mall)
   cut_off_among(mall, :in_service, id, blockage)
     else cut_off_among(mall, :all, id, blockage)
-    else cut_off_among(mall, :clear(blockage.on_landings), id, blockage)
+    else cut_off_among(mall, :clear, id, blockage)
 }
 
 // The reversed escalator always counts as usable, since staff close it to empty it first.
-fn cut_off_among(mall: Mall, usable: Usable, reversed: EscalatorId, blocked: Blockage) -> FloorId? {
+fn cut_off_among(
+  mall: Mall,
+  usable: Usable,
+  reversed: EscalatorId,
+  blockage: Blockage,
+) -> FloorId? {
   claim if result is some(floor) {
-    way_out.depends_on(mall, Int(floor), reversed, usable, blocked)
+    way_out.depends_on(mall, Int(floor), reversed, usable, blockage)
   }
 
   claim if result is none {
     every floor in 0..mall.floors.size {
-      not way_out.depends_on(mall, floor, reversed, usable, blocked)
+      not way_out.depends_on(mall, floor, reversed, usable, blockage)
     }
   }
 
   now = link(mall, mall.escalators[reversed])
-  others = links(mall, mall.escalators[..Int(reversed)], usable)
-    + links(mall, mall.escalators[Int(reversed) + 1..], usable)
+  others = links(mall, mall.escalators[..Int(reversed)], usable, blockage)
+    + links(mall, mall.escalators[Int(reversed) + 1..], usable, blockage)
   before = ways_out(mall, others + [now])
   after = ways_out(mall, others + [Link { from: now.to, to: now.from }])
   for id: FloorId, _ in mall.floors {
-    if before[Int(id)] and not after[Int(id)] and is_occupied(mall, id, blocked) { return id }
+    if before[Int(id)] and not after[Int(id)] and is_occupied(mall, id, blockage) { return id }
   }
 
   none
 }
 
 // Riders can't turn back, so they count as being on the floor ahead.
-fn is_occupied(mall: Mall, id: FloorId, blocked: Blockage) -> Bool {
-  claim result == way_out.is_occupied(mall, Int(id), blocked)
+fn is_occupied(mall: Mall, id: FloorId, blockage: Blockage) -> Bool {
+  claim result == way_out.is_occupied(mall, Int(id), blockage)
 
   mall.floors[id].headcount() > 0
     or mall.landings.any(landing => landing.floor == id and not landing.crowd.is_empty())
@@ -98,7 +107,7 @@ fn is_occupied(mall: Mall, id: FloorId, blocked: Blockage) -> Bool {
       each => mall.landings[each.to].floor == id and not each.riders.is_empty()
     )
     or is_a_goal(mall, id)
-    or blocked.on_the_way[Int(id)]
+    or blockage.on_the_way[Int(id)]
 }
 
 fn is_a_goal(mall: Mall, id: FloorId) -> Bool {
@@ -108,15 +117,15 @@ fn is_a_goal(mall: Mall, id: FloorId) -> Bool {
     or mall.escalators.any(each => each.riders.any(rider => rider.goal == goal))
 }
 
-fn links(mall: Mall, escalators: [Escalator], usable: Usable) -> List<Link> {
-  claim result == way_out.links_of(mall.landings, escalators, usable)
+fn links(mall: Mall, escalators: [Escalator], usable: Usable, blockage: Blockage) -> List<Link> {
+  claim result == way_out.links_of(mall.landings, escalators, usable, blockage)
 
-  escalators.filter(each => is_usable(mall, each, usable)).map(each => link(mall, each))
+  escalators.filter(each => is_usable(mall, each, usable, blockage)).map(each => link(mall, each))
 }
 
-fn is_usable(mall: Mall, escalator: Escalator, usable: Usable) -> Bool {
+fn is_usable(mall: Mall, escalator: Escalator, usable: Usable, blockage: Blockage) -> Bool {
   match usable {
-    :clear(blocked) => escalator.is_in_service() and not is_jammed(mall, escalator, blocked)
+    :clear => escalator.is_in_service() and not is_jammed(mall, escalator, blockage)
     :in_service => escalator.is_in_service()
     :all => true
   }
@@ -124,9 +133,9 @@ fn is_usable(mall: Mall, escalator: Escalator, usable: Usable) -> Bool {
 
 // Nobody steps from the floor onto a landing that's half full, and a hold lasts while blocked
 // shoppers keep the landing ahead over half full.
-fn is_jammed(mall: Mall, escalator: Escalator, blocked: [Int]) -> Bool {
-  blocked[Int(escalator.from)] >= mall.landings[escalator.from].half_capacity()
-    or blocked[Int(escalator.to)] > mall.landings[escalator.to].half_capacity()
+fn is_jammed(mall: Mall, escalator: Escalator, blockage: Blockage) -> Bool {
+  blockage.on_landings[Int(escalator.from)] >= mall.landings[escalator.from].half_capacity()
+    or blockage.on_landings[Int(escalator.to)] > mall.landings[escalator.to].half_capacity()
 }
 
 fn link(mall: Mall, escalator: Escalator) -> Link {

@@ -218,15 +218,17 @@ pub fn Mall.control(edit self, id: EscalatorId, control: Control) {
 // Callers name the direction that they want, so two who ask at once don't undo each other.
 pub fn Mall.set_direction(edit self, id: EscalatorId, direction: Direction) {
   // A reversal never takes away an occupied floor's last way out, or its last clear one.
-  spec blocked = Blockage(old self)
-  claim way_out.keeps_ways_out(old self, self, blocked)
+  spec blockage = Blockage(old self)
+  claim way_out.keeps_ways_out(old self, self, blockage)
 
   // It's refused only for that, or because it has riders, and then nothing changes.
   spec was = old @escalators[id]
   claim fails
     == (was.direction != direction
-      and (not was.riders.is_empty()
-        or any floor in 0..@floors.size { way_out.would_be_cut_off(old self, floor, id, blocked) }))
+      and (not was.riders.is_empty() or any floor in 0..@floors.size {
+        way_out.would_be_cut_off(old self, floor, id, blockage)
+      }))
+
   claim if fails { identical(self, old self) } else { @escalators[id].direction == direction }
 
   if @escalators[id].direction == direction { return }
@@ -239,7 +241,7 @@ pub fn Mall.set_direction(edit self, id: EscalatorId, direction: Direction) {
 
   // Any hold was for the landing that's now behind it.
   @release(id)
-  proof way_out.allowed_reversal_is_safe(old self, self, id, blocked)
+  proof way_out.allowed_reversal_is_safe(old self, self, id, blockage)
 }
 
 pub fn Mall.begin_changeover(edit self, id: EscalatorId, direction: Direction) {

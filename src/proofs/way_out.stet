@@ -123,22 +123,23 @@ spec fn changes_only(was: Mall, now: Mall, id: EscalatorId) -> Bool {
 }
 
 // The usable links are the others, and this escalator's own if it may be used.
-proof fn split_links(mall: Mall, id: EscalatorId, usable: Usable) {
+proof fn split_links(mall: Mall, id: EscalatorId, usable: Usable, blockage: Blockage) {
   require Int(id) < mall.escalators.size
 
-  spec whole = links_of(mall.landings, mall.escalators, usable)
-  spec others = other_links(mall, id, usable)
+  spec whole = links_of(mall.landings, mall.escalators, usable, blockage)
+  spec others = other_links(mall, id, usable, blockage)
   spec own = link_of(mall.landings, mall.escalators[id])
   claim every link: Link {
     whole.has(link)
-      == (others.has(link) or (may_use(mall.landings, mall.escalators[id], usable) and link == own))
+      == (others.has(link)
+        or (may_use(mall.landings, mall.escalators[id], usable, blockage) and link == own))
   }
 
   (ahead, behind) = (mall.escalators[..Int(id)], mall.escalators[Int(id) + 1..])
   prove whole
-    == links_of(mall.landings, ahead, usable)
-      + links_of(mall.landings, [mall.escalators[id]], usable)
-      + links_of(mall.landings, behind, usable)
+    == links_of(mall.landings, ahead, usable, blockage)
+      + links_of(mall.landings, [mall.escalators[id]], usable, blockage)
+      + links_of(mall.landings, behind, usable, blockage)
 }
 
 proof fn reversal_keeps(
@@ -146,21 +147,21 @@ proof fn reversal_keeps(
   now: Mall,
   id: EscalatorId,
   usable: Usable,
-  blocked: Blockage,
+  blockage: Blockage,
   floor: Int,
 ) {
   require changes_only(was, now, id), 0 <= floor < was.floors.size
-  require not depends_on(was, floor, id, usable, blocked),
-    is_occupied(was, floor, blocked),
-    has_way_out(was, floor, usable)
-  claim has_way_out(now, floor, usable)
+  require not depends_on(was, floor, id, usable, blockage),
+    is_occupied(was, floor, blockage),
+    has_way_out(was, floor, usable, blockage)
+  claim has_way_out(now, floor, usable, blockage)
 
-  before = links_of(was.landings, was.escalators, usable)
-  after = links_of(now.landings, now.escalators, usable)
-  others = other_links(was, id, usable)
+  before = links_of(was.landings, was.escalators, usable, blockage)
+  after = links_of(now.landings, now.escalators, usable, blockage)
+  others = other_links(was, id, usable, blockage)
   own = link_of(was.landings, was.escalators[id])
-  split_links(was, id, usable)
-  split_links(now, id, usable)
+  split_links(was, id, usable, blockage)
+  split_links(now, id, usable, blockage)
 
   // The floor has a way out that doesn't use this escalator, which may be jammed once it's
   // reversed.
@@ -177,39 +178,39 @@ proof fn reversal_keeps(
 }
 
 // Following the rule prevents the harm, whether the escalator is then reversed or closed.
-pub proof fn allowed_reversal_is_safe(was: Mall, now: Mall, id: EscalatorId, blocked: Blockage) {
+pub proof fn allowed_reversal_is_safe(was: Mall, now: Mall, id: EscalatorId, blockage: Blockage) {
   require changes_only(was, now, id)
-  require every floor in 0..was.floors.size { not would_be_cut_off(was, floor, id, blocked) }
-  claim keeps_ways_out(was, now, blocked)
+  require every floor in 0..was.floors.size { not would_be_cut_off(was, floor, id, blockage) }
+  claim keeps_ways_out(was, now, blockage)
 
   prove every usable: Usable {
     every floor in 0..was.floors.size {
-      if is_occupied(was, floor, blocked)
-          and has_way_out(was, floor, usable)
-          and not depends_on(was, floor, id, usable, blocked) {
-        has_way_out(now, floor, usable)
+      if is_occupied(was, floor, blockage)
+          and has_way_out(was, floor, usable, blockage)
+          and not depends_on(was, floor, id, usable, blockage) {
+        has_way_out(now, floor, usable, blockage)
       }
     }
   } by {
-    reversal_keeps(was, now, id, usable, blocked, floor)
+    reversal_keeps(was, now, id, usable, blockage, floor)
   }
 }
 
 // An escalator that runs the same way, and hasn't left service, takes no way out away.
-pub proof fn opening_is_safe(was: Mall, now: Mall, id: EscalatorId, blocked: Blockage) {
+pub proof fn opening_is_safe(was: Mall, now: Mall, id: EscalatorId, blockage: Blockage) {
   require changes_only(was, now, id)
   require now.escalators[id].from == was.escalators[id].from,
     now.escalators[id].to == was.escalators[id].to
   require if is_in_service(was.escalators[id]) { is_in_service(now.escalators[id]) }
-  claim keeps_ways_out(was, now, blocked)
+  claim keeps_ways_out(was, now, blockage)
 
-  prove every usable: Usable { keeps_ways_out_among(was, now, usable, blocked) } by {
-    split_links(was, id, usable)
-    split_links(now, id, usable)
+  prove every usable: Usable { keeps_ways_out_among(was, now, usable, blockage) } by {
+    split_links(was, id, usable, blockage)
+    split_links(now, id, usable, blockage)
     more_links(
       was.floors,
-      links_of(was.landings, was.escalators, usable),
-      links_of(now.landings, now.escalators, usable),
+      links_of(was.landings, was.escalators, usable, blockage),
+      links_of(now.landings, now.escalators, usable, blockage),
     )
   }
 }
