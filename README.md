@@ -170,7 +170,7 @@ Where the proofs stop:
 - They take as given, whenever ways out are judged, how many blocked shoppers are on each landing and which floors their routes pass through. Finding those is only tested, so finding stuck escalators and jams is too.
 - They begin with a request that has been understood, and end at the mall. Reading and understanding lines, sharing the mall among callers and printing replies are only tested. The exceptions are that the words `stop NAME` always mean that stop, and that no other line is taken for `start` or `reset`.
 - They're about requests that finish, and don't rule out a panic or an endless loop. A command runs on a draft of the mall, so a panic ends that caller's connection and changes nothing.
-- The exact meanings of "occupied", "jammed" and "way out" are in src/way_out.stet, and what a step may change is in src/plans.stet. Read them as part of the claims.
+- The exact meanings of "occupied", "jammed" and "way out" are in src/exits_spec.stet, and what a step may change is in src/simulation_spec.stet. Read them as part of the claims.
 
 Only tested, on examples and on random rehearsals in malls of four floors:
 - Each second's moves, holds, releases and turns, and each hold's cause, time and chain, match a plain version of these pages (src/plain_second.tests). So do the routes, and who is blocked (src/plain_routes.tests). A mistake in the rules themselves would be in both, so other tests check that a doorway that can empty its landing every second is never called narrow, and that a landing with room for all that its escalators can bring in a second is never called small, going by their numbers when the cause began.

@@ -2,11 +2,11 @@
 import ./blockage { Blockage }
 import ./changeovers
 import ./escalator { Control, Direction }
+import ./exits_spec
 import ./floor { Goal }
 import ./landing { Capacity, Doorway }
 import ./mall { Mall, Party }
 import ./names { Name }
-import ./way_out
 
 pub type NamedGoal = exit | floor(Name)
 
@@ -56,7 +56,9 @@ pub fn perform(edit mall: Mall, action: Action) {
   }
 
   // Neither a reversal nor a changeover takes away an occupied floor's last way out.
-  claim if action.is_reversal() { way_out.keeps_ways_out(old mall, mall, Blockage(old mall)) }
+  claim if action.is_reversal() {
+    exits_spec.keeps_ways_out(old mall, mall, Blockage(old mall))
+  }
 
   claim mall.arrived
     == old mall.arrived + if succeeds and action is :arrive(_, party, _) { party } else { 0 }

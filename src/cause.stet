@@ -1,9 +1,9 @@
 // Traces a predicted overflow back to whatever began it.
 import ./crowding { Overflow }
 import ./escalator { Escalator }
+import ./floor { Goal }
 import ./mall { EscalatorId, LandingId, Mall }
 import ./routes { Routes }
-import ./floor { Goal }
 
 pub type Origin =
   | emergency_stop(EscalatorId)

@@ -3,26 +3,26 @@
 import ./blockage { Blockage }
 import ./escalator { Changeover, Direction }
 import ./exits
+import ./exits_spec
 import ./mall { EscalatorId, Mall }
-import ./plans
 import ./refusal { Refusal }
-import ./way_out
+import ./simulation_spec
 
 pub fn request(edit mall: Mall, id: EscalatorId, direction: Direction) {
   // Even while it's closed, no occupied floor has lost its last way out, or its last clear one.
   spec blockage = Blockage(old mall)
-  claim way_out.keeps_ways_out(old mall, mall, blockage)
+  claim exits_spec.keeps_ways_out(old mall, mall, blockage)
 
   // It's refused only for that, and never for riders.
   spec was = old mall.escalators[id]
   claim fails
     == (was.changeover is none and was.direction != direction and any floor in 0..mall.floors.size {
-      way_out.would_be_cut_off(old mall, floor, id, blockage)
+      exits_spec.would_be_cut_off(old mall, floor, id, blockage)
     })
 
   if mall.escalators[id].changeover is some(waiting) {
     if waiting.direction != direction { end(edit mall, id, waiting) }
-    proof way_out.opening_is_safe(old mall, mall, id, blockage)
+    proof exits_spec.opening_is_safe(old mall, mall, id, blockage)
     return
   }
 
@@ -33,11 +33,11 @@ pub fn request(edit mall: Mall, id: EscalatorId, direction: Direction) {
 
   mall.begin_changeover(id, direction)
   finish_if_empty(edit mall, id)
-  proof way_out.allowed_reversal_is_safe(old mall, mall, id, blockage)
+  proof exits_spec.allowed_reversal_is_safe(old mall, mall, id, blockage)
 }
 
 pub fn finish_emptied(edit mall: Mall) {
-  claim plans.are_followed(old mall, mall)
+  claim simulation_spec.follows_plans(old mall, mall)
 
   for id in mall.escalators_where(escalator => escalator.changeover is not none) {
     finish_if_empty(edit mall, id)
@@ -51,7 +51,7 @@ fn finish_if_empty(edit mall: Mall, id: EscalatorId) {
 
   // Ways out are judged afresh, and no occupied floor loses its last one, or its last clear one.
   spec blockage = Blockage(old mall)
-  claim way_out.keeps_ways_out(old mall, mall, blockage)
+  claim exits_spec.keeps_ways_out(old mall, mall, blockage)
 
   // An empty escalator is reversed unless a floor depends on it, and its barrier is put back.
   claim if was.changeover is some(waiting) and was.riders.is_empty() {
@@ -59,7 +59,7 @@ fn finish_if_empty(edit mall: Mall, id: EscalatorId) {
       and (mall.escalators[id].closed_since is not none) == waiting.was_closed
       and mall.escalators[id].direction
         == if (any floor in 0..mall.floors.size {
-          way_out.would_be_cut_off(old mall, floor, id, blockage)
+          exits_spec.would_be_cut_off(old mall, floor, id, blockage)
         }) {
           was.direction
         } else {
@@ -79,9 +79,9 @@ fn finish_if_empty(edit mall: Mall, id: EscalatorId) {
 
   end(edit mall, id, changeover)
   proof if mall.escalators[id].direction == was.direction {
-    way_out.opening_is_safe(old mall, mall, id, blockage)
+    exits_spec.opening_is_safe(old mall, mall, id, blockage)
   } else {
-    way_out.allowed_reversal_is_safe(old mall, mall, id, blockage)
+    exits_spec.allowed_reversal_is_safe(old mall, mall, id, blockage)
   }
 }
 

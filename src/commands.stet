@@ -2,11 +2,11 @@
 import ./actions
 import ./blockage { Blockage }
 import ./escalator { Direction }
+import ./exits_spec
 import ./mall { EscalatorId, Mall }
-import ./plans
 import ./protocol { Command }
 import ./simulation
-import ./way_out
+import ./simulation_spec
 
 // Returns the reply.
 pub fn run(edit mall: Mall, command: Command) -> Text {
@@ -38,7 +38,7 @@ pub fn run(edit mall: Mall, command: Command) -> Text {
   claim every at, was in old mall.escalators {
     if command is not :reset
         and not (command is :act(action) and action.is_about(was.name))
-        and not (command is :step(_) and plans.may_change(old mall, was, mall.time)) {
+        and not (command is :step(_) and simulation_spec.may_change(old mall, was, mall.time)) {
       mall.escalators[at].is_set_like(was)
     }
   }
@@ -46,14 +46,14 @@ pub fn run(edit mall: Mall, command: Command) -> Text {
   // Only `direction` and a changeover reverse an escalator.
   claim every at, was in old mall.escalators {
     if command is not (:reset | :act(:set_direction(_, _) | :changeover(_, _)))
-        and not (command is :step(_) and plans.may_reverse(old mall, was, mall.time)) {
+        and not (command is :step(_) and simulation_spec.may_reverse(old mall, was, mall.time)) {
       mall.escalators[at].from == was.from and mall.escalators[at].to == was.to
     }
   }
 
   // They leave every occupied floor its way out.
   claim if command is :act(:set_direction(_, _) | :changeover(_, _)) {
-    way_out.keeps_ways_out(old mall, mall, Blockage(old mall))
+    exits_spec.keeps_ways_out(old mall, mall, Blockage(old mall))
   }
 
   // `direction` reaches the escalator that it names, and is refused only for riders or for a way
@@ -66,7 +66,7 @@ pub fn run(edit mall: Mall, command: Command) -> Text {
           mall.escalators[id].direction == direction
         } else {
           not (old mall.escalators[id].riders).is_empty() or any floor in 0..old mall.floors.size {
-            way_out.would_be_cut_off(old mall, floor, id, Blockage(old mall))
+            exits_spec.would_be_cut_off(old mall, floor, id, Blockage(old mall))
           }
         }
       }
@@ -88,14 +88,14 @@ pub fn run(edit mall: Mall, command: Command) -> Text {
   claim every at, was in old mall.landings {
     if command is not :reset
         and not (command is :act(action) and action.resizes(was.name))
-        and not (command is :step(_) and plans.may_resize(old mall, was, mall.time)) {
+        and not (command is :step(_) and simulation_spec.may_resize(old mall, was, mall.time)) {
       mall.landings[at].is_sized_like(was)
     }
   }
 
   // Those who have arrived are exactly those whom callers asked for.
   claim if command is not :reset
-      and not (command is :step(_) and plans.may_give_goals(old mall, mall.time)) {
+      and not (command is :step(_) and simulation_spec.may_give_goals(old mall, mall.time)) {
     mall.arrived
       == old mall.arrived
         + if succeeds and command is :act(:arrive(_, party, _)) { party } else { 0 }

@@ -1,20 +1,26 @@
 // Which floors have a way to an exit, and whether a reversal would take one away.
 import ./blockage { Blockage }
 import ./escalator { Escalator }
+import ./exits_spec
 import ./floor { Goal }
 import ./mall { EscalatorId, FloorId, Mall }
-import ./way_out { Link, Usable }
 
 // Whether a floor has a clear way out, or only jammed ones, or none in service.
 pub type WayOut = yes | jammed | no
+
+// An escalator, by the floors that it goes from and to.
+pub data Link { from: Int, to: Int }
+
+// Which escalators a way out may use. The clear ones are those in service that aren't jammed.
+pub type Usable = clear | in_service | all
 
 // One for each floor.
 pub fn best_ways_out(mall: Mall, blockage: Blockage) -> List<WayOut> {
   claim result.size == mall.floors.size
   claim every floor, best in result {
-    (best is :yes) == way_out.has_way_out(mall, floor, :clear, blockage)
+    (best is :yes) == exits_spec.has_way_out(mall, floor, :clear, blockage)
       and (best is :yes
-        or (best is :jammed) == way_out.has_way_out(mall, floor, :in_service, blockage))
+        or (best is :jammed) == exits_spec.has_way_out(mall, floor, :in_service, blockage))
   }
 
   has_clear = ways_out(mall, links(mall, mall.escalators, :clear, blockage))
@@ -28,9 +34,9 @@ pub fn best_ways_out(mall: Mall, blockage: Blockage) -> List<WayOut> {
 pub data Trap { floor: FloorId, shoppers: Int, way_out: WayOut }
 
 pub fn traps(mall: Mall) -> List<Trap> {
-  claim every trap in result { way_out.is_trapped(mall, Int(trap.floor), Blockage(mall)) }
+  claim every trap in result { exits_spec.is_trapped(mall, Int(trap.floor), Blockage(mall)) }
   claim every floor in 0..mall.floors.size {
-    if way_out.is_trapped(mall, floor, Blockage(mall)) {
+    if exits_spec.is_trapped(mall, floor, Blockage(mall)) {
       any trap in result { Int(trap.floor) == floor }
     }
   }
@@ -39,7 +45,7 @@ pub fn traps(mall: Mall) -> List<Trap> {
   best = best_ways_out(mall, blockage)
   var found = List<Trap>()
   for id: FloorId, floor in mall.floors {
-    invariant every trap in found { way_out.is_trapped(mall, Int(trap.floor), blockage) }
+    invariant every trap in found { exits_spec.is_trapped(mall, Int(trap.floor), blockage) }
 
     if best[Int(id)] is not :yes and is_occupied(mall, id, blockage) {
       found.push(Trap { floor: id, shoppers: floor.headcount(), way_out: best[Int(id)] })
@@ -53,12 +59,12 @@ pub fn traps(mall: Mall) -> List<Trap> {
 // even if every escalator were put back in service, or else its last clear one.
 pub fn cut_off_by_reversing(mall: Mall, id: EscalatorId) -> FloorId? {
   claim if result is some(floor) {
-    way_out.would_be_cut_off(mall, Int(floor), id, Blockage(mall))
+    exits_spec.would_be_cut_off(mall, Int(floor), id, Blockage(mall))
   }
 
   claim if result is none {
     every floor in 0..mall.floors.size {
-      not way_out.would_be_cut_off(mall, floor, id, Blockage(mall))
+      not exits_spec.would_be_cut_off(mall, floor, id, Blockage(mall))
     }
   }
 
@@ -76,12 +82,12 @@ fn cut_off_among(
   blockage: Blockage,
 ) -> FloorId? {
   claim if result is some(floor) {
-    way_out.depends_on(mall, Int(floor), reversed, usable, blockage)
+    exits_spec.depends_on(mall, Int(floor), reversed, usable, blockage)
   }
 
   claim if result is none {
     every floor in 0..mall.floors.size {
-      not way_out.depends_on(mall, floor, reversed, usable, blockage)
+      not exits_spec.depends_on(mall, floor, reversed, usable, blockage)
     }
   }
 
@@ -99,7 +105,7 @@ fn cut_off_among(
 
 // Riders can't turn back, so they count as being on the floor ahead.
 fn is_occupied(mall: Mall, id: FloorId, blockage: Blockage) -> Bool {
-  claim result == way_out.is_occupied(mall, Int(id), blockage)
+  claim result == exits_spec.is_occupied(mall, Int(id), blockage)
 
   mall.floors[id].headcount() > 0
     or mall.landings.any(landing => landing.floor == id and not landing.crowd.is_empty())
@@ -118,7 +124,7 @@ fn is_a_goal(mall: Mall, id: FloorId) -> Bool {
 }
 
 fn links(mall: Mall, escalators: [Escalator], usable: Usable, blockage: Blockage) -> List<Link> {
-  claim result == way_out.links_of(mall.landings, escalators, usable, blockage)
+  claim result == exits_spec.links_of(mall.landings, escalators, usable, blockage)
 
   escalators.filter(each => is_usable(mall, each, usable, blockage)).map(each => link(mall, each))
 }
@@ -150,7 +156,7 @@ fn ways_out(mall: Mall, links: [Link]) -> List<Bool> {
   claim terminates
   claim result.size == mall.floors.size
   claim every floor in 0..result.size {
-    result[floor] == way_out.leads_out(mall.floors, links, floor)
+    result[floor] == exits_spec.leads_out(mall.floors, links, floor)
   }
 
   var is_safe = mall.floors.map(floor => floor.has_exit)
@@ -158,13 +164,13 @@ fn ways_out(mall: Mall, links: [Link]) -> List<Bool> {
     decreases is_safe.count(each => not each)
     invariant every floor in 0..is_safe.size {
       (if mall.floors[floor].has_exit { is_safe[floor] })
-        and (if is_safe[floor] { way_out.leads_out(mall.floors, links, floor) })
+        and (if is_safe[floor] { exits_spec.leads_out(mall.floors, links, floor) })
     }
 
-    proof way_out.one_ride_further(mall.floors, links, next)
+    proof exits_spec.one_ride_further(mall.floors, links, next)
     is_safe[next.from] = true
   }
 
-  proof way_out.none_is_missed(mall.floors, links, is_safe)
+  proof exits_spec.none_is_missed(mall.floors, links, is_safe)
   is_safe
 }

@@ -2,13 +2,13 @@
 import ./blockage { Blockage }
 import ./escalator { Control, Direction, Escalator, Hold, Steps }
 import ./exits
+import ./exits_spec
 import ./floor { Floor, Goal, Level }
 import ./journal { Journal }
 import ./landing { Capacity, Doorway, Landing }
 import ./names { Name }
 import ./refusal { Refusal }
 import ./timetable { Entry, Plan, Timetable }
-import ./way_out
 
 pub const max_floors = 32
 pub const max_landings = 512
@@ -219,14 +219,14 @@ pub fn Mall.control(edit self, id: EscalatorId, control: Control) {
 pub fn Mall.set_direction(edit self, id: EscalatorId, direction: Direction) {
   // A reversal never takes away an occupied floor's last way out, or its last clear one.
   spec blockage = Blockage(old self)
-  claim way_out.keeps_ways_out(old self, self, blockage)
+  claim exits_spec.keeps_ways_out(old self, self, blockage)
 
   // It's refused only for that, or because it has riders, and then nothing changes.
   spec was = old @escalators[id]
   claim fails
     == (was.direction != direction
       and (not was.riders.is_empty() or any floor in 0..@floors.size {
-        way_out.would_be_cut_off(old self, floor, id, blockage)
+        exits_spec.would_be_cut_off(old self, floor, id, blockage)
       }))
 
   claim if fails { identical(self, old self) } else { @escalators[id].direction == direction }
@@ -241,7 +241,7 @@ pub fn Mall.set_direction(edit self, id: EscalatorId, direction: Direction) {
 
   // Any hold was for the landing that's now behind it.
   @release(id)
-  proof way_out.allowed_reversal_is_safe(old self, self, id, blockage)
+  proof exits_spec.allowed_reversal_is_safe(old self, self, id, blockage)
 }
 
 pub fn Mall.begin_changeover(edit self, id: EscalatorId, direction: Direction) {

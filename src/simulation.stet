@@ -5,8 +5,8 @@ import ./controller
 import ./escalator { Escalator }
 import ./floor { Goal }
 import ./mall { EscalatorId, LandingId, Mall }
-import ./plans
 import ./routes { Routes }
+import ./simulation_spec
 
 pub const max_seconds = 600
 
@@ -16,7 +16,7 @@ pub type Seconds = Int where 1 <= it <= max_seconds
 pub fn advance(edit mall: Mall, seconds: Seconds) {
   // The passing of time ends no emergency stop. It changes no setting or size, adds nobody and
   // changes nobody's goal, except as was planned.
-  claim plans.are_followed(old mall, mall)
+  claim simulation_spec.follows_plans(old mall, mall)
 
   var routes = Routes(mall)
   for _ in 0..seconds { run_second(edit mall, edit routes) }
@@ -24,7 +24,7 @@ pub fn advance(edit mall: Mall, seconds: Seconds) {
 
 // Keeps `routes` up to date for the next second.
 pub fn run_second(edit mall: Mall, edit routes: Routes) {
-  claim plans.are_followed(old mall, mall)
+  claim simulation_spec.follows_plans(old mall, mall)
 
   move_shoppers(edit mall, routes)
   spec moved = mall
@@ -32,18 +32,18 @@ pub fn run_second(edit mall: Mall, edit routes: Routes) {
   // Routes are slow to find, and whatever changes them is recorded as an event.
   seen = mall.journal.last_number
   changeovers.finish_emptied(edit mall)
-  proof plans.followed_in_turn(old mall, moved, mall)
+  proof simulation_spec.followed_in_turn(old mall, moved, mall)
   spec finished = mall
   run_due_entries(edit mall)
-  proof plans.followed_in_turn(old mall, finished, mall)
+  proof simulation_spec.followed_in_turn(old mall, finished, mall)
   if mall.journal.last_number != seen { routes = Routes(mall) }
 }
 
 fn run_due_entries(edit mall: Mall) {
-  claim plans.are_followed(old mall, mall)
+  claim simulation_spec.follows_plans(old mall, mall)
 
   for entry in mall.take_due_entries() {
-    invariant mall.time == old mall.time and plans.are_followed(old mall, mall)
+    invariant mall.time == old mall.time and simulation_spec.follows_plans(old mall, mall)
 
     actions.perform(edit mall, entry.plan.action) catch refusal {
       mall.record_refusal(entry, refusal)

@@ -1,5 +1,5 @@
 // Why the search for ways out is exact, and why an allowed reversal traps nobody.
-part of way_out
+part of exits_spec
 
 pub proof fn one_ride_further(floors: [Floor], links: [Link], link: Link) {
   require links.has(link), 0 <= link.from < floors.size, leads_out(floors, links, link.to)

@@ -1,18 +1,13 @@
 // What a way to an exit is, for the claims about reversals. None of these functions is ever run,
 // and they share no helper with exits.stet, which they check.
-part proofs/way_out
+part proofs/exits_spec
 
 import ./blockage { Blockage }
 import ./escalator { Escalator }
+import ./exits { Link, Usable }
 import ./floor { Floor, Goal }
 import ./landing { Landing }
 import ./mall { EscalatorId, LandingId, Mall }
-
-// An escalator, by the floors that it goes from and to.
-pub data Link { from: Int, to: Int }
-
-// Which escalators a way out may use. The clear ones are those in service that aren't jammed.
-pub type Usable = clear | in_service | all
 
 // ## Ways out
 

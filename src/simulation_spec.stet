@@ -32,7 +32,7 @@ pub spec fn may_give_goals(mall: Mall, by: Int) -> Bool {
 }
 
 // No emergency stop has ended, and no setting, size or goal has changed without a plan for it.
-pub spec fn are_followed(was: Mall, now: Mall) -> Bool {
+pub spec fn follows_plans(was: Mall, now: Mall) -> Bool {
   was.time <= now.time
     and now.timetable.has_nothing_new_since(was.timetable)
     and keeps_escalators(was, now)
@@ -61,6 +61,6 @@ spec fn keeps_landings(was: Mall, now: Mall) -> Bool {
 // Each part of a second follows the plans, so the whole of it does. Without this step, that takes a
 // long search.
 pub proof fn followed_in_turn(first: Mall, second: Mall, third: Mall) {
-  require are_followed(first, second), are_followed(second, third)
-  claim are_followed(first, third)
+  require follows_plans(first, second), follows_plans(second, third)
+  claim follows_plans(first, third)
 }
