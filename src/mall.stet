@@ -337,6 +337,8 @@ pub spec fn Mall.has_room(self, id: LandingId, shoppers: Int) -> Bool {
 pub fn Mall.step_onto_landing(edit self, id: LandingId, goal: Goal) {
   proved require @has_room(id, 1)
 
+  // allow(slow-guard): The guard searches the floor's groups, as `remove` does anyway. There's at
+  // most one for each floor and one for the exit.
   @floors[@landings[id].floor].remove(goal, 1)
   @landings[id].admit([goal])
 }
