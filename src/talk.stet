@@ -3,6 +3,7 @@ import net
 import shared_state { SharedState }
 import tasks
 import server/listener
+import ./caller { Caller }
 import ./commands
 import ./mall { Mall }
 import ./protocol { Request }
@@ -18,50 +19,24 @@ pub const options: listener.Options = listener.Options {
   idle_timeout: 30m,  // Staff type by hand, and stop to think.
   read_timeout: 60s,
   shutdown_timeout: 4s,
-  // Otherwise new callers whose work is heavy run one after another, so an emergency stop from one
-  // of them would wait for another's whole batch.
+  // A new caller may have an emergency stop to press, so it mustn't wait for another's whole batch.
+  // There are two queues, each with its own switch. The listener's makes new callers wait to begin
+  // while the server is busy, and the one in `limits` runs those with heavy work one after another.
   queues_new_callers: false,
   limits: tasks.Limits { cpu: :per_slice(10s), memory: 64 << 20, queues_new_callers: false },
 }
 
 data Reply { text: Text, is_last: Bool = false }
 
+// The lines are treated the same whether or not the caller stays for the replies.
 pub fn handle_connection(edit connection: listener.Connection) {
+  var caller = Caller()
   loop {
-    connection.mark_idle()  // A shutdown doesn't wait for a connection that is between requests.
-    reply = carry_out(connection.read_line(max_line_size)) else continue
-    if reply.is_last { return connection.send(reply.text) }
-
-    send_now(edit connection, reply.text) catch reason {
-      carry_out_unanswered(unread_input(connection))
-      fail reason
-    }
+    reply = carry_out(caller.read_line(edit connection, max_line_size)) else continue
+    caller.send(edit connection, reply.text)
 
     // A caller who sends many long steps together has to take turns with the others.
-    if not tasks.yield_now() { return }
-  }
-}
-
-fn send_now(edit connection: listener.Connection, text: Str) {
-  connection.send(text)
-  connection.flush()
-}
-
-// What has arrived from a caller who is taking no more replies. Once a write has failed, so do the
-// connection's reads, but its buffer and the socket still have the input.
-fn unread_input(connection: listener.Connection) -> List<u8> {
-  var input = copy connection.buffered()
-  _ = tasks.limit_waits(5s, () => Net.read(connection.socket, edit input, 64 << 10))
-  input
-}
-
-// Carries out the whole lines, as far as `handle_connection` would have.
-fn carry_out_unanswered(input: [u8]) {
-  end = input.find_last('\n') else return
-  for bytes in input[..end].split('\n') {
-    line = bytes.strip_suffix("\r") else bytes
-    if line.size > max_line_size or not tasks.yield_now() { return }
-    if carry_out(line) is some(reply) and reply.is_last { return }
+    if reply.is_last or not tasks.yield_now() { return caller.finish() }
   }
 }
 
