@@ -1,10 +1,12 @@
 // Random rehearsals in random malls, held to the rules in NOTES.md after every command.
-import ./escalator { Escalator }
+import ./comparisons { check_ways_out, reversal_of }
 import ./floor { Goal }
 import ./helpers { ask, play, total, values }
 import ./mall { FloorId }
-import ./plain_exits { PlainExits }
-import ./rehearsals { back_up, floor_count, lone_party, rehearse }
+import ./rehearsals {
+  back_up, crowd_every_floor, crowded_mall, floor_count, lone_party, rehearse, start_and_open_all,
+  used_mall,
+}
 
 fn heading_for(mall: Mall, goal: Goal) -> Int {
   mall.floors.sum(
@@ -84,21 +86,6 @@ test "a hold's cause is at its landing, or is that of the next escalator" (seed:
   })
 }
 
-fn reversal_of(escalator: Escalator) -> Text {
-  "direction {escalator.name} {if escalator.direction is :up { "down" } else { "up" }}"
-}
-
-fn check_ways_out(mall: Mall) {
-  plain = PlainExits(mall)
-  for escalator in mall.escalators {
-    var trial = copy mall
-    is_allowed = escalator.riders.is_empty() and not plain.would_trap_someone(escalator)
-    expect (ask(edit trial, reversal_of(escalator)) == "ok") == is_allowed
-  }
-
-  expect values(mall, "floors", "way_out") == plain.ways_out().join(" ")
-}
-
 test "a reversal is refused exactly when it has riders or would trap someone" (seed: u64) {
   _ = rehearse(seed, (_, command, mall) => {
     if command != "step 1" or mall.time % 10 == 0 { check_ways_out(mall) }
@@ -107,18 +94,12 @@ test "a reversal is refused exactly when it has riders or would trap someone" (s
 
 // Ordinary rehearsals seldom have a jam.
 test "reversals and floors also go by the jams that form behind each stop" (seed: u64) {
-  var start = rehearse(seed, (_, _, _) => {})
-  for at in 0..start.escalators.size {
-    _ = ask(edit start, "start e{at}")
-    play(edit start, "open e{at}")
-  }
+  var start = used_mall(seed)
+  start_and_open_all(edit start)
 
   for stopped in start.escalators {
     var mall = copy start
-    for from in 0..floor_count {
-      play(edit mall, "arrive f{from} 60 f{Int(stopped.to) % floor_count}")
-    }
-
+    crowd_every_floor(edit mall, 60, Int(stopped.to) % floor_count)
     play(edit mall, "step 2; stop {stopped.name}")
     for seconds in [1, 2, 4, 30] {
       play(edit mall, "step {seconds}")
@@ -188,8 +169,7 @@ test "no reversal cuts off a floor where a party was going to be stranded" (seed
 }
 
 test "however long a crowd lasts, nobody is stranded on a stopped escalator" (seed: u64) {
-  var mall = rehearse(seed, (_, _, _) => {})
-  for from in 0..floor_count { play(edit mall, "arrive f{from} 9999 f{seed % floor_count}") }
+  var mall = crowded_mall(seed, 9999)
   play(edit mall, "step 200")
 
   // At worst, ten full escalators of 15 steps empty onto one landing, a rider each second.
@@ -201,7 +181,7 @@ test "however long a crowd lasts, nobody is stranded on a stopped escalator" (se
 }
 
 test "once every escalator is back in service, everyone who has a route gets there" (seed: u64) {
-  var mall = rehearse(seed, (_, _, _) => {})
+  var mall = used_mall(seed)
   play(edit mall, "step 200")
   for at in 0..mall.escalators.size {
     if mall.escalators[at].motion is :emergency_stopped(_) { play(edit mall, "start e{at}") }

@@ -1,8 +1,8 @@
 import random { Rng }
+import ./comparisons { check_next_second }
 import ./helpers { ask, evening, mall_of, merge, pair, play, tower, values }
 import ./plain_routes { PlainRoutes }
-import ./plain_second { World }
-import ./rehearsals { floor_count, rehearse }
+import ./rehearsals { crowded_mall }
 
 // Each different list of the escalators' states over the next two minutes.
 fn changes_of_state(edit mall: Mall) -> List<Text> {
@@ -195,19 +195,11 @@ test "no feeder of a merge is passed over" (seed: u64) {
   for _ in 0..5 { watch_turns(random_merge(edit rng)) }
 }
 
-test "nor is any escalator of a crowded mall" (seed: u64) {
-  var mall = rehearse(seed, (_, _, _) => {})
-  for from in 0..floor_count { play(edit mall, "arrive f{from} 999 f{seed % floor_count}") }
-  watch_turns(mall)
-}
+test "nor is any escalator of a crowded mall" (seed: u64) { watch_turns(crowded_mall(seed, 999)) }
 
 // This also catches a turn that comes too soon.
 test "the turns at a merge agree with the plain version" (seed: u64) {
   var rng = random.new(seed)
   var mall = random_merge(edit rng)
-  for _ in 0..150 {
-    expected = plain_second.after_a_second(mall)
-    play(edit mall, "step 1")
-    expect World.of(mall) == expected
-  }
+  for _ in 0..150 { check_next_second(edit mall) }
 }

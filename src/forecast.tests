@@ -1,4 +1,4 @@
-import ./helpers { ask, evening, listed, mall_of, pair, play, tower, values }
+import ./helpers { ask, evening, listed, mall_of, mishaps, pair, play, tower, values }
 import ./mall { FloorId }
 import ./plain_exits { PlainExits }
 import ./rehearsals { back_up, lone_party, random_evening, rehearse }
@@ -145,13 +145,11 @@ test "a forecast lists the changeovers that will fail" {
 }
 
 test "a forecast lists the entries that will be refused, and leaves them waiting" {
-  script = "{evening}; at 5 arrive cinema 10 cinema; at 5 direction down2 up;"
-    + "every 10 10 45 send cinema 4 exit; at 35 arrive cinema 2 cinema"
-  var mall = mall_of(script)
+  var mall = mall_of(mishaps)
   lines = ask(edit mall, "forecast 100").lines().map(line => copy line)
   expect lines[0] == "ok lines=6"
   expect lines[5..] == ["time=5 entry=2 refused=no_way_out", "time=30 entry=3 refused=too_few"]
-  expect mall == mall_of(script)
+  expect mall == mall_of(mishaps)
 }
 
 test "a forecast misses nothing in a second that has more events than the journal keeps" {

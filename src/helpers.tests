@@ -58,6 +58,10 @@ pub const evening = evening_lines.lines().filter(line => not protocol.is_comment
 // The cinema has a second way down, which doesn't pass the fashion floor.
 pub const express = "{evening}; escalator express foyer atrium 30"
 
+// Entry 2 will be refused for a way out, and one of entry 3's runs for too few shoppers.
+pub const mishaps = "{evening}; at 5 arrive cinema 10 cinema; at 5 direction down2 up;"
+  + "every 10 10 45 send cinema 4 exit; at 35 arrive cinema 2 cinema"
+
 // A and B feed one small landing from two long crowds. B is slow, and U only just keeps up with it.
 pub const merge = "floor a 0 exit; floor b -1; floor middle 1; floor top 2;"
   + "landing a a 12 4; landing b b 12 4; landing middle middle 8 6; landing top top 12 4;"

@@ -1,3 +1,4 @@
+import ./comparisons { check_next_second }
 import ./explain
 import ./helpers { ask, evening, listed, mall_of, play, values }
 import ./mall { Mall }
@@ -115,9 +116,7 @@ test "the tightest resize changes nothing else, and the next second goes by it" 
       expect listed(mall, "landings") == lines
       expect mall.escalators == before.escalators and World.of(mall) == World.of(before)
 
-      expected = plain_second.after_a_second(mall)
-      play(edit mall, "step 1")
-      expect World.of(mall) == expected
+      check_next_second(edit mall)
     }
   })
 }

@@ -4,6 +4,7 @@ import random { Rng }
 import tasks
 import server/scenarios { checkpoint, send_sigterm, wait, write_bytes }
 import ./helpers { evening, pair }
+import ./rehearsals { either }
 
 fn with_server(scenario: fn()) {
   scenarios.run(main, settings: ["--listen", "127.0.0.1:8090"], scenario)
@@ -86,10 +87,10 @@ test "a last line with no newline isn't carried out when its caller hangs up" wi
 
 // One line in about 200 closes the connection.
 fn random_line(edit rng: Rng) -> Text {
-  escalator = if rng.below(2) == 0 { "east" } else { "west" }
+  escalator = either(edit rng, "east", "west")
   match rng.below(400) {
     0 => "STOP"
-    1 => "{if rng.below(2) == 0 { "#" } else { "stop east" }}".pad_end(257)
+    1 => either(edit rng, "#", "stop east").pad_end(257)
     2..=5 => "arrive f0 1 f1".pad_start(256)
     6..=30 => ""
     31..=50 => "# stop {escalator}"

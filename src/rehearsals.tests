@@ -6,6 +6,15 @@ import ./mall { Mall }
 pub const floor_count = 4
 const landing_count = 6  // Landing i is on floor i % floor_count.
 
+// Tosses a coin.
+pub fn either(edit rng: Rng, heads: Str, tails: Str) -> Text {
+  if rng.below(2) == 0 { heads } else { tails }
+}
+
+fn random_goal(edit rng: Rng, floors: Int) -> Text {
+  if rng.below(4) == 0 { "exit" } else { "f{rng.below(floors)}" }
+}
+
 // A landing's capacity and doorway.
 fn random_size(edit rng: Rng) -> Text {
   doorway = if rng.below(5) == 0 { 20 } else { 1 + rng.below(3) }
@@ -36,7 +45,7 @@ fn random_mall(edit rng: Rng) -> Mall {
 
 fn random_command(edit rng: Rng, mall: Mall) -> Text {
   escalator = "e{rng.below(mall.escalators.size)}"
-  goal = if rng.below(4) == 0 { "exit" } else { "f{rng.below(floor_count)}" }
+  goal = random_goal(edit rng, floor_count)
   match rng.below(26) {
     0..=2 => "arrive f{rng.below(floor_count)} {1 + rng.below(40)} {goal}"
     3 => "send f{rng.below(floor_count)} {1 + rng.below(5)} {goal}"
@@ -45,7 +54,7 @@ fn random_command(edit rng: Rng, mall: Mall) -> Text {
     7 => "close {escalator}"
     8 | 9 => "open {escalator}"
     10 => "speed {escalator} {1 + rng.below(3)}"
-    11 => "direction {escalator} {if rng.below(2) == 0 { "up" } else { "down" }}"
+    11 => "direction {escalator} {either(edit rng, "up", "down")}"
     12 => "resize l{rng.below(landing_count)} {random_size(edit rng)}"
     else => "step 1"
   }
@@ -65,16 +74,40 @@ pub fn rehearse(seed: u64, check: fn(Mall, Str, Mall)) -> Mall {
   mall
 }
 
+// A mall as a random rehearsal leaves it, with shoppers about and some escalators out of service.
+pub fn used_mall(seed: u64) -> Mall {
+  rehearse(seed, (_, _, _) => {})
+}
+
+// Brings that many shoppers to each floor of a used mall, all bound for one floor.
+pub fn crowd_every_floor(edit mall: Mall, shoppers: Int, goal: Int) {
+  for from in 0..floor_count { play(edit mall, "arrive f{from} {shoppers} f{goal}") }
+}
+
+pub fn crowded_mall(seed: u64, shoppers_per_floor: Int) -> Mall {
+  var mall = used_mall(seed)
+  crowd_every_floor(edit mall, shoppers_per_floor, Int(seed % floor_count))
+  mall
+}
+
+// An escalator that has riders can't start, and stays stopped.
+pub fn start_and_open_all(edit mall: Mall) {
+  for at in 0..mall.escalators.size {
+    _ = ask(edit mall, "start e{at}")
+    play(edit mall, "open e{at}")
+  }
+}
+
 // ## Evenings, which also have changeovers, entries and long steps
 
 fn random_changeover(edit rng: Rng, mall: Mall) -> Text {
-  "changeover e{rng.below(mall.escalators.size)} {if rng.below(2) == 0 { "up" } else { "down" }}"
+  "changeover e{rng.below(mall.escalators.size)} {either(edit rng, "up", "down")}"
 }
 
 fn random_repeat(edit rng: Rng, mall: Mall) -> Text {
   first = mall.time + rng.below(10)
-  verb = if rng.below(2) == 0 { "arrive" } else { "send" }
-  goal = if rng.below(4) == 0 { "exit" } else { "f{rng.below(floor_count)}" }
+  verb = either(edit rng, "arrive", "send")
+  goal = random_goal(edit rng, floor_count)
   "every {1 + rng.below(6)} {first} {first - 1 + rng.below(30)}"
     + " {verb} f{rng.below(floor_count)} {1 + rng.below(4)} {goal}"
 }
@@ -149,13 +182,10 @@ pub fn lone_party(seed: u64) -> Mall {
   var rng = random.new(seed)
   var mall = random_tree(edit rng, rng.below(8))
   for _ in 0..4 {
-    play(
-      edit mall,
-      "{if rng.below(2) == 0 { "stop" } else { "close" }} e{rng.below(mall.escalators.size)}",
-    )
+    play(edit mall, "{either(edit rng, "stop", "close")} e{rng.below(mall.escalators.size)}")
   }
 
-  goal = if rng.below(4) == 0 { "exit" } else { "f{rng.below(tree_floors)}" }
+  goal = random_goal(edit rng, tree_floors)
   play(edit mall, "arrive f{rng.below(tree_floors)} {1 + rng.below(30)} {goal}")
   for _ in 0..rng.below(8) { play(edit mall, "step 1") }
   mall
@@ -167,7 +197,7 @@ pub fn back_up(seed: u64, shortcuts: Int, check: fn(Mall)) {
   var rng = random.new(seed)
   var mall = random_tree(edit rng, shortcuts)
   stopped = copy mall.escalators[rng.below(mall.escalators.size)]
-  play(edit mall, "{if rng.below(2) == 0 { "stop" } else { "close" }} {stopped.name}")
+  play(edit mall, "{either(edit rng, "stop", "close")} {stopped.name}")
 
   var next = copy stopped
   for _ in 0..6 {

@@ -1,8 +1,12 @@
+import ./comparisons { check_next_second }
 import ./explain
 import ./helpers { ask, listed, mall_of, pair, play, tower, values }
 import ./plain_second { World }
 import ./plain_staff { PlainStaff, outcome }
-import ./rehearsals { floor_count, random_evening, rehearse }
+import ./rehearsals {
+  crowd_every_floor, crowded_mall, floor_count, random_evening, rehearse, start_and_open_all,
+  used_mall,
+}
 
 test "a shopper crosses a landing, rides step by step, and leaves the mall" {
   var mall = mall_of("{pair}; arrive f1 1 exit")
@@ -61,7 +65,7 @@ test "shoppers leave only by an exit, whatever its level" {
 }
 
 test "one long step does what as many steps of a second do" (seed: u64) {
-  start = rehearse(seed, (_, _, _) => {})
+  start = used_mall(seed)
   var slow = copy start
   for seconds in 1..=max_seconds {
     play(edit slow, "step 1")
@@ -83,26 +87,15 @@ test "each second's moves, holds, causes and releases agree with a plain version
 
 // Ordinary rehearsals are too quiet for long chains and rings of holds.
 test "the plain version also agrees when every floor is crowded" (seed: u64) {
-  var mall = rehearse(seed, (_, _, _) => {})
-  for from in 0..floor_count {
-    for to in 0..floor_count { play(edit mall, "arrive f{from} 60 f{to}") }
-  }
+  var mall = used_mall(seed)
+  for goal in 0..floor_count { crowd_every_floor(edit mall, 60, goal) }
+  start_and_open_all(edit mall)
 
-  for at in 0..mall.escalators.size {
-    _ = ask(edit mall, "start e{at}")
-    play(edit mall, "open e{at}")
-  }
-
-  for _ in 0..100 {
-    expected = plain_second.after_a_second(mall)
-    play(edit mall, "step 1")
-    expect World.of(mall) == expected
-  }
+  for _ in 0..100 { check_next_second(edit mall) }
 }
 
 test "working the controls of a stopped escalator never delays its riders" (seed: u64) {
-  var mall = rehearse(seed, (_, _, _) => {})
-  for from in 0..floor_count { play(edit mall, "arrive f{from} 999 f{seed % floor_count}") }
+  var mall = crowded_mall(seed, 999)
 
   for _ in 0..40 {
     before = copy mall

@@ -1,4 +1,4 @@
-import ./helpers { ask, evening, express, listed, mall_of, play, values }
+import ./helpers { ask, evening, express, listed, mall_of, mishaps, play, values }
 
 test "an entry runs at the end of the second that brings the clock to its time" {
   var mall = mall_of("{evening}; step 10")
@@ -175,9 +175,6 @@ test "a repeat may end a whole day after the present" {
   for _ in 0..144 { play(edit mall, "step 600") }
   expect mall.arrived == 2
 }
-
-const mishaps = "{evening}; at 5 arrive cinema 10 cinema; at 5 direction down2 up;"
-  + "every 10 10 45 send cinema 4 exit; at 35 arrive cinema 2 cinema"
 
 test "a refused run doesn't stop its repeats" {
   var mall = mall_of("{mishaps}; step 100")
