@@ -1,5 +1,5 @@
 import random { Rng }
-import ./helpers { ask, mall_of, pair, play, tower, values }
+import ./helpers { ask, mall_of, pair, pair_with, play, tower, tower_with, values }
 import ./landing { Landing }
 import ./rehearsals { rehearse }
 
@@ -32,13 +32,13 @@ test "a slower escalator is a cause" {
 }
 
 test "a narrow doorway is a cause, and a few who wait for a stopped escalator don't hide it" {
-  narrow = tower.replace("l1 f1 12 4", "l1 f1 12 1")
+  narrow = tower_with(l1: "12 1")
   expect cause_of("{narrow}; stop up2; arrive f0 2 f3; arrive f0 500 f1; step 25", "up1")
     .starts_with("narrow_doorway source=l1 ")
 }
 
 test "a landing that's too small for a second's riders is a cause" {
-  small = pair.replace("l1 f1 12 4", "l1 f1 2 4")
+  small = pair_with(l1: "2 4")
   expect cause_of("{small}; speed east 3; arrive f0 500 f1; step 10", "east")
     .starts_with("small_landing source=l1 ")
 }
@@ -64,7 +64,7 @@ test "a chain that goes around a ring doesn't grow" {
 
 test "riders who walk off count among a second's arrivals, and not as a queue" {
   // Each second, one walks off up1 and two come off twin. Either way on would take all three.
-  twins = "{tower.replace("l1 f1 12 4", "l1 f1 2 20")}; escalator twin l0 l1 20; speed up2 3"
+  twins = "{tower_with(l1: "2 20")}; escalator twin l0 l1 20; speed up2 3"
   goal = each("f1", "f2")
   script = "{twins}; close twin; arrive f0 500 {goal}; step 15; stop up1; open twin; step 15"
   expect values(mall_of(script), "events", "cause") == "emergency_stop small_landing"
@@ -106,7 +106,7 @@ test "a slow escalator dates from the first hold that it causes, all the way up 
 
 test "a stop is blamed for the crowd that it diverts to the doorway" {
   // Everyone who waits counts toward both, and the tie goes to the escalator.
-  narrow = tower.replace("l1 f1 12 4", "l1 f1 12 1")
+  narrow = tower_with(l1: "12 1")
   detour = "{narrow}; landing far f1 12 4; escalator around far l2 20"
   expect cause_of("{detour}; step 3; stop up2; arrive f0 500 f2; step 25", "up1")
     == "emergency_stop source=up2 since=3 chain=up1"
@@ -182,7 +182,7 @@ test "a few who were diverted don't hide an escalator that's too slow without th
 
 test "a hold passes its cause on, when its shoppers crowd the escalator beside it" {
   // Those for f3 may go by `side` or by up2, which those for f2 need as well.
-  roomy = tower.replace("l2 f2 12", "l2 f2 100")
+  roomy = tower_with(l2: "100 4")
   var mall = mall_of(
     "{roomy}; floor wing 2; landing wing wing 12 4; escalator side l1 wing 20;"
       + "escalator last wing l3 20; speed up2 1; arrive f0 999 f3; arrive f0 999 f2; step 60"

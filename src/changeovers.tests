@@ -1,4 +1,4 @@
-import ./helpers { ask, evening, listed, mall_of, pair, play, values }
+import ./helpers { ask, evening, listed, mall_of, pair, pair_with, play, values }
 
 fn line_of(mall: Mall, escalator: Str) -> Text {
   listed(mall, "escalators").first_where(line => line.starts_with("escalator={escalator} "))
@@ -123,7 +123,7 @@ test "a reset clears a changeover" {
 
 test "a changeover fails at once if those who wait for it jam the other way out" {
   var mall = mall_of(
-    "{pair.replace("l1 f1 12 4", "l1 f1 12 6")}; floor f2 2; landing l2 f2 12 4;"
+    "{pair_with(l1: "12 6")}; floor f2 2; landing l2 f2 12 4;"
       + "escalator up2 l1 l2 20; escalator express l2 l0 20; arrive f1 50 f2; step 1"
   )
   play(edit mall, "changeover up2 down")

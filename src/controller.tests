@@ -1,6 +1,6 @@
 import random { Rng }
 import ./comparisons { check_next_second }
-import ./helpers { ask, evening, mall_of, merge, pair, play, tower, values }
+import ./helpers { ask, evening, mall_of, merge, pair, play, tower, tower_with, values }
 import ./plain_routes { PlainRoutes }
 import ./rehearsals { crowded_mall }
 
@@ -42,7 +42,8 @@ test "a crowd that exactly fits holds nothing, and one more shopper does" {
 }
 
 test "a small landing that drains as fast as it fills holds nothing" {
-  var mall = mall_of("{tower.replace("12 4", "4 2")}; arrive f0 500 f3")
+  small = tower_with(l0: "4 2", l1: "4 2", l2: "4 2", l3: "4 2")
+  var mall = mall_of("{small}; arrive f0 500 f3")
   expect changes_of_state(edit mall) == ["running running running"]
 }
 
@@ -85,7 +86,7 @@ test "staff may start an empty held escalator, and the landing stays safe" {
 
 test "a hold ends when the landing ahead is down to half, and no sooner" {
   capacity = each(12, 13)
-  sized = tower.replace("l1 f1 12", "l1 f1 {capacity}")
+  sized = tower_with(l1: "{capacity} 4")
   var mall = mall_of("{sized}; speed up2 1; stop up2; arrive f0 20 f3; step 60; start up2")
   for _ in 0..capacity {
     play(edit mall, "step 1")

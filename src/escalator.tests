@@ -1,4 +1,4 @@
-import ./helpers { ask, mall_of, pair, play, tower, values }
+import ./helpers { ask, mall_of, pair, pair_with, play, tower, values }
 
 test "stopping, closing and speed are separate controls" {
   var mall = mall_of("{pair}; stop east; close east; close west; speed east 3")
@@ -59,7 +59,7 @@ test "reversing ends a hold, but not an emergency stop" {
 }
 
 test "a running escalator can't keep riders stranded on the stopped one beside it" {
-  var mall = mall_of("{pair.replace("l1 f1 12 4", "l1 f1 2 1")}; escalator twin l0 l1 4")
+  var mall = mall_of("{pair_with(l1: "2 1")}; escalator twin l0 l1 4")
   play(edit mall, "speed east 1; speed twin 1; arrive f0 9999 f1; step 15; stop east; step 25")
   expect ask(edit mall, "start east") == "ok"
 }

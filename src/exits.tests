@@ -130,14 +130,15 @@ test "being on a stopped escalator doesn't make a rider blocked" {
   expect reply("{script}; stop up1", "direction down2 up") == no_way_out("f2")
 }
 
-// `main` leaves the landing where shoppers queue for up2, and `spare` has a landing of its own.
-const jam = "floor f0 0 exit; floor f1 1; floor f2 2;"
-  + "landing l0 f0 12 4; landing l1 f1 12 4; landing l2 f2 12 4; landing side f1 12 4;"
-  + "escalator up1 l0 l1 20; escalator up2 l1 l2 20;"
-  + "escalator main l1 l0 20; escalator spare side l0 20"
+// `main` leaves l1, where shoppers queue for up2, and `spare` usually has a landing of its own.
+fn jam(l1_capacity: Int = 12, spare_from: Str = "side") -> Text {
+  "floor f0 0 exit; floor f1 1; floor f2 2; landing l0 f0 12 4; landing l1 f1 {l1_capacity} 4;"
+    + "landing l2 f2 12 4; landing side f1 12 4; escalator up1 l0 l1 20; escalator up2 l1 l2 20;"
+    + "escalator main l1 l0 20; escalator spare {spare_from} l0 20"
+}
 
-fn jam_with_queue(shoppers: Int) -> Text {
-  "{jam}; stop up2; arrive f0 {shoppers} f2; step 100; arrive f1 100 exit"
+fn jam_with_queue(shoppers: Int, l1_capacity: Int = 12, spare_from: Str = "side") -> Text {
+  "{jam(l1_capacity, spare_from)}; stop up2; arrive f0 {shoppers} f2; step 100; arrive f1 100 exit"
 }
 
 test "the last clear way out can't be reversed, though a jammed one would be left" {
@@ -161,17 +162,16 @@ test "a way out is jammed until its queue's escalator is back in service" {
 }
 
 test "blocked shoppers jam an escalator once they fill half of the landing that it leaves" {
-  landing = "l1 f1 {each(12, 13)}"
-  mall = mall_of("{jam_with_queue(5).replace("l1 f1 12", landing)}; direction spare up; step 600")
+  l1_capacity = each(12, 13)
+  mall = mall_of("{jam_with_queue(5, l1_capacity)}; direction spare up; step 600")
   expect mall.departed == 100
-  expect reply(jam_with_queue(6).replace("l1 f1 12", landing), "direction spare up")
-    == no_way_out("f1")
+  expect reply(jam_with_queue(6, l1_capacity), "direction spare up") == no_way_out("f1")
 }
 
 test "they jam it once they fill more than half of the landing that it leads to" {
   (shoppers, state, answer) = each((6, "yes", "ok"), (7, "jammed", no_way_out("f2")))
   var mall = mall_of(
-    "{jam_with_queue(shoppers).replace("l1 f1 12", "l1 f1 {each(12, 13)}")};"
+    "{jam_with_queue(shoppers, l1_capacity: each(12, 13))};"
       + "escalator down2 l2 l1 20; escalator express l2 l0 20; close express"
   )
   expect values(mall, "floors", "way_out") == "yes yes {state}"
@@ -194,7 +194,7 @@ test "a crowd jams nothing if it has a way around the stop" {
 }
 
 test "the escalator that's being reversed counts as clear, even if it's jammed" {
-  script = jam_with_queue(50).replace("spare side", "spare l1")
+  script = jam_with_queue(50, spare_from: "l1")
   expect values(mall_of(script), "floors", "way_out") == "yes jammed no"
   expect reply(script, "direction spare up") == no_way_out("f1")
   expect reply(script, "direction up1 down") == "ok"
@@ -284,7 +284,7 @@ test "a ring of held escalators isn't stuck, since it doesn't begin with a stop"
 
 // README.md gives these limits.
 test "a jam that forms after a reversal isn't foreseen" {
-  var mall = mall_of("{jam}; stop up2; arrive f0 50 f2; arrive f1 1 f1; direction spare up")
+  var mall = mall_of("{jam()}; stop up2; arrive f0 50 f2; arrive f1 1 f1; direction spare up")
   expect values(mall, "floors", "way_out") == "yes yes no"
   play(edit mall, "step 100")
   expect values(mall, "floors", "way_out") == "yes jammed no"

@@ -41,14 +41,30 @@ pub fn total(mall: Mall, request: Str, key: Str) -> Int {
   values(mall, request, key).words().map(word => word.to_int() else panic("not a number")).sum()
 }
 
+// The lines of a listing, without the line that counts them.
+pub fn listed(take mall: Mall, request: Str) -> List<Text> {
+  ask(edit mall, request).lines()[1..].map(line => copy line)
+}
+
+// ## Malls
+
 // Three escalators in a row go up from the street, each from the landing where the last one ends.
-pub const tower = "floor f0 0 exit; floor f1 1; floor f2 2; floor f3 3;"
-  + "landing l0 f0 12 4; landing l1 f1 12 4; landing l2 f2 12 4; landing l3 f3 12 4;"
-  + "escalator up1 l0 l1 20; escalator up2 l1 l2 20; escalator up3 l2 l3 20"
+pub const tower = tower_with()
+
+// Here and in `pair_with`, each argument is that landing's capacity and doorway.
+pub fn tower_with(l0: Str = "12 4", l1: Str = "12 4", l2: Str = "12 4", l3: Str = "12 4") -> Text {
+  "floor f0 0 exit; floor f1 1; floor f2 2; floor f3 3;"
+    + "landing l0 f0 {l0}; landing l1 f1 {l1}; landing l2 f2 {l2}; landing l3 f3 {l3};"
+    + "escalator up1 l0 l1 20; escalator up2 l1 l2 20; escalator up3 l2 l3 20"
+}
 
 // Two floors, with an escalator each way between the same two landings.
-pub const pair = "floor f0 0 exit; floor f1 1; landing l0 f0 12 4; landing l1 f1 12 4;"
-  + "escalator east l0 l1 20; escalator west l1 l0 20"
+pub const pair = pair_with(l1: "12 4")
+
+pub fn pair_with(l1: Str) -> Text {
+  "floor f0 0 exit; floor f1 1; landing l0 f0 12 4; landing l1 f1 {l1};"
+    + "escalator east l0 l1 20; escalator west l1 l0 20"
+}
 
 const evening_lines: Str = embed "../examples/evening.txt"
 
@@ -67,8 +83,3 @@ pub const merge = "floor a 0 exit; floor b -1; floor middle 1; floor top 2;"
   + "landing a a 12 4; landing b b 12 4; landing middle middle 8 6; landing top top 12 4;"
   + "escalator A a middle 20; escalator B b middle 30; escalator U middle top 20;"
   + "speed B 1; speed U 1; arrive a 5000 top; arrive b 5000 top; arrive middle 5000 top"
-
-// The lines of a listing, without the line that counts them.
-pub fn listed(take mall: Mall, request: Str) -> List<Text> {
-  ask(edit mall, request).lines()[1..].map(line => copy line)
-}
