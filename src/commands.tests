@@ -1,12 +1,8 @@
 // Random rehearsals in random malls, held to the rules in NOTES.md after every command.
-import ./comparisons { check_ways_out, reversal_of }
+import ./comparisons { check_ways_out }
 import ./floor { Goal }
-import ./helpers { ask, play, total, values }
-import ./mall { FloorId }
-import ./rehearsals {
-  back_up, crowd_every_floor, crowded_mall, floor_count, lone_party, rehearse, start_and_open_all,
-  used_mall,
-}
+import ./helpers { play, total }
+import ./rehearsals { crowded_mall, rehearse, used_mall }
 
 fn heading_for(mall: Mall, goal: Goal) -> Int {
   mall.floors.sum(
@@ -90,82 +86,6 @@ test "a reversal is refused exactly when it has riders or would trap someone" (s
   _ = rehearse(seed, (_, command, mall) => {
     if command != "step 1" or mall.time % 10 == 0 { check_ways_out(mall) }
   })
-}
-
-// Ordinary rehearsals seldom have a jam.
-test "reversals and floors also go by the jams that form behind each stop" (seed: u64) {
-  var start = used_mall(seed)
-  start_and_open_all(edit start)
-
-  for stopped in start.escalators {
-    var mall = copy start
-    crowd_every_floor(edit mall, 60, Int(stopped.to) % floor_count)
-    play(edit mall, "step 2; stop {stopped.name}")
-    for seconds in [1, 2, 4, 30] {
-      play(edit mall, "step {seconds}")
-      check_ways_out(mall)
-    }
-  }
-}
-
-test "they also go by the jams that spread from a stop, through many landings" (seed: u64) {
-  back_up(seed, Int(seed % 4), mall => check_ways_out(mall))
-}
-
-// Steps until everyone has got as far as they can.
-fn settled(take mall: Mall) -> Mall {
-  loop {
-    before = copy mall
-    play(edit mall, "step 60")
-    if mall.floors == before.floors
-        and mall.landings == before.landings
-        and total(mall, "escalators", "riders") == 0 {
-      return mall
-    }
-  }
-}
-
-// This doesn't go by the rules for jams. There are no shortcuts, since shoppers don't go around
-// one.
-test "once the queues have formed, a shopper gets out of any floor with a clear way" (seed: u64) {
-  back_up(seed, 0, busy => {
-    mall = settled(busy)
-    for floor, way_out in values(mall, "floors", "way_out").words().list() {
-      if way_out != "yes" { continue }
-      var trial = copy mall
-      play(edit trial, "arrive f{floor} 1 exit")
-      expect settled(trial).departed == mall.departed + 1
-    }
-  })
-}
-
-test "they go by the floors on a blocked party's routes, wherever it is" (seed: u64) {
-  for at in 0..10 { check_ways_out(lone_party(seed +% u64(at))) }
-}
-
-// The floors where shoppers are left waiting, on the floor or one of its landings.
-fn stranded_on(mall: Mall) -> List<FloorId> {
-  var floors = mall.landings.filter(landing => landing.crowd.size > 0).map(landing => landing.floor)
-  for id: FloorId, floor in mall.floors {
-    if floor.groups.any(group => group.goal != :floor(id)) { floors.push(id) }
-  }
-
-  floors
-}
-
-// This doesn't go by the rule for occupied floors, but by where the shoppers really get to.
-test "no reversal cuts off a floor where a party was going to be stranded" (seed: u64) {
-  for at in 0..10 {
-    mall = lone_party(seed +% u64(at))
-    stranded = stranded_on(settled(mall))
-    before = values(mall, "floors", "way_out").words().map(word => word != "no")
-    for escalator in mall.escalators {
-      var trial = copy mall
-      _ = ask(edit trial, reversal_of(escalator))
-      after = values(trial, "floors", "way_out").words().map(word => word != "no")
-      expect stranded.all(floor => after[Int(floor)] or not before[Int(floor)])
-    }
-  }
 }
 
 test "however long a crowd lasts, nobody is stranded on a stopped escalator" (seed: u64) {

@@ -1,13 +1,9 @@
-import ./helpers { ask, evening, express, listed, mall_of, pair, play, tower, values }
-
-fn reply(script: Str, request: Str) -> Text {
-  var mall = mall_of(script)
-  ask(edit mall, request)
+import ./helpers {
+  ask, evening, express, jam, jam_with_queue, listed, mall_of, no_way_out, pair, play, reply, tower,
+  values,
 }
 
-fn no_way_out(floor: Str) -> Text {
-  "error no_way_out floor {floor} would have no way to an exit"
-}
+// ## Ways out and occupied floors
 
 test "the only way down can be reversed only while nobody depends on it" {
   expect reply(pair, "direction west up") == "ok"
@@ -82,64 +78,7 @@ test "a floor that nobody is heading for may lose its way out, and shoppers may 
   expect ask(edit mall, "send fashion 5 cinema") == "ok"
 }
 
-test "a floor keeps its way out while a blocked crowd is about to be stranded on it" {
-  var mall = mall_of("{express}; stop up2; arrive ground 500 cinema")
-  expect ask(edit mall, "{each("direction", "changeover")} down1 up") == no_way_out("fashion")
-
-  play(edit mall, "step 600")
-  expect values(mall, "floors", "shoppers").words().get(1) == "22"
-  expect values(mall, "floors", "way_out") == "yes yes yes"
-}
-
-test "it takes both a stop and a crowd to occupy a floor that's only on the way" {
-  request = each("stop up2", "arrive ground 500 cinema")
-  expect reply("{express}; {request}", "{each("direction", "changeover")} down1 up") == "ok"
-}
-
-// The ways to the roof by `east` and `west` tie, and the one by `far` passes two more doorways.
-// Each of those floors has its own way out, and the roof has none.
-const forks = "floor street 0 exit; floor east 1; floor west 2; floor far 3; floor roof 4;"
-  + "landing s street 12 4; landing e east 12 4; landing w west 12 4; landing f far 12 4;"
-  + "landing f2 far 12 4; landing r roof 12 4; escalator se s e 20; escalator sw s w 20;"
-  + "escalator sf s f 20; escalator er e r 20; escalator wr w r 20; escalator fr f2 r 20;"
-  + "escalator east e s 20; escalator west w s 20; escalator far f s 20;"
-  + "stop er; close wr; stop fr; arrive street 1 roof"
-
-fn occupied_forks(script: Str) -> Text {
-  ["east", "west", "far"]
-    .filter(floor => reply(script, "direction {floor} up") == no_way_out(floor))
-    .join(" ")
-}
-
-test "a blocked shopper occupies the floors on each of their best routes, from where they are" {
-  expect occupied_forks(forks) == "east west"
-  expect occupied_forks("{forks}; step 1") == "east west"
-  expect occupied_forks("{forks}; step 2") == "east"
-  expect occupied_forks("{forks}; close se; close sw") == "far"
-  expect occupied_forks("{forks}; start fr") == ""
-}
-
-test "they also occupy the floors beyond the stop" {
-  expect reply("{express}; stop up1; stop up2; arrive ground 1 cinema", "direction down1 up")
-    == no_way_out("fashion")
-}
-
-test "being on a stopped escalator doesn't make a rider blocked" {
-  script = "{tower}; escalator down1 l1 l0 20; escalator down2 l2 l0 20; arrive f0 1 f3"
-  expect reply("{script}; step 3; stop up1", "direction down2 up") == "ok"
-  expect reply("{script}; stop up1", "direction down2 up") == no_way_out("f2")
-}
-
-// `main` leaves l1, where shoppers queue for up2, and `spare` usually has a landing of its own.
-fn jam(l1_capacity: Int = 12, spare_from: Str = "side") -> Text {
-  "floor f0 0 exit; floor f1 1; floor f2 2; landing l0 f0 12 4; landing l1 f1 {l1_capacity} 4;"
-    + "landing l2 f2 12 4; landing side f1 12 4; escalator up1 l0 l1 20; escalator up2 l1 l2 20;"
-    + "escalator main l1 l0 20; escalator spare {spare_from} l0 20"
-}
-
-fn jam_with_queue(shoppers: Int, l1_capacity: Int = 12, spare_from: Str = "side") -> Text {
-  "{jam(l1_capacity, spare_from)}; stop up2; arrive f0 {shoppers} f2; step 100; arrive f1 100 exit"
-}
+// ## Jams
 
 test "the last clear way out can't be reversed, though a jammed one would be left" {
   var mall = mall_of(jam_with_queue(50))
@@ -188,11 +127,6 @@ test "jams go by a landing's new capacity at once" {
   expect values(mall, "floors", "way_out") == "yes jammed no"
 }
 
-test "a crowd jams nothing if it has a way around the stop" {
-  mall = mall_of("{jam_with_queue(50)}; close spare; escalator around side l2 20")
-  expect values(mall, "floors", "way_out") == "yes yes no"
-}
-
 test "the escalator that's being reversed counts as clear, even if it's jammed" {
   script = jam_with_queue(50, spare_from: "l1")
   expect values(mall_of(script), "floors", "way_out") == "yes jammed no"
@@ -200,89 +134,8 @@ test "the escalator that's being reversed counts as clear, even if it's jammed" 
   expect reply(script, "direction up1 down") == "ok"
 }
 
-// Twelve shoppers are waiting on S for sr, and nothing is held yet.
-const quiet_chain = "floor g 0 exit; floor m 1; floor t 2; floor s 3; floor r 4;"
-  + "landing G g 12 4; landing M m 12 4; landing T t 12 4; landing T2 t 12 4; landing S s 12 4;"
-  + "landing R r 12 4; escalator tm T M 10; escalator mg M G 10; escalator express T2 G 10;"
-  + "escalator ms M S 10; escalator sr S R 10; stop sr; arrive m 12 r; step 30"
+// ## The limits that README.md gives
 
-// Now ms is held for S, and those who wait for ms fill M, so tm is held too.
-const chain = "{quiet_chain}; arrive t 40 s; step 60"
-
-test "a way out isn't clear if it's held for as long as a stop further on lasts" {
-  var mall = mall_of(chain)
-  expect values(mall, "floors", "way_out") == "yes jammed yes no no"
-  expect ask(edit mall, "{each("direction", "changeover")} express up") == no_way_out("t")
-
-  play(edit mall, "arrive t 50 exit; step 600")
-  expect ask(edit mall, "count")
-    == "ok time=690 arrived=102 on_floors=25 on_landings=27 riding=0 departed=50"
-}
-
-test "it's clear again as soon as that stop ends" {
-  var mall = mall_of("{chain}; start sr")
-  expect values(mall, "floors", "way_out") == "yes yes yes no no"
-
-  play(edit mall, "direction express up; arrive t 50 exit; step 600")
-  expect mall.departed == 50
-}
-
-test "a stuck escalator jams a way out, but takes away no feeder's turn" {
-  var mall = mall_of("{chain}; resize M 20 4; escalator gm G M 10; arrive g 100 m; step 5")
-  expect values(mall, "why tm", "state") == "held"
-  expect listed(mall, "floors")[1].ends_with(" way_out=jammed")
-
-  play(edit mall, "step 1")
-  expect ask(edit mall, "why tm") == "ok state=running"
-  expect listed(mall, "events").last() == "event=5 time=96 escalator=tm change=running"
-  expect listed(mall, "floors")[1].ends_with(" way_out=jammed")
-}
-
-test "an escalator that isn't held isn't stuck, however many blocked shoppers are ahead of it" {
-  expect values(mall_of(quiet_chain), "escalators", "state")
-    == "running running running running emergency_stopped"
-  expect values(mall_of(quiet_chain), "floors", "way_out") == "yes yes yes no no"
-  expect reply(quiet_chain, "direction express up") == "ok"
-}
-
-test "a shopper who is blocked only by a stuck escalator occupies the floors on their way" {
-  script = "floor wing 5; floor attic 6; landing W wing 12 4; landing A attic 12 4;"
-    + "escalator aw A W 10; escalator wt W T 10; escalator ag A G 10; arrive attic 1 s"
-  expect reply("{chain}; {script}", "direction wt up") == no_way_out("wing")
-  expect reply("{quiet_chain}; {script}", "direction wt up") == "ok"
-}
-
-// Each landing is full of shoppers who only want to go one floor further.
-test "one stop makes escalators stuck all the way down the tallest mall" {
-  var mall = mall_of("floor f0 0; landing l0 f0 12 4")
-  for i in 1..32 {
-    play(edit mall, "floor f{i} {i} {if i == 31 { "exit" } else { "" }}; landing l{i} f{i} 12 4")
-    play(edit mall, "escalator up{i} l{i - 1} l{i} 20")
-  }
-
-  play(edit mall, "stop up31")
-  for i in reverse 0..30 { play(edit mall, "arrive f{i} 40 f{i + 2}; step 60") }
-  expect Blockage(mall).on_landings[1..31] == List.filled(30, 12)
-
-  play(edit mall, "start up31")
-  expect Blockage(mall).on_landings == List.filled(32, 0)
-}
-
-test "a ring of held escalators isn't stuck, since it doesn't begin with a stop" {
-  var mall = mall_of(
-    "floor a 0 exit; floor b 1; floor c 2; landing A a 6 1; landing B b 12 6; landing C c 6 4;"
-      + "escalator ab A B 60; escalator bc B C 60; escalator ca C A 20;"
-      + "arrive b 5000 a; arrive c 5000 b; arrive a 5000 c; arrive a 5000 b"
-  )
-  while values(mall, "escalators", "state") != "held held held"
-      or mall.landings.any(landing => landing.crowd.size <= landing.half_capacity()) {
-    play(edit mall, "step 1")
-  }
-
-  expect values(mall, "floors", "way_out") == "yes yes yes"
-}
-
-// README.md gives these limits.
 test "a jam that forms after a reversal isn't foreseen" {
   var mall = mall_of("{jam()}; stop up2; arrive f0 50 f2; arrive f1 1 f1; direction spare up")
   expect values(mall, "floors", "way_out") == "yes yes no"
@@ -311,14 +164,4 @@ test "shoppers wait for a jammed way out if the clear one is longer" {
 
   play(edit mall, "close main; step 600")
   expect mall.departed == 100
-}
-
-test "shoppers who wait for a stuck escalator aren't blocked if there's a longer way round" {
-  var mall = mall_of(
-    "{chain}; floor wing 5; landing W wing 12 4; escalator over G W 10; escalator back W S 10"
-  )
-  expect values(mall, "floors", "way_out") == "yes yes yes no no no"
-
-  play(edit mall, "arrive m 1 exit; step 600")
-  expect mall.departed == 0
 }

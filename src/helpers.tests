@@ -30,6 +30,16 @@ pub fn mall_of(script: Str) -> Mall {
   mall
 }
 
+// The reply to one request, in the mall that a script leaves.
+pub fn reply(script: Str, request: Str) -> Text {
+  var mall = mall_of(script)
+  ask(edit mall, request)
+}
+
+pub fn no_way_out(floor: Str) -> Text {
+  "error no_way_out floor {floor} would have no way to an exit"
+}
+
 // Returns every value of one key in a request's reply, with spaces between them.
 pub fn values(take mall: Mall, request: Str, key: Str) -> Text {
   reply = ask(edit mall, request)
@@ -83,3 +93,38 @@ pub const merge = "floor a 0 exit; floor b -1; floor middle 1; floor top 2;"
   + "landing a a 12 4; landing b b 12 4; landing middle middle 8 6; landing top top 12 4;"
   + "escalator A a middle 20; escalator B b middle 30; escalator U middle top 20;"
   + "speed B 1; speed U 1; arrive a 5000 top; arrive b 5000 top; arrive middle 5000 top"
+
+// `main` leaves l1, where shoppers queue for up2, and `spare` usually has a landing of its own.
+pub fn jam(l1_capacity: Int = 12, spare_from: Str = "side") -> Text {
+  "floor f0 0 exit; floor f1 1; floor f2 2; landing l0 f0 12 4; landing l1 f1 {l1_capacity} 4;"
+    + "landing l2 f2 12 4; landing side f1 12 4; escalator up1 l0 l1 20; escalator up2 l1 l2 20;"
+    + "escalator main l1 l0 20; escalator spare {spare_from} l0 20"
+}
+
+pub fn jam_with_queue(shoppers: Int, l1_capacity: Int = 12, spare_from: Str = "side") -> Text {
+  "{jam(l1_capacity, spare_from)}; stop up2; arrive f0 {shoppers} f2; step 100; arrive f1 100 exit"
+}
+
+pub const two_ends =
+  "floor street 0 exit; floor roof 99; landing first street 12 4; landing last roof 12 4"
+
+// Describes a way from `first` to `last`, by floors of its own and the escalators NAME1, NAME2 and
+// so on.
+pub fn way(name: Str, rides: Int, crosses_each_floor: Bool) -> Text {
+  var script = "", from = "first"
+  for i in 1..rides {
+    script.add("floor {name}{i} {i}; landing {name}{i} {name}{i} 12 4;")
+    script.add("escalator {name}{i} {from} {name}{i} 20;")
+    from = "{name}{i}"
+    if crosses_each_floor {
+      from.add("-far")
+      script.add("landing {from} {name}{i} 12 4;")
+    }
+  }
+
+  script + "escalator {name}{rides} {from} last 20"
+}
+
+// A shopper is on the first landing, and short1 has just stopped. The only other way has 31 rides.
+pub const longest_detour = "{two_ends}; {way("long", 31, true)}; {way("short", 1, false)};"
+  + "arrive street 1 roof; step 1; stop short1"

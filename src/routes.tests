@@ -1,5 +1,4 @@
-import ./blockage { Blockage }
-import ./helpers { mall_of, pair, tower, values }
+import ./helpers { longest_detour, mall_of, pair, tower, two_ends, values, way }
 import ./names { Name }
 import ./plain_routes { PlainRoutes }
 import ./rehearsals { rehearse }
@@ -32,26 +31,6 @@ test "shoppers who have no route are reported" {
   expect values(mall, "floors", "no_route") == "0 0 12 0"
 }
 
-const two_ends =
-  "floor street 0 exit; floor roof 99; landing first street 12 4; landing last roof 12 4"
-
-// Describes a way from `first` to `last`, by floors of its own and the escalators NAME1, NAME2 and
-// so on.
-fn way(name: Str, rides: Int, crosses_each_floor: Bool) -> Text {
-  var script = "", from = "first"
-  for i in 1..rides {
-    script.add("floor {name}{i} {i}; landing {name}{i} {name}{i} 12 4;")
-    script.add("escalator {name}{i} {from} {name}{i} 20;")
-    from = "{name}{i}"
-    if crosses_each_floor {
-      from.add("-far")
-      script.add("landing {from} {name}{i} 12 4;")
-    }
-  }
-
-  script + "escalator {name}{rides} {from} last 20"
-}
-
 test "shoppers pass any number of doorways to save one ride" {
   rides = each(2, 15)
   wanted = taken("{two_ends}; {way("few", rides, true)}; {way("many", rides + 1, false)}", "roof")
@@ -64,13 +43,10 @@ test "shoppers take the longest way that a mall can have to avoid a stopped esca
   expect wanted.words().has("long1") and not wanted.words().has("short1")
 }
 
-test "the longest way around a stopped escalator is enough for a shopper not to be blocked" {
-  script = "{two_ends}; {way("long", 31, true)}; {way("short", 1, false)};"
-    + "arrive street 1 roof; step 1; stop short1"
-  (barrier, blocked) = each(("open", 0), ("close", 1))
-  mall = mall_of("{script}; {barrier} long31")
-  expect Routes(mall).count_needing_stopped_or_closed(mall.landings[0]) == blocked
-  expect Blockage(mall).on_landings[0] == blocked
+test "a shopper doesn't need a stopped escalator while the longest way around it is open" {
+  (barrier, needing) = each(("open", 0), ("close", 1))
+  mall = mall_of("{longest_detour}; {barrier} long31")
+  expect Routes(mall).count_needing_stopped_or_closed(mall.landings[0]) == needing
 }
 
 test "the routes agree with a plain version" (seed: u64) {
