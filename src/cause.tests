@@ -70,6 +70,41 @@ test "riders who walk off count among a second's arrivals, and not as a queue" {
   expect values(mall_of(script), "events", "cause") == "emergency_stop small_landing"
 }
 
+test "a hold's cause is at its landing, or is that of the next escalator" (seed: u64) {
+  _ = rehearse(seed, (before, _, after) => {
+    for event in after.journal.after(before.journal.last_number) {
+      :changed(held, :motion(:held(hold))) = event.what else continue
+      expect hold.landing == after.escalators[held].to
+      expect hold.capacity == after.landings[hold.landing].capacity
+      expect hold.predicted > after.landings[hold.landing].capacity
+      expect hold.cause.chain.last() == held
+
+      outlets = after.escalators_from(hold.landing)
+      is_inherited = after.journal.after(0).any(
+        earlier => earlier.number < event.number
+          and earlier.what is :changed(outlet, :motion(:held(next)))
+          and outlets.has(outlet)
+          and (next.cause.origin, next.cause.since) == (hold.cause.origin, hold.cause.since)
+      )
+      landing = after.landings[hold.landing]
+      most_arrivals =
+        after.escalators.sum(each => if each.to == hold.landing { each.speed } else { 0 })
+      is_new = hold.cause.since == after.time and hold.cause.chain.size == 1
+      is_here = match hold.cause.origin {
+        :emergency_stop(id) =>
+          outlets.has(id) and after.escalators[id].motion == :emergency_stopped(hold.cause.since)
+        :closure(id) => outlets.has(id) and after.escalators[id].closed_since == hold.cause.since
+        :slow_escalator(id) =>
+          is_new and outlets.has(id) and before.escalators[id].motion is :running
+        :narrow_doorway(id) => is_new and id == hold.landing and landing.doorway < landing.capacity
+        :small_landing(id) => is_new and id == hold.landing and most_arrivals > landing.capacity
+      }
+
+      expect is_here or is_inherited
+    }
+  })
+}
+
 test "a doorway that could empty its landing every second is never blamed" (seed: u64) {
   // A cause is passed up a chain even after a resize, so it's judged as of the second that it
   // began.

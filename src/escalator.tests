@@ -1,4 +1,5 @@
 import ./helpers { ask, mall_of, pair, pair_with, play, tower, values }
+import ./rehearsals { crowded_mall, rehearse }
 
 test "stopping, closing and speed are separate controls" {
   var mall = mall_of("{pair}; stop east; close east; close west; speed east 3")
@@ -71,4 +72,31 @@ test "an emergency stop doesn't keep a held escalator's riders on it for longer"
   if each(false, true) { play(edit mall, "stop up1") }
   play(edit mall, "step 15")
   expect values(mall, "escalators", "riders") == "0 0 0 16"
+}
+
+test "escalators start and reverse only when empty, and emergency stops stay" (seed: u64) {
+  _ = rehearse(seed, (before, command, after) => {
+    for at, was in before.escalators {
+      now = after.escalators[at]
+      if was.motion is not :running and now.motion is :running { expect now.riders.is_empty() }
+      has_halted = was.motion is :running and now.motion is not :running
+      expect now.halted_at == if has_halted { after.time } else { was.halted_at }
+      if was.to != now.to { expect was.riders.is_empty() }
+      is_restarted = command == "start {was.name}" and was.riders.is_empty()
+      stays = was.motion is :emergency_stopped(_) and not is_restarted
+      expect (now.motion is :emergency_stopped(_)) == (stays or command == "stop {was.name}")
+    }
+  })
+}
+
+test "however long a crowd lasts, nobody is stranded on a stopped escalator" (seed: u64) {
+  var mall = crowded_mall(seed, 9999)
+  play(edit mall, "step 200")
+
+  // At worst, ten full escalators of 15 steps empty onto one landing, a rider each second.
+  for escalator in mall.escalators {
+    if not escalator.is_running() {
+      expect escalator.riders.is_empty() or mall.time - escalator.halted_at <= 150
+    }
+  }
 }

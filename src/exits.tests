@@ -1,7 +1,9 @@
+import ./comparisons { check_ways_out }
 import ./helpers {
   ask, evening, express, jam, jam_with_queue, listed, mall_of, no_way_out, pair, play, reply, tower,
   values,
 }
+import ./rehearsals { rehearse }
 
 // ## Ways out and occupied floors
 
@@ -76,6 +78,12 @@ test "a floor that nobody is heading for may lose its way out, and shoppers may 
 
   play(edit mall, "step 60")
   expect ask(edit mall, "send fashion 5 cinema") == "ok"
+}
+
+test "a reversal is refused exactly when it has riders or would trap someone" (seed: u64) {
+  _ = rehearse(seed, (_, command, mall) => {
+    if command != "step 1" or mall.time % 10 == 0 { check_ways_out(mall) }
+  })
 }
 
 // ## Jams

@@ -1,4 +1,5 @@
 import ./helpers { ask, evening, mall_of, pair, play, values }
+import ./rehearsals { rehearse }
 
 test "floors are listed as they were described, until a reset" {
   var mall = mall_of("floor ground 0 exit; floor parking -1")
@@ -66,4 +67,32 @@ test "arrivals are counted on their floor, and only those who are shopping can b
   expect values(mall, "floors", "shoppers") == "1 17"
   expect values(mall, "count", "arrived") == "18"
   expect values(mall, "count", "on_floors") == "18"
+}
+
+fn heading_for(mall: Mall, goal: Goal) -> Int {
+  mall.floors.sum(
+    floor => floor.groups.filter(group => group.goal == goal).sum(group => group.shoppers)
+  )
+    + mall.landings.sum(landing => landing.crowd.count(each => each == goal))
+    + mall.escalators.sum(escalator => escalator.riders.count(rider => rider.goal == goal))
+}
+
+// How many shoppers have each floor as their goal, and last, how many have left or want to.
+fn census(mall: Mall) -> List<Int> {
+  mall.floors.map(floor => heading_for(mall, :floor(mall.find_floor(floor.name) catch _ {
+    panic("no floor")
+  }))) + [heading_for(mall, :exit) + mall.departed]
+}
+
+test "no landing overfills, and no shopper is lost, doubled or swapped" (seed: u64) {
+  _ = rehearse(seed, (before, command, after) => {
+    expect after.landings.all(landing => landing.crowd.size <= landing.capacity)
+    expect census(after).sum() == after.arrived
+    if command == "step 1" { expect census(after) == census(before) }
+    for escalator in after.escalators {
+      taken = escalator.riders.map(rider => rider.steps_left)
+      expect Set.of(taken).size == taken.size and taken.is_sorted()
+      expect taken.all(step => 1 <= step <= escalator.steps)
+    }
+  })
 }

@@ -1,6 +1,6 @@
 import ./comparisons { check_next_second }
 import ./explain
-import ./helpers { ask, listed, mall_of, pair, play, tower, values }
+import ./helpers { ask, listed, mall_of, pair, play, total, tower, values }
 import ./plain_second { World }
 import ./plain_staff { PlainStaff, outcome }
 import ./rehearsals {
@@ -62,6 +62,27 @@ test "shoppers leave only by an exit, whatever its level" {
   )
   expect values(mall, "floors", "shoppers") == "3 5"
   expect values(mall, "count", "departed") == "4"
+}
+
+test "once every escalator is back in service, everyone who has a route gets there" (seed: u64) {
+  var mall = used_mall(seed)
+  play(edit mall, "step 200")
+  for at in 0..mall.escalators.size {
+    if mall.escalators[at].motion is :emergency_stopped(_) { play(edit mall, "start e{at}") }
+    play(edit mall, "open e{at}")
+  }
+
+  var quiet_seconds = 0
+  while quiet_seconds < 3 {
+    play(edit mall, "step 1")
+    expect mall.time < 20_000
+    is_quiet = mall.landings.all(landing => landing.crowd.is_empty())
+      and mall.escalators.all(escalator => escalator.riders.is_empty())
+    quiet_seconds = if is_quiet { quiet_seconds + 1 } else { 0 }
+  }
+
+  expect total(mall, "floors", "shoppers")
+    == total(mall, "floors", "shopping") + total(mall, "floors", "no_route")
 }
 
 test "one long step does what as many steps of a second do" (seed: u64) {
