@@ -65,7 +65,7 @@ test "a blocked shopper occupies the floors on each of their best routes, from w
   expect occupied_forks("{forks}; start fr") == ""
 }
 
-test "they also occupy the floors beyond the stop" {
+test "a blocked shopper occupies the floors beyond the stop" {
   expect reply("{express}; stop up1; stop up2; arrive ground 1 cinema", "direction down1 up")
     == no_way_out("fashion")
 }
@@ -91,7 +91,7 @@ test "a way out isn't clear if it's held for as long as a stop further on lasts"
     == "ok time=690 arrived=102 on_floors=25 on_landings=27 riding=0 departed=50"
 }
 
-test "it's clear again as soon as that stop ends" {
+test "a way out that's held for a stop further on is clear again as soon as the stop ends" {
   var mall = mall_of("{chain}; start sr")
   expect values(mall, "floors", "way_out") == "yes yes yes no no"
 
@@ -168,7 +168,7 @@ test "shoppers who wait for a stuck escalator aren't blocked if there's a longer
 // ## Random jams, backlogs and blocked parties
 
 // Ordinary rehearsals seldom have a jam.
-test "reversals and floors also go by the jams that form behind each stop" (seed: u64) {
+test "reversals and way_out go by the jams that form behind each stop" (seed: u64) {
   var start = used_mall(seed)
   start_and_open_all(edit start)
 
@@ -183,11 +183,11 @@ test "reversals and floors also go by the jams that form behind each stop" (seed
   }
 }
 
-test "they also go by the jams that spread from a stop, through many landings" (seed: u64) {
+test "reversals and way_out go by the jams that spread through many landings" (seed: u64) {
   back_up(seed, Int(seed % 4), mall => check_ways_out(mall))
 }
 
-test "they go by the floors on a blocked party's routes, wherever it is" (seed: u64) {
+test "reversals go by the floors on a blocked party's routes, wherever it is" (seed: u64) {
   for at in 0..10 { check_ways_out(lone_party(seed +% u64(at))) }
 }
 

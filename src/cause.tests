@@ -230,7 +230,7 @@ test "a hold passes its cause on, when its shoppers crowd the escalator beside i
   expect values(mall, "forecast 60", "chain") == "side side,up1"
 }
 
-// This is as far as rule 5 goes. README.md gives this limit.
+// This is as far as rule 5 in NOTES.md goes. README.md gives this limit.
 test "a crowd that's diverted to another landing blames that landing's bottleneck" {
   var mall = mall_of("{tower}; escalator express l0 l2 20; speed up2 1; arrive f0 5000 f2; step 60")
   expect values(mall, "forecast 600", "cause") == ""

@@ -161,11 +161,11 @@ fn watch_turns(take mall: Mall) {
       is_waiting =
         was.motion is :held(_) and was.riders.is_empty() and mall.escalators[at].motion is :held(_)
       waits[at] = if is_waiting { waits[at] + 1 } else { 0 }
-      if waits[at] >= 30 and fed.has(was.to) {
-        ahead = mall.landings[was.to]
-        expect 2 * ahead.crowd.count(goal => plain.needs_stopped_or_closed(goal, ahead.floor))
+      is_passed_over = waits[at] >= 30 and fed.has(was.to)
+      ahead = mall.landings[was.to]
+      expect not is_passed_over
+        or 2 * ahead.crowd.count(goal => plain.needs_stopped_or_closed(goal, ahead.floor))
           > ahead.capacity
-      }
     }
   }
 }
@@ -191,14 +191,16 @@ fn random_merge(edit rng: Rng) -> Mall {
   mall
 }
 
-test "no feeder of a merge is passed over" (seed: u64) {
+test "no feeder of a merge is passed over for its turn" (seed: u64) {
   var rng = random.new(seed)
   for _ in 0..5 { watch_turns(random_merge(edit rng)) }
 }
 
-test "nor is any escalator of a crowded mall" (seed: u64) { watch_turns(crowded_mall(seed, 999)) }
+test "no escalator of a crowded mall is passed over for its turn" (seed: u64) {
+  watch_turns(crowded_mall(seed, 999))
+}
 
-// This also catches a turn that comes too soon.
+// Unlike `watch_turns`, this catches a turn that comes too soon.
 test "the turns at a merge agree with the plain version" (seed: u64) {
   var rng = random.new(seed)
   var mall = random_merge(edit rng)

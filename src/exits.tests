@@ -17,12 +17,12 @@ test "the only way down can be reversed only while nobody depends on it" {
   expect reply("{pair}; {shopper}", "direction west up") == no_way_out("f1")
 }
 
-test "stopping or closing the way out first doesn't get around the rule" {
+test "an occupied floor's only way out can't be reversed, even if it's stopped or closed first" {
   verb = each("stop", "close")
   expect reply("{pair}; arrive f1 1 f1; {verb} west", "direction west up") == no_way_out("f1")
 }
 
-test "another way out only helps if it's in service" {
+test "a spare way out allows a reversal only while it's in service" {
   spare = "{pair}; escalator spare l1 l0 20; arrive f1 1 f1"
   expect reply(spare, "direction west up") == "ok"
   expect reply("{spare}; {each("stop", "close")} spare", "direction west up") == no_way_out("f1")
@@ -115,7 +115,7 @@ test "blocked shoppers jam an escalator once they fill half of the landing that 
   expect reply(jam_with_queue(6, l1_capacity), "direction spare up") == no_way_out("f1")
 }
 
-test "they jam it once they fill more than half of the landing that it leads to" {
+test "blocked shoppers jam an escalator once they fill over half of the landing it leads to" {
   (shoppers, state, answer) = each((6, "yes", "ok"), (7, "jammed", no_way_out("f2")))
   var mall = mall_of(
     "{jam_with_queue(shoppers, l1_capacity: each(12, 13))};"
@@ -151,12 +151,12 @@ test "a jam that forms after a reversal isn't foreseen" {
   expect values(mall, "floors", "way_out") == "yes jammed no"
 }
 
-test "nor is a crowd that's only blocked after the reversal" {
+test "a reversal doesn't foresee a crowd that's only blocked later" {
   mall = mall_of("{express}; arrive ground 500 cinema; direction down1 up; stop up2; step 600")
   expect listed(mall, "floors")[1].ends_with(" shoppers=22 shopping=0 no_route=0 way_out=no")
 }
 
-test "nor is a jam of shoppers who are blocked only by the reversal" {
+test "a reversal doesn't foresee a jam of the shoppers whom it leaves blocked" {
   var mall = mall_of("{jam_with_queue(50)}; close spare; escalator around side l2 20")
   play(edit mall, "direction around down")
   expect values(mall, "floors", "way_out") == "yes jammed jammed"

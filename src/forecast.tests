@@ -101,7 +101,7 @@ test "a forecast says what stepping for as long would show" (seed: u64) {
   })
 }
 
-test "so does a forecast of an evening with entries and changeovers" (seed: u64) {
+test "a forecast of entries and changeovers says what stepping would show" (seed: u64) {
   (start, requests) = random_evening(seed)
   var mall = copy start
   for request in requests {
@@ -111,7 +111,7 @@ test "so does a forecast of an evening with entries and changeovers" (seed: u64)
   }
 }
 
-test "so does a forecast of a backlog, or of a party that's blocked" (seed: u64) {
+test "a forecast of a backlog or a blocked party says what stepping would show" (seed: u64) {
   seconds = 1 + Int(seed % 20)
   back_up(seed, Int(seed % 3), mall => {
     expect listed(mall, "forecast {seconds}") == watch(mall, seconds)
@@ -207,13 +207,13 @@ test "a forecast warns of a floor that's occupied at its end, and has no way out
   expect listed(mall, "forecast 600")[4..] == ["time=600 floor=cinema shoppers=500 way_out=no"]
 }
 
-test "that comes last, and leaves out a floor that isn't occupied" {
+test "a forecast lists trapped floors last, and leaves out a floor that isn't occupied" {
   mall = mall_of("{evening}; arrive ground 500 fashion; at 100 stop down1; at 5 send cinema 1 exit")
   expect listed(mall, "forecast 600")[4..]
     == ["time=5 entry=2 refused=too_few", "time=600 floor=fashion shoppers=500 way_out=no"]
 }
 
-test "it warns of a jammed way out too, in the order that floors were added" {
+test "a forecast warns of jammed and missing ways out, in the order that floors were added" {
   mall = mall_of(
     "floor g 0 exit; floor m 1; floor t 2; landing a g 20 6; landing b m 12 4; landing c t 20 6;"
       + "landing d g 20 6; escalator up1 a b 10; escalator up2 b c 10; escalator down1 b d 10;"

@@ -70,7 +70,7 @@ fn escalator_states() -> List<Text> {
     .map(state => copy state)
 }
 
-test "an unknown command still ends the lines of a caller who has hung up" with scenarios {
+test "an unknown command ends the lines of a caller who has hung up" with scenarios {
   with_server(() => {
     send_and_hang_up("{evening};stop up1;stop up2;STOP;stop down1;stop down2;".replace(";", "\n"))
     expect escalator_states() == ["emergency_stopped", "emergency_stopped", "running", "running"]

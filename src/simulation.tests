@@ -107,7 +107,7 @@ test "each second's moves, holds, causes and releases agree with a plain version
 }
 
 // Ordinary rehearsals are too quiet for long chains and rings of holds.
-test "the plain version also agrees when every floor is crowded" (seed: u64) {
+test "each second agrees with the plain version when every floor is crowded" (seed: u64) {
   var mall = used_mall(seed)
   for goal in 0..floor_count { crowd_every_floor(edit mall, 60, goal) }
   start_and_open_all(edit mall)

@@ -154,7 +154,7 @@ test "a planned evening brings a crowd in, turns the escalators around and takes
   expect ask(edit mall, "timetable") == "ok lines=0"
 }
 
-test "without its changeovers, that crowd is still leaving" {
+test "a planned evening takes longer to send its crowd home if its changeovers are canceled" {
   var mall = mall_of("{film}; cancel 2; cancel 3; step 350")
   expect ask(edit mall, "count")
     == "ok time=450 arrived=400 on_floors=114 on_landings=14 riding=56 departed=216"
