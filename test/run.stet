@@ -1,8 +1,11 @@
 // Checks the built server, for what a simulation can't show: real sockets, many callers, and the
-// largest mall that's allowed.
+// largest mall that's allowed. The stages share one mall, and each goes on from where the last one
+// left it, so it asks for the time before it plans anything.
 import net
 import tasks
 import ./harness { ask, numbers, read_reply, with_server }
+
+fn time_now(client: net.Conn) -> Int { numbers(ask(client, "count"), "time").sum() }
 
 // Each floor has escalators to four others, and narrow doorways where they arrive.
 fn describe_largest_mall(client: net.Conn) {
@@ -17,6 +20,9 @@ fn describe_largest_mall(client: net.Conn) {
     _ = ask(client, "speed e{i} {1 + i % 3}")
   }
 }
+
+// A million shoppers go from each floor to each floor.
+const largest_crowd = 32 * 32 * 1_000_000
 
 fn rehearse_largest_crowd(client: net.Conn) {
   _ = ask(client, "direction e0 down")
@@ -43,21 +49,23 @@ fn rehearse_largest_crowd(client: net.Conn) {
 
   count = ask(client, "count")
   found = ["on_floors", "on_landings", "riding", "departed"].sum(key => numbers(count, key).sum())
-  if found != 32 * 32 * 1_000_000 { panic("shoppers were lost: {count}") }
+  if found != largest_crowd { panic("shoppers were lost: {count}") }
+  if numbers(count, "time") != [2 * 600] { panic("two long steps led to {count}") }
 }
 
-fn step_from_many_callers(port: net.Port) {
+fn step_from_many_callers(port: net.Port, now: Int) {
   var clients = List<net.Conn>()
   for _ in 0..100 { clients.push(net.connect("127.0.0.1", port)) }
   for client in clients { client.add("step 1\n".bytes) }
   times = clients.flat_map(client => numbers(read_reply(client), "time"))
-  if times.sorted() != List.filled_by(100, i => 1201 + i) { panic("the steps overlapped") }
+  if times.sorted() != List.filled_by(100, i => now + 1 + i) { panic("the steps overlapped") }
 }
 
-// Changes every escalator over, with a full timetable of crowds, and then with one of changeovers.
-fn run_fullest_timetables(client: net.Conn) {
+// Changes every escalator over, with a full timetable of crowds.
+fn run_fullest_crowds(client: net.Conn) {
+  now = time_now(client)
   for i in 0..256 {
-    _ = ask(client, "every 1 1301 1900 arrive f{i % 32} 1000000 f{i / 8}")
+    _ = ask(client, "every 1 {now + 1} {now + 600} arrive f{i % 32} 1000000 f{i / 8}")
   }
 
   for i in 0..256 {
@@ -66,12 +74,15 @@ fn run_fullest_timetables(client: net.Conn) {
   }
 
   forecast_and_run(client)
-  if numbers(ask(client, "count"), "arrived") != [(32 * 32 + 256 * 600) * 1_000_000] {
+  if numbers(ask(client, "count"), "arrived") != [largest_crowd + 256 * 600 * 1_000_000] {
     panic("some runs were missed")
   }
+}
 
+fn run_fullest_changeovers(client: net.Conn) {
+  now = time_now(client)
   for i in 0..256 {
-    _ = ask(client, "at {1901 + i} changeover e{i} {if i % 2 == 0 { "down" } else { "up" }}")
+    _ = ask(client, "at {now + 1 + i} changeover e{i} {if i % 2 == 0 { "down" } else { "up" }}")
   }
 
   forecast_and_run(client)
@@ -85,7 +96,8 @@ fn resize_every_landing(client: net.Conn) {
     if not read_reply(client).starts_with(expected) { panic("a resize was misjudged") }
   }
 
-  for i in 0..256 { _ = ask(client, "at {2501 + i} resize end{i} 100 20") }
+  now = time_now(client)
+  for i in 0..256 { _ = ask(client, "at {now + 1 + i} resize end{i} 100 20") }
   forecast_and_run(client)
   if ask(client, "landings")
       .lines()
@@ -97,12 +109,13 @@ fn resize_every_landing(client: net.Conn) {
 }
 
 fn forecast_and_run(client: net.Conn) {
+  start = time_now(client)
   if numbers(ask(client, "timetable"), "lines") != [256] { panic("the timetable isn't full") }
   if numbers(ask(client, "forecast 600"), "peak").any(peak => peak > 100) {
     panic("the forecast is unsafe")
   }
 
-  _ = ask(client, "step 600")
+  if ask(client, "step 600") != "ok time={start + 600}\n" { panic("the clock is wrong") }
   if ask(client, "timetable") != "ok lines=0\n" { panic("some entries are left") }
 }
 
@@ -130,8 +143,9 @@ fn main() {
     client = net.connect("127.0.0.1", port)
     describe_largest_mall(client)
     rehearse_largest_crowd(client)
-    step_from_many_callers(port)
-    run_fullest_timetables(client)
+    step_from_many_callers(port, time_now(client))
+    run_fullest_crowds(client)
+    run_fullest_changeovers(client)
     resize_every_landing(client)
     hang_up_without_reading(client, port)
   })
