@@ -8,9 +8,9 @@ They hold whatever makes the change: a typed request, an entry, a changeover or 
 2. An escalator never starts or reverses with anyone on it.
 3. A reversal never takes away the last way out, or the last clear one, from a floor that shoppers are on, have as their goal, or must pass through while they're blocked.
 4. Every shopper is counted in exactly one place.
-5. Every stop is explained by its original cause.
+5. Every stop or hold is explained by its original cause.
 6. An emergency stop always works, and only staff can undo it, by typing `start` or `reset`.
-7. Nobody is stuck for good: riders always get off a stopped escalator, and while every escalator is in service, every shopper who has a route gets there.
+7. Nobody is stuck for good: riders always get off a stopped or held escalator, and while every escalator is in service, every shopper who has a route gets there.
 8. An escalator that has been held and empty for 30 seconds isn't passed over while others carry riders onto its landing, unless more than half of that landing is filled by shoppers whose every route uses a stopped or closed escalator.
 9. A timetable leaves the shoppers, landings and escalators exactly as typing its requests at those times would, however time is divided into steps.
 10. A changeover, an entry or a resize changes only what it names. Every other escalator keeps its speed, direction, barrier and emergency stop, and every other landing keeps its numbers.
@@ -24,21 +24,21 @@ These are the ones that neither SPEC.md nor README.md gives.
 - Shoppers take the fewest rides, and then the fewest doorways. Length, speed and holds don't change their route.
 - They go around an escalator that staff have stopped or closed. With no way around they go as far as it and wait, and with no route at all they wait on their floor, as `no_route`.
 - Shoppers step from a floor onto a landing only if an escalator of theirs is taking riders, so a floor between two landings ends a chain of holds. A queue on a shared landing can keep them from its other escalators.
-- Riders on a stopped escalator walk forward a step a second. The escalator that came to a halt first empties first, even if its emergency stop is pressed later, and the last shopper to reach a full landing steps onto the floor to make way.
+- Riders on a stopped or held escalator walk forward a step a second. The escalator that came to a halt first empties first, even if its emergency stop is pressed later, and the last shopper to reach a full landing steps onto the floor to make way.
 
 ### Staff's controls
 - Asking for what's already so replies `ok` and records no event.
 - Speed may change with riders aboard. Stopping or closing is never refused, even for a floor's last way out.
-- Staff may `start` an empty held escalator, and reversing one also ends its hold. A reversal leaves an emergency stop or a barrier in place.
+- Reversing a held escalator ends its hold. A reversal leaves an emergency stop or a barrier in place.
 
 ### Holds
-- The five-second prediction counts those on the landing and the riders of its running feeders. Shoppers who will come in from the floor or walk off a stopped escalator count only once they're there.
+- The five-second prediction counts those on the landing and the riders of its running feeders. Shoppers who will come in from the floor or walk off a stopped or held escalator count only once they're there.
 - Held escalators that wait for each other's landings in a ring restart as soon as they're empty, since those landings would never clear.
 
 ### Causes
 - A hold blames the way off its landing that most shoppers would be waiting for. In a tie, an escalator is blamed ahead of the doorway, and the one with the latest stop or hold (or closure, if it's running) is blamed ahead of the others.
 - A stopped, closed or held escalator is blamed for those it diverts to an open way off its own landing, unless that way would fall behind without them, and need more than six seconds for the next five seconds' other riders.
-- Riders who have just walked off a stopped escalator count among that second's arrivals, and not as a queue. So if they and those being carried wouldn't fit on the empty landing, the cause is `small_landing`.
+- Riders who have just walked off a stopped or held escalator count among that second's arrivals, and not as a queue. So if they and those being carried wouldn't fit on the empty landing, the cause is `small_landing`.
 - For a slow escalator, a narrow doorway or a small landing, `since` is the time of the first hold in that chain.
 - A hold's explanation, in `why` and in `events`, is fixed when the hold begins, even if its cause later ends. It passes that cause upstream for as long as it lasts, so a new hold may blame a doorway or a landing that has since been enlarged.
 
@@ -63,7 +63,6 @@ These are the ones that neither SPEC.md nor README.md gives.
 - `cancel` replies `not_found` for any whole number of 64 bits that isn't a waiting entry's, and `bad_number` for any other word.
 
 ### Describing the mall
-- A name is 1 to 32 ASCII letters, digits, `-` or `_`, and isn't `exit`. Case matters, and each kind of part has its own names.
 - Parts can be added at any time, but only `reset` removes them, and it also restarts the time and the event numbers.
 
 ### Connections
