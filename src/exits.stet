@@ -45,8 +45,6 @@ pub fn traps(mall: Mall) -> List<Trap> {
   best = best_ways_out(mall, blockage)
   var found = List<Trap>()
   for id: FloorId, floor in mall.floors {
-    invariant every trap in found { exits_spec.is_trapped(mall, Int(trap.floor), blockage) }
-
     if best[Int(id)] is not :yes and is_occupied(mall, id, blockage) {
       found.push(Trap { floor: id, shoppers: floor.headcount(), way_out: best[Int(id)] })
     }

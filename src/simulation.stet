@@ -35,6 +35,8 @@ pub fn run_second(edit mall: Mall, edit routes: Routes) {
   proof simulation_spec.followed_in_turn(old mall, moved, mall)
   spec finished = mall
   run_due_entries(edit mall)
+
+  // Each of the second's three parts follows the plans, so the whole of it does.
   proof simulation_spec.followed_in_turn(old mall, finished, mall)
   if mall.journal.last_number != seen { routes = Routes(mall) }
 }
